@@ -1,0 +1,3 @@
+# windup
+
+A Stet package that simulates a six-legged toy as it walks across a floor of blocks.
