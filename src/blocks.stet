@@ -1,0 +1,79 @@
+// The floor is a grid of square blocks, each with its own height. Beyond its edges there's nothing
+// to stand on.
+import ./geometry { Point, Vector, mm }
+
+pub const block_size = 40 * mm
+
+// Copies of a floor share its heights.
+pub type Floor { pub readonly columns: Size, pub readonly rows: Size, heights: Frozen<List<i32>> }
+
+// height_out_of_range holds the height's position in the list.
+pub type FloorError = no_blocks | incomplete_row | height_out_of_range(Int)
+
+FloorError is Shown {
+  fn text(self) -> Text {
+    match self {
+      :no_blocks => "a floor needs at least one row and one column"
+      :incomplete_row => "the heights don't fill a whole number of rows"
+      :height_out_of_range(index) => "height {index} doesn't fit in 32 bits"
+    }
+  }
+}
+
+// Makes a floor from its blocks' heights, row by row. The first block's corner is at (0, 0), and
+// each row runs along x.
+pub fn Floor.new(columns: Int, heights: [Int]) -> Floor fails FloorError {
+  if columns < 1 or heights.is_empty() { fail :no_blocks }
+  if heights.size % columns != 0 { fail :incomplete_row }
+
+  var stored = List<i32>()
+  stored.reserve(heights.size)
+  for index, height in heights {
+    stored.push(i32.of(height) else fail :height_out_of_range(index))
+  }
+
+  Floor { columns, rows: heights.size / columns, heights: Frozen.of(stored) }
+}
+
+// The top of the block at a place, or none if that's off the floor. A place on the line between
+// two blocks belongs to the later one.
+pub fn Floor.height_at(self, place: Vector) -> Int? {
+  @block_height(place.x.floor_div(block_size), place.y.floor_div(block_size))
+}
+
+pub fn Floor.block_height(self, column: Int, row: Int) -> Int? {
+  if 0 <= column < @columns and 0 <= row < @rows {
+    Int(@heights[row * @columns + column])
+  } else {
+    none
+  }
+}
+
+// Whether a point is outside every block. It may be touching the top of one.
+pub fn is_clear(floor: Floor, point: Point) -> Bool {
+  not (floor.height_at(point.flat()) is some(top) and top > point.z)
+}
+
+// Whether a level disk is outside every block.
+pub fn is_disk_clear(floor: Floor, center: Point, radius: Int) -> Bool {
+  first_column = (center.x - radius).floor_div(block_size)
+  last_column = (center.x + radius).floor_div(block_size)
+  first_row = (center.y - radius).floor_div(block_size)
+  last_row = (center.y + radius).floor_div(block_size)
+  for row in first_row..last_row + 1 {
+    for column in first_column..last_column + 1 {
+      if floor.block_height(column, row) is some(top) and top > center.z {
+        gap = Vector { x: gap_to_block(center.x, column), y: gap_to_block(center.y, row) }
+        if gap.is_within(radius) { return false }
+      }
+    }
+  }
+
+  true
+}
+
+// The distance, along one axis, from a coordinate to the nearest part of a column or a row.
+fn gap_to_block(coordinate: Int, index: Int) -> Int {
+  start = index * block_size
+  coordinate.clamp(start, start + block_size - 1) - coordinate
+}

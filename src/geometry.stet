@@ -1,0 +1,64 @@
+// Points, vectors and angles, all in integers, so that a walk repeats exactly on any machine.
+//
+// Seen from above, x runs to the right, y runs up the page, and angles grow counterclockwise from
+// the x axis. z is the height.
+
+// Lengths are in micrometers, and angles in thousandths of a degree.
+pub const mm = 1000
+pub const degree = 1000
+pub const full_turn = 360 * degree
+
+pub data Vector { x: Int, y: Int }
+pub data Point { x: Int, y: Int, z: Int }
+
+pub fn Vector.plus(self, other: Vector) -> Vector { Vector { x: @x + other.x, y: @y + other.y } }
+pub fn Vector.minus(self, other: Vector) -> Vector { Vector { x: @x - other.x, y: @y - other.y } }
+pub fn Vector.dot(self, other: Vector) -> Int { @x * other.x + @y * other.y }
+
+// Positive if other points to the left of this vector, and negative if it points to the right.
+pub fn Vector.cross(self, other: Vector) -> Int { @x * other.y - @y * other.x }
+
+pub fn Vector.length(self) -> Int { @dot(self).isqrt() }
+pub fn Vector.is_within(self, radius: Int) -> Bool { @dot(self) <= radius * radius }
+
+// Rounds toward 0, so that left and right are treated alike.
+pub fn Vector.scaled(self, numerator: Int, denominator: Int) -> Vector {
+  require denominator > 0
+
+  Vector { x: @x * numerator / denominator, y: @y * numerator / denominator }
+}
+
+pub fn Vector.at_height(self, z: Int) -> Point { Point { x: @x, y: @y, z } }
+
+// The point as it's seen from above.
+pub fn Point.flat(self) -> Vector { Vector { x: @x, y: @y } }
+
+// An angle that's ready to turn vectors by.
+pub type Rotation { cosine: Int, sine: Int }
+
+pub fn Rotation.new(angle: Int) -> Rotation {
+  within_turn = angle.floor_mod(full_turn)
+  Rotation { cosine: sine((within_turn + 90 * degree) % full_turn), sine: sine(within_turn) }
+}
+
+pub fn Rotation.turn(self, vector: Vector) -> Vector {
+  Vector {
+    x: (vector.x * @cosine - vector.y * @sine) / sine_scale,
+    y: (vector.x * @sine + vector.y * @cosine) / sine_scale,
+  }
+}
+
+const sine_scale = 1 << 20
+
+// The sine of each whole degree. Floats are only used here, at build time.
+const sines: List<Int> = List.filled_by(361, degrees => {
+  (F64(degrees).to_radians().sin() * F64(sine_scale)).round().to_int() else panic("it's finite")
+})
+
+fn sine(angle: Int) -> Int {
+  require 0 <= angle < full_turn
+
+  below = sines[angle / degree]
+  above = sines[angle / degree + 1]
+  below + (above - below) * (angle % degree) / degree
+}

@@ -1,0 +1,19 @@
+const east = Vector { x: 100 * mm, y: 0 }
+const north = Vector { x: 0, y: 100 * mm }
+
+expect east.cross(north) > 0 and north.cross(east) < 0
+expect Vector { x: -3, y: 4 }.length() == 5
+expect Vector { x: 3, y: 4 }.is_within(5) and not Vector { x: 1, y: 5 }.is_within(5)
+
+test "quarter turns are exact, and counterclockwise" {
+  expect Rotation(0).turn(east) == east
+  expect Rotation(90 * degree).turn(east) == north
+  expect Rotation(-90 * degree).turn(north) == east
+}
+
+test "a rotation is within a hundredth of a millimeter of the true one" (angle: Int) {
+  turned = Rotation(angle).turn(Vector { x: 95 * mm, y: 80 * mm })
+  radians = (F64(angle % 360_000) / 1000.0).to_radians()
+  expect (F64(turned.x) - (95_000.0 * radians.cos() - 80_000.0 * radians.sin())).abs() < 10.0
+  expect (F64(turned.y) - (95_000.0 * radians.sin() + 80_000.0 * radians.cos())).abs() < 10.0
+}
