@@ -3,6 +3,7 @@
 pub module
 
 import ./src/blocks
+import ./src/body
 import ./src/geometry
 
 // Lengths are in micrometers, and angles in thousandths of a degree, so write `25 * mm` and
@@ -17,3 +18,4 @@ pub type Vector = geometry.Vector
 pub type Point = geometry.Point
 pub type Floor = blocks.Floor
 pub type FloorError = blocks.FloorError
+pub type Leg = body.Leg

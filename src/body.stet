@@ -1,0 +1,75 @@
+// The toy's shape: where its hips are, how far its feet reach, and how its knees bend.
+//
+// The body is a level disk. Each foot works inside an upright cylinder that moves with the body,
+// and whose axis is the foot's home. No two cylinders overlap, so the feet can't hit each other.
+import ./geometry { Point, Rotation, Vector, full_turn, mm }
+
+pub const leg_count = 6
+pub const body_radius = 60 * mm
+pub const thigh_length = 70 * mm
+pub const shin_length = 85 * mm
+
+// A foot stays within this radius of its home, and between these distances below the body.
+pub const reach_radius = 40 * mm
+pub const min_drop = 15 * mm
+pub const max_drop = 105 * mm
+
+// The legs are in counterclockwise order. Their places are in millimeters from the body's center,
+// with x forward and y to the left.
+pub table Leg  | hip_x: Int | hip_y: Int | home_x: Int | home_y: Int {
+  left_front   | 45         | 35         | 95          | 80
+  left_middle  | 0          | 40         | 0           | 105
+  left_rear    | -45        | 35         | -95         | 80
+  right_rear   | -45        | -35        | -95         | -80
+  right_middle | 0          | -40        | 0           | -105
+  right_front  | 45         | -35        | 95          | -80
+}
+
+// Where the body is. Its center is also the toy's center of weight.
+pub type Pose { pub readonly center: Point, pub readonly heading: Int, rotation: Rotation }
+
+pub fn Pose.new(center: Point, heading: Int) -> Pose {
+  Pose { center, heading: heading.floor_mod(full_turn), rotation: Rotation(heading) }
+}
+
+pub fn Pose.at_height(self, z: Int) -> Pose { Pose { ..self, center: Point { ..@center, z } } }
+
+// The pose after going forward by a distance, and then turning left by an angle.
+pub fn Pose.advanced(self, distance: Int, angle: Int) -> Pose {
+  Pose(@to_floor(Vector { x: distance, y: 0 }).at_height(@center.z), @heading + angle)
+}
+
+// Where a place that's measured from the body is on the floor.
+pub fn Pose.to_floor(self, offset: Vector) -> Vector { @center.flat().plus(@rotation.turn(offset)) }
+
+pub fn home_offset(leg: Leg) -> Vector { Vector { x: leg.home_x * mm, y: leg.home_y * mm } }
+
+pub fn Pose.home(self, leg: Leg) -> Vector { @to_floor(home_offset(leg)) }
+
+pub fn Pose.hip(self, leg: Leg) -> Point {
+  @to_floor(Vector { x: leg.hip_x * mm, y: leg.hip_y * mm }).at_height(@center.z)
+}
+
+pub fn Pose.reaches(self, leg: Leg, foot: Point) -> Bool {
+  min_drop <= @center.z - foot.z <= max_drop
+    and foot.flat().minus(@home(leg)).is_within(reach_radius)
+}
+
+// Where the knee is, for a foot that's within reach. It bends upward, in the upright plane through
+// the hip and the foot.
+pub fn knee(hip: Point, foot: Point) -> Point {
+  outward = foot.flat().minus(hip.flat())
+  spread = outward.length()
+  drop = hip.z - foot.z
+  span_squared = outward.dot(outward) + drop * drop
+  span = span_squared.isqrt()
+
+  // By the law of cosines, the knee is this far along the line from the hip to the foot, and this
+  // far off it.
+  along = (thigh_length * thigh_length - shin_length * shin_length + span_squared) / (2 * span)
+  off = (thigh_length * thigh_length - along * along).isqrt()
+
+  knee_spread = (along * spread + off * drop) / span
+  knee_rise = (off * spread - along * drop) / span
+  hip.flat().plus(outward.scaled(knee_spread, spread)).at_height(hip.z + knee_rise)
+}
