@@ -5,6 +5,7 @@ pub module
 import ./src/blocks
 import ./src/body
 import ./src/geometry
+import ./src/support
 
 // Lengths are in micrometers, and angles in thousandths of a degree, so write `25 * mm` and
 // `90 * degree`.
@@ -19,3 +20,4 @@ pub type Point = geometry.Point
 pub type Floor = blocks.Floor
 pub type FloorError = blocks.FloorError
 pub type Leg = body.Leg
+pub type Footprints = support.Footprints

@@ -1,10 +1,7 @@
 import ./geometry { degree }
+import ./plain { distance }
 
 const origin = Point { x: 0, y: 0, z: 0 }
-
-fn distance(a: Point, b: Point) -> F64 {
-  F64((a.x - b.x).pow(2) + (a.y - b.y).pow(2) + (a.z - b.z).pow(2)).sqrt()
-}
 
 test "a body goes the way that it faces, with its left legs on its left" {
   pose = Pose(origin, -270 * degree)
