@@ -4,6 +4,7 @@ pub module
 
 import ./src/blocks
 import ./src/body
+import ./src/gait
 import ./src/geometry
 import ./src/support
 
@@ -21,3 +22,4 @@ pub type Floor = blocks.Floor
 pub type FloorError = blocks.FloorError
 pub type Leg = body.Leg
 pub type Footprints = support.Footprints
+pub type Gait = gait.Gait
