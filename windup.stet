@@ -6,6 +6,7 @@ import ./src/blocks
 import ./src/body
 import ./src/gait
 import ./src/geometry
+import ./src/limb
 import ./src/support
 
 // Lengths are in micrometers, and angles in thousandths of a degree, so write `25 * mm` and
@@ -23,3 +24,4 @@ pub type FloorError = blocks.FloorError
 pub type Leg = body.Leg
 pub type Footprints = support.Footprints
 pub type Gait = gait.Gait
+pub type Activity = limb.Activity

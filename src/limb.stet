@@ -1,0 +1,108 @@
+// One leg's step, and the reflexes that its two foot switches trigger.
+//
+// The toy is blind. A foot sets off along a straight line, and only learns about the floor when its
+// toe switch meets the side of a block, or its sole switch meets the top of one.
+// - If the toe switch closes, the foot lifts higher. If it can't, it comes down where it is.
+// - If the sole switch stays open, the foot feels lower. If it can't, it backs along its line.
+//
+// A leg keeps its old foothold within reach until it has a new one, so every step ends on a block.
+import ./blocks { Floor, is_clear }
+import ./body { Leg, Pose, max_drop, min_drop }
+import ./geometry { Point, Vector, mm }
+
+// How far the motors can move a foot in one tick, along the floor and up or down.
+const pace_length = 4 * mm
+const lift_speed = 3 * mm
+
+// How high a foot lifts to begin with, and how far above a stubbed toe.
+const step_height = 12 * mm
+
+// What a leg did in a tick. lifting_higher and feeling_lower are the reflexes, and touching_down is
+// the tick in which a foot makes a new footprint.
+pub type Activity = planted | swinging | lifting_higher | feeling_lower | touching_down
+
+// foothold is where the foot is planted, or else where it lifted from.
+pub type Limb { pub readonly foot: Point, pub readonly foothold: Point, swing: Swing? }
+
+// A foot moves by whole paces, so that it comes back through exactly the places that it has passed.
+type Swing { pace: Vector, paces_taken: Int, paces_wanted: Int, peak: Int }
+
+pub fn Limb.new(foothold: Point) -> Limb { Limb { foot: foothold, foothold, swing: none } }
+
+pub fn Limb.is_planted(self) -> Bool { @swing is none }
+
+pub fn Limb.footprint(self) -> Point? {
+  if @is_planted() { @foot } else { none }
+}
+
+// Whether the leg could stay where it is, and still finish or undo its step, with the body at pose.
+pub fn Limb.allows(self, pose: Pose, leg: Leg) -> Bool {
+  if not pose.reaches(leg, @foot) { return false }
+  swing = @swing else return true
+  pose.reaches(leg, @foothold) and swing.peak <= highest_reach(pose)
+}
+
+// Begins a step toward a target, unless that's less than a pace away.
+pub fn Limb.lift(edit self, pose: Pose, target: Vector) {
+  line = target.minus(@foothold.flat())
+  length = line.length()
+  if length < pace_length { return }
+
+  paces = length.ceil_div(pace_length)
+  @swing = Swing {
+    pace: line.scaled(1, paces),
+    paces_taken: 0,
+    paces_wanted: paces,
+    peak: peak_above(@foot, pose),
+  }
+}
+
+// Moves the foot for one tick, if it's in the air.
+pub fn Limb.tick(edit self, floor: Floor, pose: Pose, leg: Leg) -> Activity {
+  edit swing = @swing else return :planted
+  if swing.paces_taken != swing.paces_wanted { return swing.travel(edit @foot, floor, pose, leg) }
+
+  lower = max(@foot.z - lift_speed, lowest_reach(pose))
+  if floor.height_at(@foot.flat()) is some(top) and top >= lower {
+    self = Limb(Point { ..@foot, z: top })
+    return :touching_down
+  }
+
+  @foot.z = lower
+  if lower == lowest_reach(pose) { swing.paces_wanted -= 1 }
+  if lower < @foothold.z { :feeling_lower } else { :swinging }
+}
+
+// Raises the foot toward its peak, and moves it one pace, unless a block or its reach stops it.
+fn Swing.travel(edit self, edit foot: Point, floor: Floor, pose: Pose, leg: Leg) -> Activity {
+  if foot.z < @peak { foot.z = min(foot.z + lift_speed, @peak) }
+
+  direction = (@paces_wanted - @paces_taken).sign()
+  next = foot.flat().plus(@pace.scaled(direction, 1)).at_height(foot.z)
+  if not pose.reaches(leg, next) {
+    @paces_wanted = @paces_taken
+    return :swinging
+  }
+
+  if is_toe_stubbed(floor, foot, next) {
+    if foot.z == highest_reach(pose) { @paces_wanted = @paces_taken }
+    @peak = max(@peak, peak_above(foot, pose))
+    return :lifting_higher
+  }
+
+  foot = next
+  @paces_taken += direction
+  :swinging
+}
+
+// This tries the other two corners of a pace too, or else a foot could slip between two blocks that
+// only meet at an edge.
+fn is_toe_stubbed(floor: Floor, foot: Point, next: Point) -> Bool {
+  not is_clear(floor, next)
+    or not is_clear(floor, Point { ..next, x: foot.x })
+    or not is_clear(floor, Point { ..next, y: foot.y })
+}
+
+fn peak_above(foot: Point, pose: Pose) -> Int { min(foot.z + step_height, highest_reach(pose)) }
+fn highest_reach(pose: Pose) -> Int { pose.center.z - min_drop }
+fn lowest_reach(pose: Pose) -> Int { pose.center.z - max_drop }
