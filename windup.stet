@@ -1,13 +1,18 @@
 // A simulated six-legged toy that walks across a floor of blocks.
+//
+// Make a `Floor`, stand a `Walker` on it, and call `tick` with a `Command` for each moment. Every
+// tick returns a `Frame` that says where the joints are and what the legs are doing.
 
 pub module
 
-import ./src/blocks
-import ./src/body
+import ./src/blocks { is_disk_clear }
+import ./src/body { Pose, for_each_leg, knee, leg_count, max_drop, min_drop }
 import ./src/gait
 import ./src/geometry
-import ./src/limb
-import ./src/support
+import ./src/stepping { Limb }
+import ./src/rhythm { Rhythm }
+import ./src/steering { Motion }
+import ./src/support { is_balanced }
 
 // Lengths are in micrometers, and angles in thousandths of a degree, so write `25 * mm` and
 // `90 * degree`.
@@ -17,11 +22,144 @@ pub const degree = geometry.degree
 // The width of each square block.
 pub const block_size = blocks.block_size
 
+// The body is a thin, level disk.
+pub const body_radius = body.body_radius
+
+// How high the body rides above its footholds, on average.
+const ride_height = 60 * mm
+
 pub type Vector = geometry.Vector
 pub type Point = geometry.Point
 pub type Floor = blocks.Floor
 pub type FloorError = blocks.FloorError
+pub type Command = steering.Command
+pub type Percent = steering.Percent
 pub type Leg = body.Leg
-pub type Footprints = support.Footprints
 pub type Gait = gait.Gait
-pub type Activity = limb.Activity
+pub type Activity = stepping.Activity
+pub type Footprints = support.Footprints
+
+pub data Joints { hip: Point, knee: Point, foot: Point }
+
+// The toy at the end of a tick. Each array has an item for each leg, at `Int(leg)`.
+pub data Frame {
+  center: Point,
+  heading: Int,
+  gait: Gait,
+  joints: [Joints; leg_count],
+  footprints: Footprints,
+  activities: [Activity; leg_count],
+}
+
+pub type PlacementError = off_the_floor | too_uneven | block_in_the_way
+
+PlacementError is Shown {
+  fn text(self) -> Text {
+    match self {
+      :off_the_floor => "part of the walker would be off the floor"
+      :too_uneven => "the blocks under the feet are too uneven for the legs to reach"
+      :block_in_the_way => "a block is in the way of the body"
+    }
+  }
+}
+
+pub type Walker {
+  floor: Floor,
+  pose: Pose,
+  limbs: [Limb; leg_count],
+  rhythm: Rhythm = Rhythm(),
+  gait: Gait = :tripod,
+}
+
+// Stands a walker on all six feet, with its center above place.
+pub fn Walker.new(take floor: Floor, place: Vector, heading: Int = 0) -> Walker
+    fails PlacementError {
+  if floor.height_at(place) is none { fail :off_the_floor }
+
+  outline = Pose(place.at_height(0), heading)
+  var limbs = [Limb(outline.center); leg_count]
+  var lowest = Int.max_value(), highest = Int.min_value()
+  for leg in Leg.all {
+    home = outline.home(leg)
+    top = floor.height_at(home) else fail :off_the_floor
+    limbs[Int(leg)] = Limb(home.at_height(top))
+    (lowest, highest) = (min(lowest, top), max(highest, top))
+  }
+
+  if highest + min_drop > lowest + max_drop { fail :too_uneven }
+  pose = outline.at_height(riding_level(limbs).clamp(highest + min_drop, lowest + max_drop))
+  if not is_disk_clear(floor, pose.center, body_radius) { fail :block_in_the_way }
+  Walker { floor, pose, limbs }
+}
+
+// Runs the toy for one tick.
+pub fn Walker.tick(edit self, command: Command) -> Frame {
+  activities = @move_feet()
+  if command != Command {} {
+    motion = Motion(command, @gait)
+    _ = @move_body(@pose.advanced(motion.distance, motion.angle))
+    @start_steps(motion)
+  }
+
+  @frame(activities)
+}
+
+fn Walker.move_feet(edit self) -> [Activity; leg_count] {
+  var activities = [Activity.planted; leg_count]
+  for leg in Leg.all {
+    activities[Int(leg)] = @limbs[Int(leg)].tick(@floor, @pose, leg)
+  }
+
+  activities
+}
+
+// Moves the body if that's safe, and returns whether it did. Nothing else moves it.
+fn Walker.move_body(edit self, pose: Pose) -> Bool {
+  is_safe = Leg.all.all(leg => @limbs[Int(leg)].allows(pose, leg))
+    and is_balanced(footprints(@limbs), pose.center)
+    and is_disk_clear(@floor, pose.center, body_radius)
+
+  if is_safe { @pose = pose }
+  is_safe
+}
+
+fn Walker.start_steps(edit self, motion: Motion) {
+  @rhythm.tick(@gait, leg => not @limbs[Int(leg)].is_planted())
+  for leg in Leg.all {
+    if @rhythm.is_due(leg) and @can_lift(leg) {
+      @rhythm.restart(leg)
+      @limbs[Int(leg)].lift(@pose, steering.step_target(@pose, leg, motion, @gait))
+    }
+  }
+}
+
+fn Walker.can_lift(self, leg: Leg) -> Bool {
+  var remaining = footprints(@limbs)
+  remaining[Int(leg)] = none
+  @limbs[Int(leg)].is_planted() and is_balanced(remaining, @pose.center)
+}
+
+fn Walker.frame(self, activities: [Activity; leg_count]) -> Frame {
+  Frame {
+    center: @pose.center,
+    heading: @pose.heading,
+    gait: @gait,
+    joints: for_each_leg(leg => @joints(leg)),
+    footprints: footprints(@limbs),
+    activities,
+  }
+}
+
+fn Walker.joints(self, leg: Leg) -> Joints {
+  hip = @pose.hip(leg)
+  foot = @limbs[Int(leg)].foot
+  Joints { hip, knee: knee(hip, foot), foot }
+}
+
+fn footprints(limbs: [Limb; leg_count]) -> Footprints {
+  for_each_leg(leg => limbs[Int(leg)].footprint())
+}
+
+fn riding_level(limbs: [Limb; leg_count]) -> Int {
+  limbs.sum(limb => limb.foothold.z).floor_div(leg_count) + ride_height
+}

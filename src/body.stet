@@ -25,6 +25,17 @@ pub table Leg  | hip_x: Int | hip_y: Int | home_x: Int | home_y: Int {
   right_front  | 45         | -35        | 95          | -80
 }
 
+pub inline fn for_each_leg<T: Plain>(value_for: fn(Leg) -> T) -> [T; leg_count] {
+  [
+    value_for(:left_front),
+    value_for(:left_middle),
+    value_for(:left_rear),
+    value_for(:right_rear),
+    value_for(:right_middle),
+    value_for(:right_front),
+  ]
+}
+
 // Where the body is. Its center is also the toy's center of weight.
 pub type Pose { pub readonly center: Point, pub readonly heading: Int, rotation: Rotation }
 

@@ -1,0 +1,75 @@
+// Runs a walker through its public calls, and checks every frame against the rules in NOTES.md with
+// geometry of its own.
+import windup { Command, Floor, Frame, Leg, Point, Vector, Walker, mm }
+import /src/plain { distance, is_surrounded }
+
+pub const forward = Command { speed: 100 }
+pub const backward = Command { speed: -100 }
+
+// Every floor is this many blocks each way. Walks start in column 10 and row 20.
+const side = 40
+pub const start = Vector { x: 420 * mm, y: 820 * mm }
+
+pub type Rig { pub walker: Walker, pub frames: List<Frame>, heights: List<Int> }
+
+// height_of takes a column and a row, and returns millimeters.
+pub fn Rig.new(height_of: fn(Int, Int) -> Int, heading: Int = 0) -> Rig {
+  heights = List.filled_by(side * side, index => height_of(index % side, index / side) * mm)
+  var walker = Walker(Floor(side, heights), start, heading)
+  first = walker.tick(Command {})
+  Rig { walker, frames: [first], heights }
+}
+
+pub fn flat_rig() -> Rig { Rig((_, _) => 0) }
+
+pub fn Rig.latest(self) -> Frame { @frames[@frames.size - 1] }
+
+// Returns the last frame.
+pub fn Rig.run(edit self, command: Command, ticks: Int) -> Frame {
+  for _ in 0..ticks {
+    frame = @walker.tick(command)
+    @check_body(frame)
+    for leg in Leg.all { @check_leg(@latest(), frame, Int(leg)) }
+    @frames.push(frame)
+  }
+
+  @latest()
+}
+
+fn Rig.top_at(self, x: Int, y: Int) -> Int? {
+  if x < 0 or y < 0 or x / 40_000 >= side or y / 40_000 >= side { return none }
+  @heights[y / 40_000 * side + x / 40_000]
+}
+
+fn Rig.check_body(self, frame: Frame) {
+  center = frame.center
+  expect is_surrounded(frame.footprints.filter_map(footprint => footprint), center)
+  for row in center.y / 40_000 - 2..=center.y / 40_000 + 2 {
+    for column in center.x / 40_000 - 2..=center.x / 40_000 + 2 {
+      x = center.x.clamp(column * 40_000, column * 40_000 + 39_999)
+      y = center.y.clamp(row * 40_000, row * 40_000 + 39_999)
+      is_tall = @top_at(x, y) is some(top) and top > center.z
+      expect not is_tall or distance(center, Point { ..center, x, y }) > 60_000.0
+    }
+  }
+}
+
+fn Rig.check_leg(self, before: Frame, after: Frame, index: Int) {
+  joints = after.joints[index]
+  foot = joints.foot
+  was = before.joints[index].foot
+  ground = @top_at(foot.x, foot.y)
+
+  expect before.footprints[index] is none or foot == was
+  expect after.footprints[index] is none or (after.footprints[index] == foot and ground == foot.z)
+  expect not (ground is some(top) and top > foot.z)
+
+  has_landed = before.footprints[index] is none and after.footprints[index] is not none
+  expect has_landed == (after.activities[index] == :touching_down)
+
+  expect (distance(joints.hip, joints.knee) - 70_000.0).abs() < 20.0
+  expect (distance(joints.knee, foot) - 85_000.0).abs() < 20.0
+
+  // The motors are too weak for a foot to jump.
+  expect distance(foot, Point { ..was, z: foot.z }) < 4001.0 and (foot.z - was.z).abs() <= 3 * mm
+}

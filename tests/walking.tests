@@ -1,0 +1,58 @@
+import windup { Command, Floor, Vector, Walker, degree, mm }
+import ./rig { Rig, flat_rig, forward, start }
+
+test "a walker can only be placed where it can stand" {
+  floor = Floor(10, List.filled(100, 0))
+  x = each(Int.min_value(), 95 * mm - 1, 305 * mm, Int.max_value())
+  expect Walker(floor, Vector { x, y: 200 * mm }) fails :off_the_floor
+  expect Walker(floor, Vector { x: 95 * mm, y: 200 * mm }) succeeds
+  expect Rig((column, _) => if column > 11 { 90 } else { 0 }) succeeds
+  expect Rig((column, _) => if column > 11 { 91 } else { 0 }) fails :too_uneven
+  expect Rig((_, row) => if row == 20 { 61 } else { 0 }) fails :block_in_the_way
+}
+
+test "on a level floor, each cycle covers the share of 60 mm that was asked for" {
+  speed = each(-100, 10, 50, 100)
+  var rig = Rig((_, _) => 0, heading: 90 * degree)
+  before = rig.run(Command { speed }, 96).center
+  after = rig.run(Command { speed }, 4 * 48).center
+  expect after.y - before.y == 4 * 600 * speed
+  expect after.x == start.x and after.z == 60 * mm
+}
+
+test "it turns on the spot, by about 27 degrees a cycle" {
+  turn = each(-100, 100)
+  var rig = Rig((_, _) => 0, heading: 180 * degree)
+  before = rig.run(Command { turn }, 96)
+  after = rig.run(Command { turn }, 96)
+  expect (after.heading - before.heading - 540 * turn).abs() < degree / 10
+  expect after.center == before.center
+}
+
+test "forward and left together make a circle to the left" {
+  var rig = flat_rig()
+  _ = rig.run(Command { speed: 100, turn: 100 }, 360)
+  expect rig.latest().heading > 90 * degree
+
+  // Its radius is 60 mm over 27 degrees.
+  middle = Vector { ..start, y: start.y + 127 * mm }
+  for frame in rig.frames {
+    expect (frame.center.flat().minus(middle).length() - 127 * mm).abs() < mm
+  }
+}
+
+test "on a level floor, two tripods take turns" {
+  var rig = flat_rig()
+  _ = rig.run(forward, 400)
+
+  // The legs of one tripod can lift a tick apart, but never while the other is up.
+  lifted = rig.frames[200..].map(
+    frame => (
+      [0, 2, 4].count(index => frame.footprints[index] is none),
+      [1, 3, 5].count(index => frame.footprints[index] is none),
+    )
+  )
+
+  expect lifted.has((3, 0)) and lifted.has((0, 3))
+  expect lifted.all(((first, second)) => first == 0 or second == 0)
+}
