@@ -28,6 +28,9 @@ pub const body_radius = body.body_radius
 // How high the body rides above its footholds, on average.
 const ride_height = 60 * mm
 
+// How far the body can rise or sink in one tick.
+const climb_speed = mm / 2
+
 pub type Vector = geometry.Vector
 pub type Point = geometry.Point
 pub type Floor = blocks.Floor
@@ -95,6 +98,7 @@ pub fn Walker.new(take floor: Floor, place: Vector, heading: Int = 0) -> Walker
 // Runs the toy for one tick.
 pub fn Walker.tick(edit self, command: Command) -> Frame {
   activities = @move_feet()
+  _ = @follow_ground()
   if command != Command {} {
     motion = Motion(command, @gait)
     _ = @move_body(@pose.advanced(motion.distance, motion.angle))
@@ -111,6 +115,12 @@ fn Walker.move_feet(edit self) -> [Activity; leg_count] {
   }
 
   activities
+}
+
+// Raises or lowers the body toward its ride height, and returns whether it moved.
+fn Walker.follow_ground(edit self) -> Bool {
+  rise = (riding_level(@limbs) - @pose.center.z).clamp(-climb_speed, climb_speed)
+  rise != 0 and @move_body(@pose.at_height(@pose.center.z + rise))
 }
 
 // Moves the body if that's safe, and returns whether it did. Nothing else moves it.

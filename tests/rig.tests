@@ -1,6 +1,6 @@
 // Runs a walker through its public calls, and checks every frame against the rules in NOTES.md with
 // geometry of its own.
-import windup { Command, Floor, Frame, Leg, Point, Vector, Walker, mm }
+import windup { Activity, Command, Floor, Frame, Leg, Point, Vector, Walker, mm }
 import /src/plain { distance, is_surrounded }
 
 pub const forward = Command { speed: 100 }
@@ -34,6 +34,16 @@ pub fn Rig.run(edit self, command: Command, ticks: Int) -> Frame {
   }
 
   @latest()
+}
+
+pub fn Rig.run_to_column(edit self, column: Int) -> Frame {
+  deadline = @frames.size + 10_000
+  while @run(forward, 1).center.x < column * 40 * mm { expect @frames.size < deadline }
+  @latest()
+}
+
+pub fn Rig.has_shown(self, activity: Activity) -> Bool {
+  @frames.any(frame => frame.activities.has(activity))
 }
 
 fn Rig.top_at(self, x: Int, y: Int) -> Int? {

@@ -56,3 +56,12 @@ test "on a level floor, two tripods take turns" {
   expect lifted.has((3, 0)) and lifted.has((0, 3))
   expect lifted.all(((first, second)) => first == 0 or second == 0)
 }
+
+test "it climbs stairs by lifting higher, and descends them by feeling lower" {
+  rise = each(-25, 25)
+  var rig = Rig((column, _) => ((column - 12) / 3).clamp(0, 4) * rise)
+  center = rig.run_to_column(29).center
+  expect center.z == (4 * rise + 60) * mm
+  expect rig.has_shown(:lifting_higher) == (rise > 0)
+  expect rig.has_shown(:feeling_lower) == (rise < 0)
+}
