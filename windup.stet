@@ -9,9 +9,11 @@ import ./src/blocks { is_disk_clear }
 import ./src/body { Pose, for_each_leg, knee, leg_count, max_drop, min_drop }
 import ./src/gait
 import ./src/geometry
-import ./src/stepping { Limb }
+import ./src/halting
 import ./src/rhythm { Rhythm }
+import ./src/search { Search }
 import ./src/steering { Motion }
+import ./src/stepping { Limb }
 import ./src/support { is_balanced }
 
 // Lengths are in micrometers, and angles in thousandths of a degree, so write `25 * mm` and
@@ -41,6 +43,7 @@ pub type Leg = body.Leg
 pub type Gait = gait.Gait
 pub type Activity = stepping.Activity
 pub type Footprints = support.Footprints
+pub type Halt = halting.Halt
 
 pub data Joints { hip: Point, knee: Point, foot: Point }
 
@@ -52,6 +55,7 @@ pub data Frame {
   joints: [Joints; leg_count],
   footprints: Footprints,
   activities: [Activity; leg_count],
+  halt: Halt?,
 }
 
 pub type PlacementError = off_the_floor | too_uneven | block_in_the_way
@@ -71,6 +75,7 @@ pub type Walker {
   pose: Pose,
   limbs: [Limb; leg_count],
   rhythm: Rhythm = Rhythm(),
+  search: Search = Search(),
   gait: Gait = :tripod,
 }
 
@@ -95,17 +100,14 @@ pub fn Walker.new(take floor: Floor, place: Vector, heading: Int = 0) -> Walker
   Walker { floor, pose, limbs }
 }
 
-// Runs the toy for one tick.
+// Runs the toy for one tick. Before it halts, it puts down any lifted feet and settles its body. A
+// halt only lasts while its reasons do, so another command can lead the walker away.
 pub fn Walker.tick(edit self, command: Command) -> Frame {
+  was_standing = @limbs.all(limb => limb.is_planted())
   activities = @move_feet()
-  _ = @follow_ground()
-  if command != Command {} {
-    motion = Motion(command, @gait)
-    _ = @move_body(@pose.advanced(motion.distance, motion.angle))
-    @start_steps(motion)
-  }
-
-  @frame(activities)
+  is_settling = @follow_ground()
+  reasons = @walk(command)
+  @frame(activities, if was_standing and not is_settling { reasons } else { none })
 }
 
 fn Walker.move_feet(edit self) -> [Activity; leg_count] {
@@ -123,6 +125,35 @@ fn Walker.follow_ground(edit self) -> Bool {
   rise != 0 and @move_body(@pose.at_height(@pose.center.z + rise))
 }
 
+// Moves the body on if it can, and lifts the legs that are due, unless there's a reason to halt.
+fn Walker.walk(edit self, command: Command) -> Halt? {
+  if command == Command {} { return Halt { is_told_to_stop: true } }
+
+  motion = Motion(command, @gait)
+  ahead = @pose.advanced(motion.distance, motion.angle)
+  if @move_body(ahead) {
+    @search = Search()
+  } else {
+    obstacles = @obstacles(ahead)
+    if obstacles.has_reason() { return obstacles }
+  }
+
+  @start_steps(motion, ahead)
+  none
+}
+
+// What keeps the body from a pose, leaving out anything that more steps might cure.
+fn Walker.obstacles(self, ahead: Pose) -> Halt {
+  Halt {
+    is_body_blocked: not is_disk_clear(@floor, ahead.center, body_radius),
+    has_no_foothold: for_each_leg(leg => @search.is_exhausted(leg) and @holds_back(leg, ahead)),
+  }
+}
+
+fn Walker.holds_back(self, leg: Leg, ahead: Pose) -> Bool {
+  not ahead.reaches(leg, @limbs[Int(leg)].foothold)
+}
+
 // Moves the body if that's safe, and returns whether it did. Nothing else moves it.
 fn Walker.move_body(edit self, pose: Pose) -> Bool {
   is_safe = Leg.all.all(leg => @limbs[Int(leg)].allows(pose, leg))
@@ -133,13 +164,19 @@ fn Walker.move_body(edit self, pose: Pose) -> Bool {
   is_safe
 }
 
-fn Walker.start_steps(edit self, motion: Motion) {
+fn Walker.start_steps(edit self, motion: Motion, ahead: Pose) {
   @rhythm.tick(@gait, leg => not @limbs[Int(leg)].is_planted())
   for leg in Leg.all {
-    if @rhythm.is_due(leg) and @can_lift(leg) {
-      @rhythm.restart(leg)
-      @limbs[Int(leg)].lift(@pose, steering.step_target(@pose, leg, motion, @gait))
+    if not (@rhythm.is_due(leg) and @can_lift(leg)) { continue }
+
+    target = if @holds_back(leg, ahead) {
+      @search.next_target(leg, @limbs[Int(leg)].foothold.flat(), @pose.home(leg))
+    } else {
+      steering.step_target(@pose, leg, motion, @gait)
     }
+
+    @rhythm.restart(leg)
+    @limbs[Int(leg)].lift(@pose, target)
   }
 }
 
@@ -149,7 +186,7 @@ fn Walker.can_lift(self, leg: Leg) -> Bool {
   @limbs[Int(leg)].is_planted() and is_balanced(remaining, @pose.center)
 }
 
-fn Walker.frame(self, activities: [Activity; leg_count]) -> Frame {
+fn Walker.frame(self, activities: [Activity; leg_count], halt: Halt?) -> Frame {
   Frame {
     center: @pose.center,
     heading: @pose.heading,
@@ -157,6 +194,7 @@ fn Walker.frame(self, activities: [Activity; leg_count]) -> Frame {
     joints: for_each_leg(leg => @joints(leg)),
     footprints: footprints(@limbs),
     activities,
+    halt,
   }
 }
 

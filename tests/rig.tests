@@ -1,6 +1,6 @@
 // Runs a walker through its public calls, and checks every frame against the rules in NOTES.md with
 // geometry of its own.
-import windup { Activity, Command, Floor, Frame, Leg, Point, Vector, Walker, mm }
+import windup { Activity, Command, Floor, Frame, Halt, Leg, Point, Vector, Walker, mm }
 import /src/plain { distance, is_surrounded }
 
 pub const forward = Command { speed: 100 }
@@ -30,6 +30,7 @@ pub fn Rig.run(edit self, command: Command, ticks: Int) -> Frame {
     frame = @walker.tick(command)
     @check_body(frame)
     for leg in Leg.all { @check_leg(@latest(), frame, Int(leg)) }
+    expect frame.halt is none or frame.joints == @latest().joints
     @frames.push(frame)
   }
 
@@ -40,6 +41,14 @@ pub fn Rig.run_to_column(edit self, column: Int) -> Frame {
   deadline = @frames.size + 10_000
   while @run(forward, 1).center.x < column * 40 * mm { expect @frames.size < deadline }
   @latest()
+}
+
+pub fn Rig.run_to_halt(edit self, command: Command) -> Halt {
+  deadline = @frames.size + 10_000
+  loop {
+    if @run(command, 1).halt is some(halt) { return halt }
+    expect @frames.size < deadline
+  }
 }
 
 pub fn Rig.has_shown(self, activity: Activity) -> Bool {

@@ -1,0 +1,27 @@
+// Why a walker is standing still.
+import ./body { Leg, leg_count }
+
+// More than one reason can apply.
+pub data Halt {
+  // The command has no speed and no turn.
+  is_told_to_stop: Bool = false,
+  // Going on would push the body into a block.
+  is_body_blocked: Bool = false,
+  // These legs are at full stretch, and have searched without finding a way on.
+  has_no_foothold: [Bool; leg_count] = [false; leg_count],
+}
+
+pub fn Halt.has_reason(self) -> Bool { self != Halt {} }
+
+pub Halt is Shown {
+  fn text(self) -> Text {
+    var reasons = List<Text>()
+    if @is_told_to_stop { reasons.push("told to stop") }
+    if @is_body_blocked { reasons.push("a block is in the body's way") }
+    for leg in Leg.all {
+      if @has_no_foothold[Int(leg)] { reasons.push("no foothold for {leg.name}") }
+    }
+
+    reasons.join(", ")
+  }
+}

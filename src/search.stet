@@ -1,0 +1,24 @@
+// Where a leg looks for a foothold when it's at full stretch, and the body is waiting for it.
+import ./body { Leg, leg_count }
+import ./geometry { Rotation, Vector, degree }
+
+// The leg first steps straight across its reach, and then fans out to each side. These are the
+// targets' bearings from its home, in degrees. A step feels along its whole line if it has to.
+const bearings = [0, 40, -40, 80, -80, 120, -120]
+
+// How many lines each leg has tried since the body last went anywhere.
+pub type Search { tries: [Size; leg_count] }
+
+pub fn Search.new() -> Search { Search { tries: [0; leg_count] } }
+
+pub fn Search.is_exhausted(self, leg: Leg) -> Bool { @tries[Int(leg)] >= bearings.size }
+
+pub fn Search.next_target(edit self, leg: Leg, foothold: Vector, home: Vector) -> Vector {
+  require not @is_exhausted(leg)
+
+  bearing = Rotation(bearings[@tries[Int(leg)]] * degree)
+  @tries[Int(leg)] += 1
+
+  // Stopping short of full reach leaves the body room to move in any direction afterward.
+  home.plus(bearing.turn(home.minus(foothold)).scaled(9, 10))
+}

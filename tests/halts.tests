@@ -1,0 +1,67 @@
+import windup { Command, Halt, Leg, mm }
+import ./rig { Rig, backward, flat_rig, forward }
+
+const front_legs = [true, false, false, false, false, true]
+
+test "when it's told to stop, it stops at once, and puts its feet down before it says so" {
+  var rig = flat_rig()
+  moving = rig.run(forward, 10)
+  expect moving.footprints.has(none)
+  expect rig.run(Command {}, 1).halt is none
+  expect rig.run_to_halt(Command {}) == Halt { is_told_to_stop: true }
+  expect rig.latest().center == moving.center and not rig.latest().footprints.has(none)
+}
+
+test "it stops at a wall or a cliff, stays there, and can back away" {
+  height = each(46, 500, -46, -500)
+  var rig = Rig((column, _) => if column >= 16 { height } else { 0 })
+  halt = rig.run_to_halt(forward)
+
+  // The body's rim can get ahead of the front feet, so it's the first to meet a wall that's as
+  // tall.
+  expect halt.is_body_blocked == (height == 500)
+  expect halt.has_no_foothold.has(true) == (height != 500)
+
+  halted = rig.latest()
+  for leg in [Leg.left_front, Leg.right_front] {
+    expect 636 * mm <= halted.joints[Int(leg)].foot.x < 640 * mm
+  }
+
+  expect rig.run(forward, 200) == halted
+  expect rig.run(backward, 500).center.x < halted.center.x - 100 * mm
+}
+
+test "it stops at the floor's edge, and names a leg that's at the edge" {
+  var rig = flat_rig()
+  halt = rig.run_to_halt(backward)
+  expect halt.has_no_foothold.has(true) and not halt.is_body_blocked
+  for index, joints in rig.latest().joints {
+    expect not halt.has_no_foothold[index] or joints.foot.x < 4 * mm
+  }
+}
+
+test "it steps over a trench that's one block wide, at any speed" {
+  trench = each(14..17)
+  var rig = Rig((column, _) => if column == trench { -500 } else { 0 })
+  command = Command { speed: each(30, 100) }
+  while rig.run(command, 1).center.x < (trench + 5) * 40 * mm {
+    expect rig.latest().halt is none and rig.frames.size < 10_000
+  }
+}
+
+test "a leg steps aside to get past a trench that runs its way" {
+  var rig = Rig((column, row) => if row == 22 and 15 <= column < 20 { -500 } else { 0 })
+  _ = rig.run_to_column(24)
+}
+
+test "a post between the legs stops the body" {
+  var rig = Rig((column, row) => if (column, row) == (15, 20) { 61 } else { 0 })
+  expect rig.run_to_halt(forward) == Halt { is_body_blocked: true }
+  expect 538 * mm < rig.latest().center.x < 540 * mm
+}
+
+test "a halt lists all of its reasons" {
+  halt = Halt { is_body_blocked: true, has_no_foothold: front_legs }
+  expect "{halt}"
+    == "a block is in the body's way, no foothold for left_front, no foothold for right_front"
+}
