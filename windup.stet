@@ -10,6 +10,7 @@ import ./src/body { Pose, for_each_leg, knee, leg_count, max_drop, min_drop }
 import ./src/gait
 import ./src/geometry
 import ./src/halting
+import ./src/motors { can_carry, can_raise }
 import ./src/rhythm { Rhythm }
 import ./src/search { Search }
 import ./src/steering { Motion }
@@ -39,6 +40,7 @@ pub type Floor = blocks.Floor
 pub type FloorError = blocks.FloorError
 pub type Command = steering.Command
 pub type Percent = steering.Percent
+pub type Strength = motors.Strength
 pub type Leg = body.Leg
 pub type Gait = gait.Gait
 pub type Activity = stepping.Activity
@@ -71,6 +73,8 @@ PlacementError is Shown {
 }
 
 pub type Walker {
+  // What each leg can carry, as a percentage of the toy's weight. You can change it between ticks.
+  pub strength: Strength = motors.standard_strength,
   floor: Floor,
   pose: Pose,
   limbs: [Limb; leg_count],
@@ -103,7 +107,7 @@ pub fn Walker.new(take floor: Floor, place: Vector, heading: Int = 0) -> Walker
 // Runs the toy for one tick. Before it halts, it puts down any lifted feet and settles its body. A
 // halt only lasts while its reasons do, so another command can lead the walker away.
 pub fn Walker.tick(edit self, command: Command) -> Frame {
-  was_standing = @limbs.all(limb => limb.is_planted())
+  was_standing = @legs_down() == leg_count
   activities = @move_feet()
   is_settling = @follow_ground()
   reasons = @walk(command)
@@ -122,12 +126,18 @@ fn Walker.move_feet(edit self) -> [Activity; leg_count] {
 // Raises or lowers the body toward its ride height, and returns whether it moved.
 fn Walker.follow_ground(edit self) -> Bool {
   rise = (riding_level(@limbs) - @pose.center.z).clamp(-climb_speed, climb_speed)
+  if rise > 0 and not can_raise(@legs_down(), @strength) { return false }
   rise != 0 and @move_body(@pose.at_height(@pose.center.z + rise))
 }
 
 // Moves the body on if it can, and lifts the legs that are due, unless there's a reason to halt.
 fn Walker.walk(edit self, command: Command) -> Halt? {
-  if command == Command {} { return Halt { is_told_to_stop: true } }
+  refusal = Halt {
+    is_told_to_stop: command == Command {},
+    is_too_weak: not can_carry(leg_count - 1, @strength),
+  }
+
+  if refusal.has_reason() { return refusal }
 
   motion = Motion(command, @gait)
   ahead = @pose.advanced(motion.distance, motion.angle)
@@ -183,8 +193,12 @@ fn Walker.start_steps(edit self, motion: Motion, ahead: Pose) {
 fn Walker.can_lift(self, leg: Leg) -> Bool {
   var remaining = footprints(@limbs)
   remaining[Int(leg)] = none
-  @limbs[Int(leg)].is_planted() and is_balanced(remaining, @pose.center)
+  @limbs[Int(leg)].is_planted()
+    and can_carry(@legs_down() - 1, @strength)
+    and is_balanced(remaining, @pose.center)
 }
+
+fn Walker.legs_down(self) -> Int { @limbs.count(limb => limb.is_planted()) }
 
 fn Walker.frame(self, activities: [Activity; leg_count], halt: Halt?) -> Frame {
   Frame {

@@ -60,6 +60,17 @@ test "a post between the legs stops the body" {
   expect 538 * mm < rig.latest().center.x < 540 * mm
 }
 
+test "it halts when its motors run down, and goes on when they're wound up" {
+  var rig = flat_rig()
+  moving = rig.run(forward, 10)
+  rig.walker.strength = each(0, 19)
+  expect rig.run_to_halt(forward) == Halt { is_too_weak: true }
+  expect rig.run_to_halt(Command {}) == Halt { is_too_weak: true, is_told_to_stop: true }
+  expect rig.latest().center == moving.center
+  rig.walker.strength = 20
+  _ = rig.run_to_column(14)
+}
+
 test "a halt lists all of its reasons" {
   halt = Halt { is_body_blocked: true, has_no_foothold: front_legs }
   expect "{halt}"

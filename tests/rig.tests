@@ -30,6 +30,8 @@ pub fn Rig.run(edit self, command: Command, ticks: Int) -> Frame {
     frame = @walker.tick(command)
     @check_body(frame)
     for leg in Leg.all { @check_leg(@latest(), frame, Int(leg)) }
+    has_lifted = Leg.all.any(leg => is_down(@latest(), leg) and not is_down(frame, leg))
+    expect not has_lifted or legs_down(frame) * @walker.strength >= 100
     expect frame.halt is none or frame.joints == @latest().joints
     @frames.push(frame)
   }
@@ -54,6 +56,9 @@ pub fn Rig.run_to_halt(edit self, command: Command) -> Halt {
 pub fn Rig.has_shown(self, activity: Activity) -> Bool {
   @frames.any(frame => frame.activities.has(activity))
 }
+
+pub fn legs_down(frame: Frame) -> Int { Leg.all.count(leg => is_down(frame, leg)) }
+fn is_down(frame: Frame, leg: Leg) -> Bool { frame.footprints[Int(leg)] is not none }
 
 fn Rig.top_at(self, x: Int, y: Int) -> Int? {
   if x < 0 or y < 0 or x / 40_000 >= side or y / 40_000 >= side { return none }
