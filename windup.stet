@@ -7,7 +7,7 @@ pub module
 
 import ./src/blocks { is_disk_clear }
 import ./src/body { Pose, for_each_leg, knee, leg_count, max_drop, min_drop }
-import ./src/gait
+import ./src/gait { Strain, next_gait, next_strain }
 import ./src/geometry
 import ./src/halting
 import ./src/motors { can_carry, can_raise }
@@ -32,7 +32,7 @@ pub const body_radius = body.body_radius
 const ride_height = 60 * mm
 
 // How far the body can rise or sink in one tick.
-const climb_speed = mm / 2
+const climb_speed = mm / 4
 
 pub type Vector = geometry.Vector
 pub type Point = geometry.Point
@@ -81,6 +81,7 @@ pub type Walker {
   rhythm: Rhythm = Rhythm(),
   search: Search = Search(),
   gait: Gait = :tripod,
+  strain: Strain = 0,
 }
 
 // Stands a walker on all six feet, with its center above place.
@@ -111,6 +112,7 @@ pub fn Walker.tick(edit self, command: Command) -> Frame {
   activities = @move_feet()
   is_settling = @follow_ground()
   reasons = @walk(command)
+  if reasons is none { @adapt_gait(activities) }
   @frame(activities, if was_standing and not is_settling { reasons } else { none })
 }
 
@@ -196,6 +198,12 @@ fn Walker.can_lift(self, leg: Leg) -> Bool {
   @limbs[Int(leg)].is_planted()
     and can_carry(@legs_down() - 1, @strength)
     and is_balanced(remaining, @pose.center)
+}
+
+fn Walker.adapt_gait(edit self, activities: [Activity]) {
+  is_laboring = riding_level(@limbs) > @pose.center.z and not can_raise(@legs_down(), @strength)
+  @strain = next_strain(@strain, activities, is_laboring)
+  @gait = next_gait(@gait, @strain, @strength)
 }
 
 fn Walker.legs_down(self) -> Int { @limbs.count(limb => limb.is_planted()) }
