@@ -1,4 +1,6 @@
 // Whether the planted feet hold the toy up.
+part proofs/support
+
 import ./body { leg_count }
 import ./geometry { Point, Vector }
 
@@ -8,16 +10,22 @@ pub type Footprints = [Point?; leg_count]
 // Whichever way the toy might tip, a planted foot is farther that way than the center of weight.
 pub spec fn surrounds(footprints: Footprints, center: Point) -> Bool {
   every way: Vector {
-    (way.x == 0 and way.y == 0) or any footprint in footprints {
-      footprint is some(foot) and way.x * (foot.x - center.x) + way.y * (foot.y - center.y) > 0
-    }
+    if way.x != 0 or way.y != 0 { has_foot_ahead(footprints, center, way) }
   }
+}
+
+spec fn has_foot_ahead(footprints: Footprints, center: Point, way: Vector) -> Bool {
+  any footprint in footprints { footprint is some(foot) and ahead(foot, center, way) > 0 }
+}
+
+spec fn ahead(foot: Point, center: Point, way: Vector) -> Int {
+  way.x * (foot.x - center.x) + way.y * (foot.y - center.y)
 }
 
 // Walks around the planted feet, and tests that the center is strictly on the left of each side.
 // It needs no convex hull, since reach keeps the feet in counterclockwise order around the center.
 pub fn is_balanced(footprints: Footprints, center: Point) -> Bool {
-  tested claim if result { surrounds(footprints, center) }
+  claim if result { surrounds(footprints, center) }
 
   some(some(last)) = footprints.last_where(footprint => footprint is not none) else return false
   var previous = last.flat().minus(center.flat())
@@ -29,5 +37,6 @@ pub fn is_balanced(footprints: Footprints, center: Point) -> Bool {
     }
   }
 
+  proof ring_surrounds(footprints, center)
   true
 }

@@ -1,0 +1,110 @@
+// Why feet that form a ring surround the center. If they were all behind some line through it,
+// turning left would put them in order, and the first in that order would have no foot before it.
+part of support
+
+spec fn turn(a: Point, b: Point, center: Point) -> Int {
+  (a.x - center.x) * (b.y - center.y) - (a.y - center.y) * (b.x - center.x)
+}
+
+spec fn follows_another(foot: Point, footprints: Footprints, center: Point) -> Bool {
+  any footprint in footprints { footprint is some(other) and turn(other, foot, center) > 0 }
+}
+
+spec fn is_ring(footprints: Footprints, center: Point) -> Bool {
+  (any footprint in footprints { footprint is not none }) and every footprint in footprints {
+    if footprint is some(foot) { follows_another(foot, footprints, center) }
+  }
+}
+
+spec fn leftward(foot: Point, center: Point, way: Vector) -> Int {
+  way.x * (foot.y - center.y) - way.y * (foot.x - center.x)
+}
+
+// The second case is for two feet that are on the line, at opposite ends.
+spec fn precedes(a: Point, b: Point, center: Point, way: Vector) -> Bool {
+  opaque
+  ahead(a, center, way) <= 0
+    and ahead(b, center, way) <= 0
+    and (turn(a, b, center) > 0 or (leftward(a, center, way) > 0 and leftward(b, center, way) < 0))
+}
+
+// A turn has the same sign when it's measured along and across any way.
+proof fn turn_along(a: Point, b: Point, center: Point, way: Vector) {
+  require way.x != 0 or way.y != 0
+  claim (turn(a, b, center) > 0)
+    == (ahead(a, center, way) * leftward(b, center, way)
+      > leftward(a, center, way) * ahead(b, center, way))
+
+  prove way.x * way.x + way.y * way.y > 0
+  prove ahead(a, center, way) * leftward(b, center, way)
+      - leftward(a, center, way) * ahead(b, center, way)
+    == (way.x * way.x + way.y * way.y) * turn(a, b, center)
+}
+
+proof fn left_turns_chain(ax: Int, ay: Int, bx: Int, b_y: Int, cx: Int, cy: Int) {
+  require ax <= 0, bx <= 0, cx <= 0
+  require ax * b_y > ay * bx or (ay > 0 and b_y < 0)
+  require bx * cy > b_y * cx or (b_y > 0 and cy < 0)
+  claim ax * cy > ay * cx or (ay > 0 and cy < 0)
+
+  prove ax * b_y - ay * bx >= 0 and bx * cy - b_y * cx >= 0
+  prove bx * (ax * cy - ay * cx) == cx * (ax * b_y - ay * bx) + ax * (bx * cy - b_y * cx)
+}
+
+proof fn precedes_chains(a: Point, b: Point, c: Point, center: Point, way: Vector) {
+  about precedes(a, b, center, way), precedes(b, c, center, way)
+  claim if (way.x != 0 or way.y != 0)
+      and precedes(a, b, center, way)
+      and precedes(b, c, center, way) {
+    precedes(a, c, center, way)
+  }
+
+  if (way.x != 0 or way.y != 0) and precedes(a, b, center, way) and precedes(b, c, center, way) {
+    turn_along(a, b, center, way)
+    turn_along(b, c, center, way)
+    turn_along(a, c, center, way)
+    left_turns_chain(
+      ahead(a, center, way),
+      leftward(a, center, way),
+      ahead(b, center, way),
+      leftward(b, center, way),
+      ahead(c, center, way),
+      leftward(c, center, way),
+    )
+  }
+}
+
+// A planted foot that no other precedes.
+spec fn earliest(footprints: [Point?], center: Point, way: Vector) -> Point? {
+  require way.x != 0 or way.y != 0
+  claim result is none or any footprint in footprints { footprint == result }
+  claim every footprint in footprints {
+    if footprint is some(foot) {
+      result is some(first) and not precedes(foot, first, center, way)
+    }
+  }
+
+  last = footprints.last() else return none
+  first = earliest(footprints[..footprints.size - 1], center, way) else return last
+  if last is some(foot) and precedes(foot, first, center, way) { foot } else { first }
+}
+
+proof fn ring_has_foot_ahead(footprints: Footprints, center: Point, way: Vector) {
+  require is_ring(footprints, center), way.x != 0 or way.y != 0
+  claim has_foot_ahead(footprints, center, way)
+
+  if earliest(footprints, center, way) is some(first) {
+    prove follows_another(first, footprints, center)
+  }
+}
+
+proof fn ring_surrounds(footprints: Footprints, center: Point) {
+  require is_ring(footprints, center)
+  claim surrounds(footprints, center)
+
+  prove every way: Vector {
+    if way.x != 0 or way.y != 0 { has_foot_ahead(footprints, center, way) }
+  } by {
+    ring_has_foot_ahead(footprints, center, way)
+  }
+}
