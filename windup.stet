@@ -5,7 +5,7 @@
 
 pub module
 
-import ./src/blocks { is_disk_clear }
+import ./src/blocks { is_clear, is_disk_clear, misses_blocks }
 import ./src/body { Pose, for_each_leg, knee, leg_count, max_drop, min_drop }
 import ./src/gait { Strain, next_gait, next_strain }
 import ./src/geometry
@@ -15,7 +15,7 @@ import ./src/rhythm { Rhythm }
 import ./src/search { Search }
 import ./src/steering { Motion }
 import ./src/stepping { Limb }
-import ./src/support { is_balanced }
+import ./src/support { is_balanced, surrounds }
 
 // Lengths are in micrometers, and angles in thousandths of a degree, so write `25 * mm` and
 // `90 * degree`.
@@ -83,6 +83,9 @@ pub type Walker {
   gait: Gait = :tripod,
   strain: Strain = 0,
 }
+  claim surrounds(footprints(@limbs), @pose.center)
+  claim misses_blocks(@floor, @pose.center, body_radius)
+  claim every leg: Leg { @limbs[Int(leg)].is_sound(@floor, @pose, leg) }
 
 // Stands a walker on all six feet, with its center above place.
 pub fn Walker.new(take floor: Floor, place: Vector, heading: Int = 0) -> Walker
@@ -102,12 +105,52 @@ pub fn Walker.new(take floor: Floor, place: Vector, heading: Int = 0) -> Walker
   if highest + min_drop > lowest + max_drop { fail :too_uneven }
   pose = outline.at_height(riding_level(limbs).clamp(highest + min_drop, lowest + max_drop))
   if not is_disk_clear(floor, pose.center, body_radius) { fail :block_in_the_way }
+  if not is_balanced(footprints(limbs), pose.center) {
+    panic("six feet at home surround the center")
+  }
+
   Walker { floor, pose, limbs }
 }
 
 // Runs the toy for one tick. Before it halts, it puts down any lifted feet and settles its body. A
 // halt only lasts while its reasons do, so another command can lead the walker away.
 pub fn Walker.tick(edit self, command: Command) -> Frame {
+  // The toy never tips over, so no leg has lifted unless the others surround the center of weight.
+  claim surrounds(result.footprints, result.center)
+
+  // A planted foot doesn't move, even in the tick in which it's released.
+  claim every leg: Leg {
+    if footprints(old @limbs)[Int(leg)] is some(place) { result.joints[Int(leg)].foot == place }
+  }
+
+  // A footprint is where its foot is, on top of a block.
+  claim every leg: Leg {
+    if result.footprints[Int(leg)] is some(place) {
+      place == result.joints[Int(leg)].foot and @floor.height_at(place.flat()) == place.z
+    }
+  }
+
+  // No foot is out of reach, or inside a block.
+  claim every leg: Leg {
+    @pose.reaches(leg, result.joints[Int(leg)].foot)
+      and is_clear(@floor, result.joints[Int(leg)].foot)
+  }
+
+  // Nor is the body inside a block.
+  claim misses_blocks(@floor, result.center, body_radius)
+
+  // A halted walker doesn't change at all, so the same command gets the same halt again.
+  claim if result.halt is some(halt) {
+    halt.has_reason() and not result.footprints.has(none) and identical(self, old self)
+  }
+
+  // The next tick starts from what this frame shows, on the same floor.
+  claim result.footprints == footprints(@limbs) and result.center == @pose.center
+  claim identical(@floor, old @floor)
+
+  claim never allocates
+  claim terminates
+
   was_standing = @legs_down() == leg_count
   activities = @move_feet()
   is_settling = @follow_ground()
@@ -117,6 +160,13 @@ pub fn Walker.tick(edit self, command: Command) -> Frame {
 }
 
 fn Walker.move_feet(edit self) -> [Activity; leg_count] {
+  claim identical(@floor, old @floor)
+  claim every leg: Leg {
+    if (old @limbs)[Int(leg)].is_planted() { @limbs[Int(leg)] == (old @limbs)[Int(leg)] }
+  }
+
+  claim if (old self).legs_down() == leg_count { identical(self, old self) }
+
   var activities = [Activity.planted; leg_count]
   for leg in Leg.all {
     activities[Int(leg)] = @limbs[Int(leg)].tick(@floor, @pose, leg)
@@ -127,6 +177,9 @@ fn Walker.move_feet(edit self) -> [Activity; leg_count] {
 
 // Raises or lowers the body toward its ride height, and returns whether it moved.
 fn Walker.follow_ground(edit self) -> Bool {
+  claim result or identical(self, old self)
+  claim @limbs == old @limbs and identical(@floor, old @floor)
+
   rise = (riding_level(@limbs) - @pose.center.z).clamp(-climb_speed, climb_speed)
   if rise > 0 and not can_raise(@legs_down(), @strength) { return false }
   rise != 0 and @move_body(@pose.at_height(@pose.center.z + rise))
@@ -134,6 +187,9 @@ fn Walker.follow_ground(edit self) -> Bool {
 
 // Moves the body on if it can, and lifts the legs that are due, unless there's a reason to halt.
 fn Walker.walk(edit self, command: Command) -> Halt? {
+  claim if result is some(halt) { halt.has_reason() and identical(self, old self) }
+  claim same_feet(@limbs, old @limbs) and identical(@floor, old @floor)
+
   refusal = Halt {
     is_told_to_stop: command == Command {},
     is_too_weak: not can_carry(leg_count - 1, @strength),
@@ -177,6 +233,8 @@ fn Walker.move_body(edit self, pose: Pose) -> Bool {
 }
 
 fn Walker.start_steps(edit self, motion: Motion, ahead: Pose) {
+  claim same_feet(@limbs, old @limbs)
+
   @rhythm.tick(@gait, leg => not @limbs[Int(leg)].is_planted())
   for leg in Leg.all {
     if not (@rhythm.is_due(leg) and @can_lift(leg)) { continue }
@@ -209,6 +267,11 @@ fn Walker.adapt_gait(edit self, activities: [Activity]) {
 fn Walker.legs_down(self) -> Int { @limbs.count(limb => limb.is_planted()) }
 
 fn Walker.frame(self, activities: [Activity; leg_count], halt: Halt?) -> Frame {
+  claim result.center == @pose.center
+    and result.footprints == footprints(@limbs)
+    and result.halt == halt
+  claim every leg: Leg { result.joints[Int(leg)].foot == @limbs[Int(leg)].foot }
+
   Frame {
     center: @pose.center,
     heading: @pose.heading,
@@ -227,9 +290,15 @@ fn Walker.joints(self, leg: Leg) -> Joints {
 }
 
 fn footprints(limbs: [Limb; leg_count]) -> Footprints {
+  claim every index, limb in limbs { result[index] == limb.footprint() }
+
   for_each_leg(leg => limbs[Int(leg)].footprint())
 }
 
 fn riding_level(limbs: [Limb; leg_count]) -> Int {
   limbs.sum(limb => limb.foothold.z).floor_div(leg_count) + ride_height
+}
+
+spec fn same_feet(limbs: [Limb; leg_count], others: [Limb; leg_count]) -> Bool {
+  every index in 0..leg_count { limbs[index].foot == others[index].foot }
 }

@@ -6,6 +6,7 @@ pub const block_size = 40 * mm
 
 // Copies of a floor share its heights.
 pub type Floor { pub readonly columns: Size, pub readonly rows: Size, heights: Frozen<List<i32>> }
+  claim @heights.size == @columns * @rows
 
 // height_out_of_range holds the height's position in the list.
 pub type FloorError = no_blocks | incomplete_row | height_out_of_range(Int)
@@ -54,14 +55,44 @@ pub fn is_clear(floor: Floor, point: Point) -> Bool {
   not (floor.height_at(point.flat()) is some(top) and top > point.z)
 }
 
+// No block under a level disk is higher than it.
+pub spec fn misses_blocks(floor: Floor, center: Point, radius: Size) -> Bool {
+  opaque
+
+  every row in 0..floor.rows {
+    every column in 0..floor.columns { misses_block(floor, center, radius, column, row) }
+  }
+}
+
+spec fn misses_block(floor: Floor, center: Point, radius: Size, column: Int, row: Int) -> Bool {
+  opaque
+
+  claim result or column * block_size - radius <= center.x < (column + 1) * block_size + radius
+  claim result or row * block_size - radius <= center.y < (row + 1) * block_size + radius
+
+  x = max(0, max(column * block_size - center.x, center.x + 1 - (column + 1) * block_size))
+  y = max(0, max(row * block_size - center.y, center.y + 1 - (row + 1) * block_size))
+  x * x + y * y > radius * radius
+    or not (0 <= column < floor.columns and 0 <= row < floor.rows)
+    or not (floor.heights.get(row * floor.columns + column) is some(top) and top > center.z)
+}
+
 // Whether a level disk is outside every block.
-pub fn is_disk_clear(floor: Floor, center: Point, radius: Int) -> Bool {
+pub fn is_disk_clear(floor: Floor, center: Point, radius: Size) -> Bool {
+  claim if result { misses_blocks(floor, center, radius) }
+
   first_column = (center.x - radius).floor_div(block_size)
   last_column = (center.x + radius).floor_div(block_size)
   first_row = (center.y - radius).floor_div(block_size)
   last_row = (center.y + radius).floor_div(block_size)
   for row in first_row..last_row + 1 {
+    invariant every r in first_row..row {
+      every c in first_column..last_column + 1 { misses_block(floor, center, radius, c, r) }
+    }
+
     for column in first_column..last_column + 1 {
+      invariant every c in first_column..column { misses_block(floor, center, radius, c, row) }
+
       if floor.block_height(column, row) is some(top) and top > center.z {
         gap = Vector { x: gap_to_block(center.x, column), y: gap_to_block(center.y, row) }
         if gap.is_within(radius) { return false }

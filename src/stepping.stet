@@ -23,6 +23,7 @@ pub type Activity = planted | swinging | lifting_higher | feeling_lower | touchi
 
 // foothold is where the foot is planted, or else where it lifted from.
 pub type Limb { pub readonly foot: Point, pub readonly foothold: Point, swing: Swing? }
+  claim if @swing is none { @foot == @foothold }
 
 // A foot moves by whole paces, so that it comes back through exactly the places that it has passed.
 type Swing { pace: Vector, paces_taken: Int, paces_wanted: Int, peak: Int }
@@ -42,8 +43,20 @@ pub fn Limb.allows(self, pose: Pose, leg: Leg) -> Bool {
   pose.reaches(leg, @foothold) and swing.peak <= highest_reach(pose)
 }
 
+// The foothold is on top of a block, and the foot is within reach and inside no block.
+pub spec fn Limb.is_sound(self, floor: Floor, pose: Pose, leg: Leg) -> Bool {
+  floor.height_at(@foothold.flat()) == @foothold.z and is_clear(floor, @foot) and @allows(pose, leg)
+}
+
 // Begins a step toward a target, unless that's less than a pace away.
 pub fn Limb.lift(edit self, pose: Pose, target: Vector) {
+  claim @foot == old @foot and @foothold == old @foothold
+  claim every floor: Floor {
+    every leg: Leg {
+      if (old self).is_sound(floor, pose, leg) { @is_sound(floor, pose, leg) }
+    }
+  }
+
   line = target.minus(@foothold.flat())
   length = line.length()
   if length < pace_length { return }
@@ -59,6 +72,9 @@ pub fn Limb.lift(edit self, pose: Pose, target: Vector) {
 
 // Moves the foot for one tick, if it's in the air.
 pub fn Limb.tick(edit self, floor: Floor, pose: Pose, leg: Leg) -> Activity {
+  claim if (old self).is_planted() { self == old self }
+  claim if (old self).is_sound(floor, pose, leg) { @is_sound(floor, pose, leg) }
+
   edit swing = @swing else return :planted
   if swing.paces_taken != swing.paces_wanted { return swing.travel(edit @foot, floor, pose, leg) }
 
