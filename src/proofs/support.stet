@@ -35,20 +35,9 @@ proof fn turn_along(a: Point, b: Point, center: Point, way: Vector) {
     == (ahead(a, center, way) * leftward(b, center, way)
       > leftward(a, center, way) * ahead(b, center, way))
 
-  prove way.x * way.x + way.y * way.y > 0
   prove ahead(a, center, way) * leftward(b, center, way)
       - leftward(a, center, way) * ahead(b, center, way)
     == (way.x * way.x + way.y * way.y) * turn(a, b, center)
-}
-
-proof fn left_turns_chain(ax: Int, ay: Int, bx: Int, b_y: Int, cx: Int, cy: Int) {
-  require ax <= 0, bx <= 0, cx <= 0
-  require ax * b_y > ay * bx or (ay > 0 and b_y < 0)
-  require bx * cy > b_y * cx or (b_y > 0 and cy < 0)
-  claim ax * cy > ay * cx or (ay > 0 and cy < 0)
-
-  prove ax * b_y - ay * bx >= 0 and bx * cy - b_y * cx >= 0
-  prove bx * (ax * cy - ay * cx) == cx * (ax * b_y - ay * bx) + ax * (bx * cy - b_y * cx)
 }
 
 proof fn precedes_chains(a: Point, b: Point, c: Point, center: Point, way: Vector) {
@@ -63,14 +52,6 @@ proof fn precedes_chains(a: Point, b: Point, c: Point, center: Point, way: Vecto
     turn_along(a, b, center, way)
     turn_along(b, c, center, way)
     turn_along(a, c, center, way)
-    left_turns_chain(
-      ahead(a, center, way),
-      leftward(a, center, way),
-      ahead(b, center, way),
-      leftward(b, center, way),
-      ahead(c, center, way),
-      leftward(c, center, way),
-    )
   }
 }
 
