@@ -43,12 +43,16 @@ pub fn Rotation.new(angle: Int) -> Rotation {
 
 pub fn Rotation.turn(self, vector: Vector) -> Vector {
   Vector {
-    x: (vector.x * @cosine - vector.y * @sine) / sine_scale,
-    y: (vector.x * @sine + vector.y * @cosine) / sine_scale,
+    x: unscaled(vector.x * @cosine - vector.y * @sine),
+    y: unscaled(vector.x * @sine + vector.y * @cosine),
   }
 }
 
 const sine_scale = 1 << 20
+
+// Rounds to the nearest. A slow walker only goes a few micrometers in a tick, so rounding toward 0
+// would cost it much of its speed.
+fn unscaled(product: Int) -> Int { (product + sine_scale / 2).floor_div(sine_scale) }
 
 // The sine of each whole degree. Floats are only used here, at build time.
 const sines: List<Int> = List.filled_by(361, degrees => {

@@ -72,6 +72,9 @@ test "it halts when its motors run down, and goes on when they're wound up" {
 }
 
 test "a halt lists all of its reasons" {
+  idle = Halt { is_told_to_stop: true, is_too_weak: true }
+  expect "{idle}" == "told to stop, the motors are too weak"
+
   halt = Halt { is_body_blocked: true, has_no_foothold: front_legs }
   expect "{halt}"
     == "a block is in the body's way, no foothold for left_front, no foothold for right_front"

@@ -20,6 +20,14 @@ test "on a level floor, each cycle covers the share of 60 mm that was asked for"
   expect after.x == start.x and after.z == 60 * mm
 }
 
+test "the slowest walk keeps its speed at any heading" {
+  var rig = Rig((_, _) => 0, heading: each(0..24) * 15 * degree)
+  travel = rig.run(Command { speed: 1 }, 100).center.flat().minus(start)
+
+  // A tick covers 12 micrometers, and each coordinate is rounded by half of one at most.
+  expect (travel.length() - 1200).abs() <= 71
+}
+
 test "it turns on the spot, by about 27 degrees a cycle" {
   turn = each(-100, 100)
   var rig = Rig((_, _) => 0, heading: 180 * degree)
