@@ -15,3 +15,19 @@
 5. When it can't find a reachable foothold, the walker stops. It says why whenever it halts, and
    never marks time for ever.
 6. A tick uses fixed memory, and always ends.
+
+## Other rules that a user would notice
+- A center of weight that's exactly on the edge of the planted feet's outline isn't surrounded.
+- There's nothing to stand on beyond the floor's edges.
+- A height has to fit in 32 bits, which is about 2 km either way. A floor never changes.
+- If speed and turn add up to more than 100, ignoring their signs, both are scaled down.
+- The body moves by whole micrometers, so at the very slowest speeds it strays from its heading by
+  a few degrees.
+- The body pauses while it waits for a leg, as it does in its first stride. That isn't a halt.
+- A leg has no foothold when it's at full stretch, and seven steps along different lines haven't
+  freed the body. That can take a few thousand ticks, and can miss a foothold between the lines.
+- The body stops going forward at once, but a halt is only reported after the feet are down and the
+  body's height has settled.
+- A walker that's told to stop, or is too weak, doesn't report what's in its way.
+- A halt isn't latched, and another command can lead the toy away. Very rough ground can trap it.
+- Below a strength of 34 there's no tripod, below 25 no ripple, and below 20 the toy halts.
