@@ -17,3 +17,13 @@ test "a rotation is within a hundredth of a millimeter of the true one" (angle: 
   expect (F64(turned.x) - (95_000.0 * radians.cos() - 80_000.0 * radians.sin())).abs() < 10.0
   expect (F64(turned.y) - (95_000.0 * radians.sin() + 80_000.0 * radians.cos())).abs() < 10.0
 }
+
+// The proofs take the table of sines on trust, so this tries all of it.
+test "at every heading, a rotation's sine and cosine are within 0.00004 of the true ones" {
+  for angle in 0..360_000 {
+    rotation = Rotation(angle)
+    radians = (F64(angle) / 1000.0).to_radians()
+    expect (F64(rotation.cosine) / 1_048_576.0 - radians.cos()).abs() < 0.00004
+    expect (F64(rotation.sine) / 1_048_576.0 - radians.sin()).abs() < 0.00004
+  }
+}

@@ -13,3 +13,30 @@ pub fn is_surrounded(feet: [Point], center: Point) -> Bool {
 pub fn distance(a: Point, b: Point) -> F64 {
   F64((a.x - b.x).pow(2) + (a.y - b.y).pow(2) + (a.z - b.z).pow(2)).sqrt()
 }
+
+// Where a body is, as it's seen from above.
+pub type Outline { x: F64, y: F64, radians: F64 }
+
+pub fn Outline.new(center: Point, heading: Int) -> Outline {
+  Outline { x: F64(center.x), y: F64(center.y), radians: to_radians(heading) }
+}
+
+// Goes forward, and then turns.
+pub fn Outline.advanced(self, length: Int, angle: Int) -> Outline {
+  Outline {
+    x: @x + F64(length) * @radians.cos(),
+    y: @y + F64(length) * @radians.sin(),
+    radians: @radians + to_radians(angle),
+  }
+}
+
+// How far a point is, seen from above, from a place that's so many millimeters ahead of the center
+// and to its left.
+pub fn Outline.distance_to(self, place: (Int, Int), point: Point) -> F64 {
+  (ahead, left) = (F64(place.0) * 1000.0, F64(place.1) * 1000.0)
+  x = @x + ahead * @radians.cos() - left * @radians.sin() - F64(point.x)
+  y = @y + ahead * @radians.sin() + left * @radians.cos() - F64(point.y)
+  (x * x + y * y).sqrt()
+}
+
+fn to_radians(angle: Int) -> F64 { (F64(angle) / 1000.0).to_radians() }

@@ -1,6 +1,6 @@
 import random
 import windup { Command, Strength }
-import ./rig { Rig, forward }
+import ./rig { Rig, forward, has_advanced }
 
 // Blocks of any height up to the roughness in millimeters, with pits and posts among them. Only the
 // place where the walker starts is level.
@@ -46,8 +46,7 @@ test "under a steady command, it soon either moves or halts" (seed: Int, command
     deadline = rig.frames.size + 4000
     loop {
       frame = rig.run(command, 1)
-      has_moved = frame.center.flat() != before.center.flat() or frame.heading != before.heading
-      if has_moved or frame.halt is not none { break }
+      if has_advanced(before, frame) or frame.halt is not none { break }
       expect rig.frames.size < deadline
     }
   }

@@ -1,7 +1,7 @@
 // Runs a walker through its public calls, and checks every frame against the rules in NOTES.md with
 // geometry of its own.
 import windup { Activity, Command, Floor, Frame, Halt, Leg, Point, Vector, Walker, mm }
-import /src/plain { distance, is_surrounded }
+import /src/plain { Outline, distance, is_surrounded }
 
 pub const forward = Command { speed: 100 }
 pub const backward = Command { speed: -100 }
@@ -10,6 +10,13 @@ pub const backward = Command { speed: -100 }
 const side = 40
 pub const start = Vector { x: 420 * mm, y: 820 * mm }
 
+// Each leg's hip and home, in millimeters ahead of the center and to its left.
+const hips = [(45, 35), (0, 40), (-45, 35), (-45, -35), (0, -40), (45, -35)]
+const homes = [(95, 80), (0, 105), (-95, 80), (-95, -80), (0, -105), (95, -80)]
+
+// The most, in micrometers, that the package's integer rotations misplace a hip or a home.
+const rounding = 6.0
+
 pub type Rig { pub walker: Walker, pub frames: List<Frame>, heights: List<Int> }
 
 // height_of takes a column and a row, and returns millimeters.
@@ -17,6 +24,7 @@ pub fn Rig.new(height_of: fn(Int, Int) -> Int, heading: Int = 0) -> Rig {
   heights = List.filled_by(side * side, index => height_of(index % side, index / side) * mm)
   var walker = Walker(Floor(side, heights), start, heading)
   first = walker.tick(Command {})
+  expect first.center.flat() == start and first.heading == heading.floor_mod(360_000)
   Rig { walker, frames: [first], heights }
 }
 
@@ -29,6 +37,7 @@ pub fn Rig.run(edit self, command: Command, ticks: Int) -> Frame {
   for _ in 0..ticks {
     frame = @walker.tick(command)
     @check_body(frame)
+    check_steering(@latest(), frame, command)
     for leg in Leg.all { @check_leg(@latest(), frame, Int(leg)) }
     has_lifted = Leg.all.any(leg => is_down(@latest(), leg) and not is_down(frame, leg))
     expect not has_lifted or legs_down(frame) * @walker.strength >= 100
@@ -60,6 +69,32 @@ pub fn Rig.has_shown(self, activity: Activity) -> Bool {
 pub fn legs_down(frame: Frame) -> Int { Leg.all.count(leg => is_down(frame, leg)) }
 fn is_down(frame: Frame, leg: Leg) -> Bool { frame.footprints[Int(leg)] is not none }
 
+pub fn has_advanced(before: Frame, after: Frame) -> Bool {
+  after.center.flat() != before.center.flat() or after.heading != before.heading
+}
+
+fn outline(frame: Frame) -> Outline { Outline(frame.center, frame.heading) }
+
+// How far a command asks the body to go and to turn, in the tick after a frame.
+fn asked_of(frame: Frame, command: Command) -> (Int, Int) {
+  cycle = match frame.gait {
+    :tripod => 48
+    :ripple => 72
+    :wave => 144
+  }
+
+  shares = cycle * max(100, command.speed.abs() + command.turn.abs())
+  (60_000 * command.speed / shares, 27_000 * command.turn / shares)
+}
+
+fn check_steering(before: Frame, after: Frame, command: Command) {
+  if not has_advanced(before, after) { return }
+
+  (length, angle) = asked_of(before, command)
+  expect after.heading == (before.heading + angle).floor_mod(360_000)
+  expect outline(before).advanced(length, angle).distance_to((0, 0), after.center) < 1.0
+}
+
 fn Rig.top_at(self, x: Int, y: Int) -> Int? {
   if x < 0 or y < 0 or x / 40_000 >= side or y / 40_000 >= side { return none }
   @heights[y / 40_000 * side + x / 40_000]
@@ -90,6 +125,11 @@ fn Rig.check_leg(self, before: Frame, after: Frame, index: Int) {
 
   has_landed = before.footprints[index] is none and after.footprints[index] is not none
   expect has_landed == (after.activities[index] == :touching_down)
+
+  expect joints.hip.z == after.center.z
+  expect outline(after).distance_to(hips[index], joints.hip) < rounding
+  expect outline(after).distance_to(homes[index], foot) < 40_000.0 + rounding
+  expect 15 * mm <= after.center.z - foot.z <= 105 * mm
 
   expect (distance(joints.hip, joints.knee) - 70_000.0).abs() < 20.0
   expect (distance(joints.knee, foot) - 85_000.0).abs() < 20.0
