@@ -21,6 +21,8 @@ pub fn Outline.new(center: Point, heading: Int) -> Outline {
   Outline { x: F64(center.x), y: F64(center.y), radians: to_radians(heading) }
 }
 
+pub fn Outline.center(self, z: Int) -> Point { Point { x: rounded(@x), y: rounded(@y), z } }
+
 // Goes forward, and then turns.
 pub fn Outline.advanced(self, length: Int, angle: Int) -> Outline {
   Outline {
@@ -40,3 +42,4 @@ pub fn Outline.distance_to(self, place: (Int, Int), point: Point) -> F64 {
 }
 
 fn to_radians(angle: Int) -> F64 { (F64(angle) / 1000.0).to_radians() }
+fn rounded(number: F64) -> Int { number.round().to_int() else panic("it's finite") }

@@ -57,3 +57,18 @@ test "it crosses any floor whose heights are within 45 mm, without halting" (see
   _ = rig.run_to_column(22)
   expect rig.frames[1..].all(frame => frame.halt is none)
 }
+
+// Searches are slow, so the walks above seldom last until a leg gives up.
+test "a halt's reasons are right when the toy is turned from one dead end to the next" (seed: Int) {
+  var rig = cluttered_rig(seed, 120, 50, heading: seed *% 7919), rng = random.new(seed)
+  for _ in 0..3 {
+    command = Command {
+      speed: if rng.below(2) == 0 { 100 } else { -100 },
+      turn: rng.below(81) - 40,
+    }
+
+    for _ in 0..2500 {
+      if rig.run(command, 1).halt is not none { break }
+    }
+  }
+}

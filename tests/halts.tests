@@ -40,6 +40,18 @@ test "it stops at the floor's edge, and names a leg that's at the edge" {
   }
 }
 
+test "a leg that has finished its search is only named while it holds the body back" {
+  var rig = Rig((column, _) => if column >= 16 { 46 } else { 0 })
+  only_right = [false, false, false, false, false, true]
+  expect rig.run_to_halt(Command { speed: 50 }) == Halt { has_no_foothold: only_right }
+
+  // Turning right would ease that leg, but stretches the other, so the body stays where it is.
+  halted = rig.latest()
+  only_left = [true, false, false, false, false, false]
+  expect rig.run_to_halt(Command { turn: -100 }) == Halt { has_no_foothold: only_left }
+  expect rig.latest().center == halted.center and rig.latest().heading == halted.heading
+}
+
 test "it steps over a trench that's one block wide, at any speed" {
   trench = each(14..17)
   var rig = Rig((column, _) => if column == trench { -500 } else { 0 })

@@ -17,7 +17,16 @@ const homes = [(95, 80), (0, 105), (-95, 80), (-95, -80), (0, -105), (95, -80)]
 // The most, in micrometers, that the package's integer rotations misplace a hip or a home.
 const rounding = 6.0
 
-pub type Rig { pub walker: Walker, pub frames: List<Frame>, heights: List<Int> }
+pub type Rig {
+  pub walker: Walker,
+  pub frames: List<Frame>,
+  heights: List<Int>,
+  searches: [Searches; 6] = [Searches {}; 6],
+}
+
+// How many times a leg has lifted at full stretch since the body last advanced. A foot that's
+// within rounding of the edge of its reach may or may not have been at full stretch.
+data Searches { at_least: Int = 0, at_most: Int = 0 }
 
 // height_of takes a column and a row, and returns millimeters.
 pub fn Rig.new(height_of: fn(Int, Int) -> Int, heading: Int = 0) -> Rig {
@@ -39,9 +48,10 @@ pub fn Rig.run(edit self, command: Command, ticks: Int) -> Frame {
     @check_body(frame)
     check_steering(@latest(), frame, command)
     for leg in Leg.all { @check_leg(@latest(), frame, Int(leg)) }
-    has_lifted = Leg.all.any(leg => is_down(@latest(), leg) and not is_down(frame, leg))
-    expect not has_lifted or legs_down(frame) * @walker.strength >= 100
-    expect frame.halt is none or frame.joints == @latest().joints
+    is_lifting = Leg.all.any(leg => has_lifted(@latest(), frame, leg))
+    expect not is_lifting or legs_down(frame) * @walker.strength >= 100
+    @check_halt(@latest(), frame, command)
+    @count_searches(@latest(), frame, command)
     @frames.push(frame)
   }
 
@@ -69,6 +79,10 @@ pub fn Rig.has_shown(self, activity: Activity) -> Bool {
 pub fn legs_down(frame: Frame) -> Int { Leg.all.count(leg => is_down(frame, leg)) }
 fn is_down(frame: Frame, leg: Leg) -> Bool { frame.footprints[Int(leg)] is not none }
 
+fn has_lifted(before: Frame, after: Frame, leg: Leg) -> Bool {
+  is_down(before, leg) and not is_down(after, leg)
+}
+
 pub fn has_advanced(before: Frame, after: Frame) -> Bool {
   after.center.flat() != before.center.flat() or after.heading != before.heading
 }
@@ -87,12 +101,21 @@ fn asked_of(frame: Frame, command: Command) -> (Int, Int) {
   (60_000 * command.speed / shares, 27_000 * command.turn / shares)
 }
 
+fn outline_ahead(frame: Frame, command: Command) -> Outline {
+  (length, angle) = asked_of(frame, command)
+  outline(frame).advanced(length, angle)
+}
+
+// How far beyond its reach one of a frame's feet would be, if the body were somewhere else.
+fn overreach(body: Outline, frame: Frame, leg: Leg) -> F64 {
+  body.distance_to(homes[Int(leg)], frame.joints[Int(leg)].foot) - 40_000.0
+}
+
 fn check_steering(before: Frame, after: Frame, command: Command) {
   if not has_advanced(before, after) { return }
 
-  (length, angle) = asked_of(before, command)
-  expect after.heading == (before.heading + angle).floor_mod(360_000)
-  expect outline(before).advanced(length, angle).distance_to((0, 0), after.center) < 1.0
+  expect after.heading == (before.heading + asked_of(before, command).1).floor_mod(360_000)
+  expect outline_ahead(before, command).distance_to((0, 0), after.center) < 1.0
 }
 
 fn Rig.top_at(self, x: Int, y: Int) -> Int? {
@@ -101,15 +124,74 @@ fn Rig.top_at(self, x: Int, y: Int) -> Int? {
 }
 
 fn Rig.check_body(self, frame: Frame) {
-  center = frame.center
-  expect is_surrounded(frame.footprints.filter_map(footprint => footprint), center)
+  expect is_surrounded(frame.footprints.filter_map(footprint => footprint), frame.center)
+  expect @clearance(frame.center) > 0.0
+}
+
+// How far the body's rim would be from the nearest block that's higher than it.
+fn Rig.clearance(self, center: Point) -> F64 {
+  var nearest = F64.infinity()
   for row in center.y / 40_000 - 2..=center.y / 40_000 + 2 {
     for column in center.x / 40_000 - 2..=center.x / 40_000 + 2 {
       x = center.x.clamp(column * 40_000, column * 40_000 + 39_999)
       y = center.y.clamp(row * 40_000, row * 40_000 + 39_999)
-      is_tall = @top_at(x, y) is some(top) and top > center.z
-      expect not is_tall or distance(center, Point { ..center, x, y }) > 60_000.0
+      if @top_at(x, y) is some(top) and top > center.z {
+        nearest = min(nearest, distance(center, Point { ..center, x, y }))
+      }
     }
+  }
+
+  nearest - 60_000.0
+}
+
+// A halt gives all of the reasons that apply, and no others. A toy that stands on six feet only
+// stays where it is for one of them, or for a leg that's at full stretch.
+fn Rig.check_halt(self, before: Frame, after: Frame, command: Command) {
+  refusal = Halt {
+    is_told_to_stop: command.speed == 0 and command.turn == 0,
+    is_too_weak: @walker.strength < 20,
+  }
+
+  is_at_rest = legs_down(before) == 6 and after.center.z == before.center.z
+  expect after.halt is none or (is_at_rest and after.joints == before.joints)
+  if refusal != Halt {} {
+    expect not has_advanced(before, after)
+      and not Leg.all.any(leg => has_lifted(before, after, leg))
+    expect not is_at_rest or after.halt == refusal
+    return
+  }
+
+  if not is_at_rest or has_advanced(before, after) { return }
+
+  halt = after.halt else Halt {}
+  expect after.halt != Halt {} and not halt.is_told_to_stop and not halt.is_too_weak
+
+  ahead = outline_ahead(before, command)
+  clearance = @clearance(ahead.center(before.center.z))
+  expect if halt.is_body_blocked { clearance < rounding } else { clearance > -rounding }
+
+  overreaches = Leg.all.map(leg => overreach(ahead, before, leg))
+  expect halt.is_body_blocked or overreaches.any(excess => excess > -rounding)
+  for index, excess in overreaches {
+    if halt.has_no_foothold[index] {
+      expect excess > -rounding and @searches[index].at_most >= 7
+    } else {
+      expect excess < rounding or @searches[index].at_least < 7
+    }
+  }
+}
+
+fn Rig.count_searches(edit self, before: Frame, after: Frame, command: Command) {
+  if has_advanced(before, after) {
+    @searches = [Searches {}; 6]
+    return
+  }
+
+  for leg in Leg.all {
+    if not has_lifted(before, after, leg) { continue }
+    excess = overreach(outline_ahead(before, command), before, leg)
+    @searches[Int(leg)].at_least += Int(excess >= rounding)
+    @searches[Int(leg)].at_most += Int(excess > -rounding)
   }
 }
 
@@ -128,7 +210,7 @@ fn Rig.check_leg(self, before: Frame, after: Frame, index: Int) {
 
   expect joints.hip.z == after.center.z
   expect outline(after).distance_to(hips[index], joints.hip) < rounding
-  expect outline(after).distance_to(homes[index], foot) < 40_000.0 + rounding
+  expect overreach(outline(after), after, Leg.all[index]) < rounding
   expect 15 * mm <= after.center.z - foot.z <= 105 * mm
 
   expect (distance(joints.hip, joints.knee) - 70_000.0).abs() < 20.0
