@@ -15,6 +15,8 @@
 5. When it can't find a reachable foothold, the walker stops. It says why whenever it halts, and
    never marks time for ever.
 6. A tick uses fixed memory, and always ends.
+7. The motors do no more than they can. A leg lifts, or the body moves, only if the legs that stay
+   down can carry the body at that tick's strength. It rises only if they can carry 120% of it.
 
 ## Other rules that a user would notice
 - A center of weight that's exactly on the edge of the planted feet's outline isn't surrounded.
@@ -31,3 +33,5 @@
 - A walker that's told to stop, or is too weak, doesn't report what's in its way.
 - A halt isn't latched, and another command can lead the toy away. Very rough ground can trap it.
 - Below a strength of 34 there's no tripod, below 25 no ripple, and below 20 the toy halts.
+- If the strength is lowered so that the legs that are down can't carry the body, it doesn't fall or
+  sink. It stays exactly where it is, while the lifted feet finish their steps.

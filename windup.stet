@@ -222,9 +222,11 @@ fn Walker.holds_back(self, leg: Leg, ahead: Pose) -> Bool {
   not ahead.reaches(leg, @limbs[Int(leg)].foothold)
 }
 
-// Moves the body if that's safe, and returns whether it did. Nothing else moves it.
+// Moves the body if that's safe, and returns whether it did. Nothing else moves it. The legs that
+// are down could carry it when the others lifted, but the caller may have weakened them since.
 fn Walker.move_body(edit self, pose: Pose) -> Bool {
-  is_safe = Leg.all.all(leg => @limbs[Int(leg)].allows(pose, leg))
+  is_safe = can_carry(@legs_down(), @strength)
+    and Leg.all.all(leg => @limbs[Int(leg)].allows(pose, leg))
     and is_balanced(footprints(@limbs), pose.center)
     and is_disk_clear(@floor, pose.center, body_radius)
 

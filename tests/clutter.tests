@@ -38,6 +38,14 @@ test "the rules hold when the steering changes on every tick" (seed: Int) {
   }
 }
 
+test "the rules hold when the strength changes on every tick" (seed: Int) {
+  var rig = cluttered_rig(seed, 60, 5), rng = random.new(seed)
+  for _ in 0..800 {
+    rig.walker.strength = 10 + rng.below(40)
+    _ = rig.run(forward, 1)
+  }
+}
+
 test "under a steady command, it soon either moves or halts" (seed: Int, command: Command) {
   var rig = cluttered_rig(seed, 120, 30)
   _ = rig.run(forward, 600)

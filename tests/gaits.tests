@@ -43,3 +43,14 @@ test "weak motors leave the tripod to climb before any reflex fires, and strong 
   expect not rig.has_shown(:lifting_higher) and not rig.has_shown(:feeling_lower)
   expect rig.latest().gait == if rig.walker.strength == 35 { Gait.ripple } else { Gait.tripod }
 }
+
+test "if the motors weaken in midstride, the body waits until enough feet are down" {
+  var rig = flat_rig()
+  striding = rig.run(forward, 104)
+  expect legs_down(striding) == 3
+
+  rig.walker.strength = 20
+  while legs_down(rig.run(forward, 1)) < 5 { expect rig.latest().center == striding.center }
+  _ = rig.run_to_column(16)
+  expect rig.frames[1..].all(frame => frame.halt is none)
+}

@@ -48,8 +48,7 @@ pub fn Rig.run(edit self, command: Command, ticks: Int) -> Frame {
     @check_body(frame)
     check_steering(@latest(), frame, command)
     for leg in Leg.all { @check_leg(@latest(), frame, Int(leg)) }
-    is_lifting = Leg.all.any(leg => has_lifted(@latest(), frame, leg))
-    expect not is_lifting or legs_down(frame) * @walker.strength >= 100
+    @check_motors(@latest(), frame)
     @check_halt(@latest(), frame, command)
     @count_searches(@latest(), frame, command)
     @frames.push(frame)
@@ -142,6 +141,19 @@ fn Rig.clearance(self, center: Point) -> F64 {
   }
 
   nearest - 60_000.0
+}
+
+fn Rig.check_motors(self, before: Frame, after: Frame) {
+  is_lifting = Leg.all.any(leg => has_lifted(before, after, leg))
+  rise = after.center.z - before.center.z
+  if is_lifting or has_advanced(before, after) or rise != 0 {
+    expect legs_down(after) * @walker.strength >= 100
+  }
+
+  // Legs lift at the end of a tick, so they can have helped to raise the body first.
+  bearing = Leg.all.count(leg => is_down(before, leg) or is_down(after, leg))
+  expect rise <= 0 or bearing * @walker.strength >= 120
+  expect rise.abs() <= 250
 }
 
 // A halt gives all of the reasons that apply, and no others. A toy that stands on six feet only
