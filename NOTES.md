@@ -28,6 +28,8 @@
 - The body pauses while it waits for a leg, as it does in its first stride. That isn't a halt.
 - A leg has no foothold when it's at full stretch, and seven steps along different lines haven't
   freed the body. That can take a few thousand ticks, and can miss a foothold between the lines.
+- If the body has waited for 5,000 ticks, the rhythm pauses until it moves, and only the legs that
+  are at full stretch step.
 - The body stops going forward at once, but a halt is only reported after the feet are down and the
   body's height has settled.
 - A walker that's told to stop, or is too weak, doesn't report what's in its way.

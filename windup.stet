@@ -154,7 +154,7 @@ pub fn Walker.tick(edit self, command: Command) -> Frame {
   was_standing = @legs_down() == leg_count
   activities = @move_feet()
   is_settling = @follow_ground()
-  reasons = @walk(command)
+  reasons = @walk(command, activities)
   if reasons is none { @adapt_gait(activities) }
   @frame(activities, if was_standing and not is_settling { reasons } else { none })
 }
@@ -186,7 +186,7 @@ fn Walker.follow_ground(edit self) -> Bool {
 }
 
 // Moves the body on if it can, and lifts the legs that are due, unless there's a reason to halt.
-fn Walker.walk(edit self, command: Command) -> Halt? {
+fn Walker.walk(edit self, command: Command, activities: [Activity; leg_count]) -> Halt? {
   claim if result is some(halt) { halt.has_reason() and identical(self, old self) }
   claim same_feet(@limbs, old @limbs) and identical(@floor, old @floor)
 
@@ -204,9 +204,10 @@ fn Walker.walk(edit self, command: Command) -> Halt? {
   } else {
     obstacles = @obstacles(ahead)
     if obstacles.has_reason() { return obstacles }
+    @search.wait()
   }
 
-  @start_steps(motion, ahead)
+  @start_steps(motion, ahead, activities)
   none
 }
 
@@ -234,12 +235,21 @@ fn Walker.move_body(edit self, pose: Pose) -> Bool {
   is_safe
 }
 
-fn Walker.start_steps(edit self, motion: Motion, ahead: Pose) {
+// Once the body has waited too long, the rhythm pauses, and only the legs that hold it back step.
+// They soon free it or run out of places to try.
+fn Walker.start_steps(edit self, motion: Motion, ahead: Pose, activities: [Activity; leg_count]) {
   claim same_feet(@limbs, old @limbs)
 
-  @rhythm.tick(@gait, leg => not @limbs[Int(leg)].is_planted())
+  is_in_rhythm = not @search.is_overdue()
+  if is_in_rhythm {
+    @rhythm.tick(@gait, leg => not @limbs[Int(leg)].is_planted())
+  }
+
   for leg in Leg.all {
-    if not (@rhythm.is_due(leg) and @can_lift(leg)) { continue }
+    is_due = if is_in_rhythm { @rhythm.is_due(leg) } else { @holds_back(leg, ahead) }
+
+    // A foot that has just touched down stays for this tick, so that its footprint is shown.
+    if not (is_due and activities[Int(leg)] == :planted and @can_lift(leg)) { continue }
 
     target = if @holds_back(leg, ahead) {
       @search.next_target(leg, @limbs[Int(leg)].foothold.flat(), @pose.home(leg))
@@ -247,7 +257,7 @@ fn Walker.start_steps(edit self, motion: Motion, ahead: Pose) {
       steering.step_target(@pose, leg, motion, @gait)
     }
 
-    @rhythm.restart(leg)
+    if is_in_rhythm { @rhythm.restart(leg) }
     @limbs[Int(leg)].lift(@pose, target)
   }
 }

@@ -6,10 +6,21 @@ import ./geometry { Rotation, Vector, degree }
 // targets' bearings from its home, in degrees. A step feels along its whole line if it has to.
 const bearings = [0, 40, -40, 80, -80, 120, -120]
 
-// How many lines each leg has tried since the body last went anywhere.
-pub type Search { tries: [Size; leg_count] }
+// In the rhythm, nothing limits how long the legs can keep the body waiting by taking turns to be
+// in its way. This is the limit. It's longer than any wait that has been seen on random floors.
+const patience = 5000
+
+// How many lines each leg has tried, and how many ticks the body has waited, since it last went
+// anywhere.
+pub type Search { tries: [Size; leg_count], ticks_waited: Size = 0 }
 
 pub fn Search.new() -> Search { Search { tries: [0; leg_count] } }
+
+pub fn Search.wait(edit self) {
+  if not @is_overdue() { @ticks_waited += 1 }
+}
+
+pub fn Search.is_overdue(self) -> Bool { @ticks_waited >= patience }
 
 pub fn Search.is_exhausted(self, leg: Leg) -> Bool { @tries[Int(leg)] >= bearings.size }
 

@@ -1,0 +1,27 @@
+// No walk has been found in which the body waits too long, so these tests put it in that state.
+import random
+import ./tests/rig { Rig, forward }
+
+fn run_overdue(edit rig: Rig, command: Command) -> Frame {
+  while not rig.walker.search.is_overdue() { rig.walker.search.wait() }
+  rig.run(command, 1)
+}
+
+test "once the body has waited too long, only a leg that holds it back lifts" {
+  var rig = Rig((column, _) => if column >= 16 { -500 } else { 0 })
+  waiting = rig.run(forward, 500)
+  while run_overdue(edit rig, forward).halt is none { expect rig.frames.size < 1500 }
+  expect rig.latest().center == waiting.center
+  expect rig.latest().halt is some(halt) and halt.has_no_foothold.has(true)
+
+  // The steps that had begun are over by then.
+  for frame in rig.frames[560..] { expect not frame.footprints[1..5].has(none) }
+}
+
+test "the rules hold when every wait is too long" (seed: Int, command: Command, strength: u8) {
+  var rng = random.new(seed)
+  var rig = Rig((column, _) => if 7 <= column <= 13 { 0 } else { rng.below(120) - 60 })
+  rig.walker.strength = 20 + strength % 30
+  for _ in 0..300 { _ = run_overdue(edit rig, forward) }
+  for _ in 0..300 { _ = run_overdue(edit rig, command) }
+}
