@@ -5,7 +5,7 @@
 
 pub module
 
-import ./src/blocks { is_clear, is_disk_clear, misses_blocks }
+import ./src/blocks { is_disk_clear, is_on_block, is_outside_blocks, misses_blocks }
 import ./src/body { Pose, for_each_leg, knee, leg_count, max_drop, min_drop }
 import ./src/gait { Strain, next_gait, next_strain }
 import ./src/geometry
@@ -95,10 +95,19 @@ pub fn Walker.new(take floor: Floor, place: Vector, heading: Int = 0) -> Walker
   outline = Pose(place.at_height(0), heading)
   var limbs = [Limb(outline.center); leg_count]
   var lowest = Int.max_value(), highest = Int.min_value()
-  for leg in Leg.all {
+  for index, leg in Leg.all {
+    invariant every other: Leg {
+      if Int(other) < index {
+        limbs[Int(other)].is_planted()
+          and limbs[Int(other)].foot.flat() == outline.home(other)
+          and is_on_block(floor, limbs[Int(other)].foot)
+          and lowest <= limbs[Int(other)].foot.z <= highest
+      }
+    }
+
     home = outline.home(leg)
     top = floor.height_at(home) else fail :off_the_floor
-    limbs[Int(leg)] = Limb(home.at_height(top))
+    limbs[index] = Limb(home.at_height(top))
     (lowest, highest) = (min(lowest, top), max(highest, top))
   }
 
@@ -126,14 +135,14 @@ pub fn Walker.tick(edit self, command: Command) -> Frame {
   // A footprint is where its foot is, on top of a block.
   claim every leg: Leg {
     if result.footprints[Int(leg)] is some(place) {
-      place == result.joints[Int(leg)].foot and @floor.height_at(place.flat()) == place.z
+      place == result.joints[Int(leg)].foot and is_on_block(@floor, place)
     }
   }
 
   // No foot is out of reach, or inside a block.
   claim every leg: Leg {
     @pose.reaches(leg, result.joints[Int(leg)].foot)
-      and is_clear(@floor, result.joints[Int(leg)].foot)
+      and is_outside_blocks(@floor, result.joints[Int(leg)].foot)
   }
 
   // Nor is the body inside a block.

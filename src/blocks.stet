@@ -24,6 +24,19 @@ FloorError is Shown {
 // Makes a floor from its blocks' heights, row by row. The first block's corner is at (0, 0), and
 // each row runs along x.
 pub fn Floor.new(columns: Int, heights: [Int]) -> Floor fails FloorError {
+  claim succeeds
+    == (columns >= 1
+      and heights.size >= 1
+      and heights.size % columns == 0
+      and every height in heights { -(1 << 31) <= height < 1 << 31 })
+  claim if succeeds {
+    result.columns == columns
+      and result.columns * result.rows == heights.size
+      and every index, height in heights { result.heights[index] == height }
+  }
+
+  claim never panics
+
   if columns < 1 or heights.is_empty() { fail :no_blocks }
   if heights.size % columns != 0 { fail :incomplete_row }
 
@@ -39,7 +52,13 @@ pub fn Floor.new(columns: Int, heights: [Int]) -> Floor fails FloorError {
 // The top of the block at a place, or none if that's off the floor. A place on the line between
 // two blocks belongs to the later one.
 pub fn Floor.height_at(self, place: Vector) -> Int? {
-  @block_height(place.x.floor_div(block_size), place.y.floor_div(block_size))
+  claim (result is not none) == (0 <= place.x < @columns * 40_000 and 0 <= place.y < @rows * 40_000)
+  claim every z: Int { is_on_block(self, place.at_height(z)) == (result == z) }
+  claim never panics
+
+  (column, row) = (place.x.floor_div(block_size), place.y.floor_div(block_size))
+  prove every z: Int { covers(column, row, place.at_height(z)) }
+  @block_height(column, row)
 }
 
 pub fn Floor.block_height(self, column: Int, row: Int) -> Int? {
@@ -50,8 +69,43 @@ pub fn Floor.block_height(self, column: Int, row: Int) -> Int? {
   }
 }
 
+// A point is on top of a block. This and the rules below search the whole floor, and don't share
+// the code's way of finding a block.
+pub spec fn is_on_block(floor: Floor, point: Point) -> Bool {
+  opaque
+
+  claim if result { is_outside_blocks(floor, point) }
+
+  any row in 0..floor.rows {
+    any column in 0..floor.columns {
+      covers(column, row, point)
+        and floor.heights.get(row * floor.columns + column) is some(top)
+        and top == point.z
+    }
+  }
+}
+
+pub spec fn is_outside_blocks(floor: Floor, point: Point) -> Bool {
+  opaque
+
+  every row in 0..floor.rows {
+    every column in 0..floor.columns {
+      not (covers(column, row, point)
+        and floor.heights.get(row * floor.columns + column) is some(top)
+        and top > point.z)
+    }
+  }
+}
+
+spec fn covers(column: Int, row: Int, point: Point) -> Bool {
+  column * 40_000 <= point.x < (column + 1) * 40_000
+    and row * 40_000 <= point.y < (row + 1) * 40_000
+}
+
 // Whether a point is outside every block. It may be touching the top of one.
 pub fn is_clear(floor: Floor, point: Point) -> Bool {
+  claim result == is_outside_blocks(floor, point)
+
   not (floor.height_at(point.flat()) is some(top) and top > point.z)
 }
 
@@ -79,7 +133,7 @@ spec fn misses_block(floor: Floor, center: Point, radius: Size, column: Int, row
 
 // Whether a level disk is outside every block.
 pub fn is_disk_clear(floor: Floor, center: Point, radius: Size) -> Bool {
-  claim if result { misses_blocks(floor, center, radius) }
+  claim result == misses_blocks(floor, center, radius)
 
   first_column = (center.x - radius).floor_div(block_size)
   last_column = (center.x + radius).floor_div(block_size)

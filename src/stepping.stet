@@ -6,7 +6,7 @@
 // - If the sole switch stays open, the foot feels lower. If it can't, it backs along its line.
 //
 // A leg keeps its old foothold within reach until it has a new one, so every step ends on a block.
-import ./blocks { Floor, is_clear }
+import ./blocks { Floor, is_clear, is_on_block, is_outside_blocks }
 import ./body { Leg, Pose, max_drop, min_drop }
 import ./geometry { Point, Vector, mm }
 
@@ -45,7 +45,7 @@ pub fn Limb.allows(self, pose: Pose, leg: Leg) -> Bool {
 
 // The foothold is on top of a block, and the foot is within reach and inside no block.
 pub spec fn Limb.is_sound(self, floor: Floor, pose: Pose, leg: Leg) -> Bool {
-  floor.height_at(@foothold.flat()) == @foothold.z and is_clear(floor, @foot) and @allows(pose, leg)
+  is_on_block(floor, @foothold) and is_outside_blocks(floor, @foot) and @allows(pose, leg)
 }
 
 // Begins a step toward a target, unless that's less than a pace away.
