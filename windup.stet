@@ -12,6 +12,7 @@ import ./src/geometry
 import ./src/halting
 import ./src/motors { can_carry, can_raise }
 import ./src/rhythm { Rhythm }
+import ./src/rules { Place, body_at, can_reach, can_span, home_of, is_hip, reach_is_within_span }
 import ./src/search { Search }
 import ./src/steering { Motion }
 import ./src/stepping { Limb }
@@ -99,7 +100,8 @@ pub fn Walker.new(take floor: Floor, place: Vector, heading: Int = 0) -> Walker
     invariant every other: Leg {
       if Int(other) < index {
         limbs[Int(other)].is_planted()
-          and limbs[Int(other)].foot.flat() == outline.home(other)
+          and home_of(outline.body(), other)
+            == Place { x: limbs[Int(other)].foot.x, y: limbs[Int(other)].foot.y }
           and is_on_block(floor, limbs[Int(other)].foot)
           and lowest <= limbs[Int(other)].foot.z <= highest
       }
@@ -118,6 +120,7 @@ pub fn Walker.new(take floor: Floor, place: Vector, heading: Int = 0) -> Walker
     panic("six feet at home surround the center")
   }
 
+  prove every leg: Leg { can_reach(pose.body(), leg, limbs[Int(leg)].foot) }
   Walker { floor, pose, limbs }
 }
 
@@ -139,11 +142,19 @@ pub fn Walker.tick(edit self, command: Command) -> Frame {
     }
   }
 
-  // No foot is out of reach, or inside a block.
+  // Each hip is in its place on the body, and each foot is within reach, so no leg is
+  // overstretched.
+  spec after = body_at(result.center, result.heading)
+
   claim every leg: Leg {
-    @pose.reaches(leg, result.joints[Int(leg)].foot)
-      and is_outside_blocks(@floor, result.joints[Int(leg)].foot)
+    joints = result.joints[Int(leg)]
+    is_hip(after, leg, joints.hip)
+      and can_reach(after, leg, joints.foot)
+      and can_span(joints.hip, joints.foot)
   }
+
+  // No foot is inside a block.
+  claim every leg: Leg { is_outside_blocks(@floor, result.joints[Int(leg)].foot) }
 
   // Nor is the body inside a block.
   claim misses_blocks(@floor, result.center, body_radius)
@@ -154,7 +165,7 @@ pub fn Walker.tick(edit self, command: Command) -> Frame {
   }
 
   // The next tick starts from what this frame shows, on the same floor.
-  claim result.footprints == footprints(@limbs) and result.center == @pose.center
+  claim result.footprints == footprints(@limbs) and after == @pose.body() and result.gait == @gait
   claim identical(@floor, old @floor)
 
   claim never allocates
@@ -289,9 +300,11 @@ fn Walker.legs_down(self) -> Int { @limbs.count(limb => limb.is_planted()) }
 
 fn Walker.frame(self, activities: [Activity; leg_count], halt: Halt?) -> Frame {
   claim result.center == @pose.center
+    and result.heading == @pose.heading
+    and result.gait == @gait
     and result.footprints == footprints(@limbs)
     and result.halt == halt
-  claim every leg: Leg { result.joints[Int(leg)].foot == @limbs[Int(leg)].foot }
+  claim every leg: Leg { @is_shown_by(result.joints[Int(leg)], leg) }
 
   Frame {
     center: @pose.center,
@@ -305,9 +318,18 @@ fn Walker.frame(self, activities: [Activity; leg_count], halt: Halt?) -> Frame {
 }
 
 fn Walker.joints(self, leg: Leg) -> Joints {
+  claim @is_shown_by(result, leg)
+
   hip = @pose.hip(leg)
   foot = @limbs[Int(leg)].foot
+  proof reach_is_within_span(@pose.body(), leg, hip, foot)
   Joints { hip, knee: knee(hip, foot), foot }
+}
+
+spec fn Walker.is_shown_by(self, joints: Joints, leg: Leg) -> Bool {
+  joints.foot == @limbs[Int(leg)].foot
+    and is_hip(@pose.body(), leg, joints.hip)
+    and can_span(joints.hip, joints.foot)
 }
 
 fn footprints(limbs: [Limb; leg_count]) -> Footprints {

@@ -3,6 +3,7 @@
 // The body is a level disk. Each foot works inside an upright cylinder that moves with the body,
 // and whose axis is the foot's home. No two cylinders overlap, so the feet can't hit each other.
 import ./geometry { Point, Rotation, Vector, full_turn, mm }
+import ./rules { Body, Place, body_at, can_reach, home_of, is_hip, on_floor }
 
 pub const leg_count = 6
 pub const body_radius = 60 * mm
@@ -38,8 +39,13 @@ pub inline fn for_each_leg<T: Plain>(value_for: fn(Leg) -> T) -> [T; leg_count] 
 
 // Where the body is. Its center is also the toy's center of weight.
 pub type Pose { pub readonly center: Point, pub readonly heading: Int, rotation: Rotation }
+  claim 0 <= @heading < 360_000 and @rotation.is_by(@heading)
+
+pub spec fn Pose.body(self) -> Body { body_at(@center, @heading) }
 
 pub fn Pose.new(center: Point, heading: Int) -> Pose {
+  claim result.center == center and result.heading == heading.floor_mod(360_000)
+
   Pose { center, heading: heading.floor_mod(full_turn), rotation: Rotation(heading) }
 }
 
@@ -51,17 +57,29 @@ pub fn Pose.advanced(self, distance: Int, angle: Int) -> Pose {
 }
 
 // Where a place that's measured from the body is on the floor.
-pub fn Pose.to_floor(self, offset: Vector) -> Vector { @center.flat().plus(@rotation.turn(offset)) }
+pub fn Pose.to_floor(self, offset: Vector) -> Vector {
+  claim Place { x: result.x, y: result.y } == on_floor(@body(), Place { x: offset.x, y: offset.y })
+
+  @center.flat().plus(@rotation.turn(offset))
+}
 
 pub fn home_offset(leg: Leg) -> Vector { Vector { x: leg.home_x * mm, y: leg.home_y * mm } }
 
-pub fn Pose.home(self, leg: Leg) -> Vector { @to_floor(home_offset(leg)) }
+pub fn Pose.home(self, leg: Leg) -> Vector {
+  claim Place { x: result.x, y: result.y } == home_of(@body(), leg)
+
+  @to_floor(home_offset(leg))
+}
 
 pub fn Pose.hip(self, leg: Leg) -> Point {
+  claim is_hip(@body(), leg, result)
+
   @to_floor(Vector { x: leg.hip_x * mm, y: leg.hip_y * mm }).at_height(@center.z)
 }
 
 pub fn Pose.reaches(self, leg: Leg, foot: Point) -> Bool {
+  claim result == can_reach(@body(), leg, foot)
+
   min_drop <= @center.z - foot.z <= max_drop
     and foot.flat().minus(@home(leg)).is_within(reach_radius)
 }

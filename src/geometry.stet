@@ -2,6 +2,7 @@
 //
 // Seen from above, x runs to the right, y runs up the page, and angles grow counterclockwise from
 // the x axis. z is the height.
+part proofs/geometry
 
 // Lengths are in micrometers, and angles in thousandths of a degree.
 pub const mm = 1000
@@ -36,7 +37,24 @@ pub fn Point.flat(self) -> Vector { Vector { x: @x, y: @y } }
 // An angle that's ready to turn vectors by.
 pub type Rotation { cosine: Int, sine: Int }
 
+pub spec fn Rotation.is_by(self, angle: Int) -> Bool {
+  @cosine == cosine_of(angle) and @sine == sine_of(angle)
+}
+
+// The table's values, times 2^20.
+pub spec fn sine_of(angle: Int) -> Int {
+  opaque
+
+  claim result.abs() <= 1 << 20
+
+  sine(angle.floor_mod(360_000))
+}
+
+pub spec fn cosine_of(angle: Int) -> Int { sine_of(angle + 90_000) }
+
 pub fn Rotation.new(angle: Int) -> Rotation {
+  claim result.is_by(angle.floor_mod(360_000))
+
   within_turn = angle.floor_mod(full_turn)
   Rotation { cosine: sine((within_turn + 90 * degree) % full_turn), sine: sine(within_turn) }
 }
@@ -61,6 +79,8 @@ const sines: List<Int> = List.filled_by(361, degrees => {
 
 fn sine(angle: Int) -> Int {
   require 0 <= angle < full_turn
+  claim result.abs() <= sine_scale
+  claim never panics
 
   below = sines[angle / degree]
   above = sines[angle / degree + 1]

@@ -9,6 +9,7 @@
 import ./blocks { Floor, is_clear, is_on_block, is_outside_blocks }
 import ./body { Leg, Pose, max_drop, min_drop }
 import ./geometry { Point, Vector, mm }
+import ./rules { Body, can_reach }
 
 // How far the motors can move a foot in one tick, along the floor and up or down.
 const pace_length = 4 * mm
@@ -38,14 +39,22 @@ pub fn Limb.footprint(self) -> Point? {
 
 // Whether the leg could stay where it is, and still finish or undo its step, with the body at pose.
 pub fn Limb.allows(self, pose: Pose, leg: Leg) -> Bool {
+  claim result == @fits(pose.body(), leg)
+
   if not pose.reaches(leg, @foot) { return false }
   swing = @swing else return true
   pose.reaches(leg, @foothold) and swing.peak <= highest_reach(pose)
 }
 
+pub spec fn Limb.fits(self, body: Body, leg: Leg) -> Bool {
+  can_reach(body, leg, @foot)
+    and can_reach(body, leg, @foothold)
+    and not (@swing is some(swing) and swing.peak > body.z - 15_000)
+}
+
 // The foothold is on top of a block, and the foot is within reach and inside no block.
 pub spec fn Limb.is_sound(self, floor: Floor, pose: Pose, leg: Leg) -> Bool {
-  is_on_block(floor, @foothold) and is_outside_blocks(floor, @foot) and @allows(pose, leg)
+  is_on_block(floor, @foothold) and is_outside_blocks(floor, @foot) and @fits(pose.body(), leg)
 }
 
 // Begins a step toward a target, unless that's less than a pace away.

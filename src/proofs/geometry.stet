@@ -1,0 +1,60 @@
+// Why a rotation keeps lengths: the table does at each whole degree, and is smooth between them.
+part of geometry
+
+spec fn is_nearly_unit(cosine: Int, sine: Int) -> Bool {
+  999 * (1 << 40) <= 1000 * (cosine * cosine + sine * sine) <= 1001 * (1 << 40)
+}
+
+spec fn is_smooth(cosine: Int, sine: Int, cosine_step: Int, sine_step: Int) -> Bool {
+  (cosine * cosine + sine * sine - (1 << 40)).abs() <= 2_000_000
+    and (cosine * cosine_step + sine * sine_step).abs() <= 170_000_000
+    and cosine.abs() <= 1 << 20
+    and sine.abs() <= 1 << 20
+    and cosine_step.abs() <= 18_400
+    and sine_step.abs() <= 18_400
+}
+
+spec fn is_smooth_at(degrees: Int) -> Bool {
+  opaque
+
+  turned = (degrees + 90) % 360
+  0 <= degrees < 360
+    and is_smooth(
+      sines[turned],
+      sines[degrees],
+      sines[turned + 1] - sines[turned],
+      sines[degrees + 1] - sines[degrees],
+    )
+}
+
+proof fn smooth_is_unit(c: Int, s: Int, c_step: Int, s_step: Int, fraction: Int) {
+  require is_smooth(c, s, c_step, s_step), 0 <= fraction < 1000
+  claim is_nearly_unit(c + c_step * fraction / 1000, s + s_step * fraction / 1000)
+
+  (dc, ds) = (c_step * fraction / 1000, s_step * fraction / 1000)
+  (ec, es) = (1000 * dc - c_step * fraction, 1000 * ds - s_step * fraction)
+  prove dc.abs() <= 18_400 and ds.abs() <= 18_400 and ec.abs() < 1000 and es.abs() < 1000
+  prove 1000 * (c * dc + s * ds) == fraction * (c * c_step + s * s_step) + c * ec + s * es
+  prove (fraction * (c * c_step + s * s_step)).abs() <= 170_000_000_000
+  prove (c * ec).abs() <= 1000 << 20 and (s * es).abs() <= 1000 << 20
+  prove (c * dc + s * ds).abs() <= 173_000_000
+  prove 0 <= dc * dc <= 18_400 * 18_400 and 0 <= ds * ds <= 18_400 * 18_400
+}
+
+pub proof fn is_unit(angle: Int) {
+  claim is_nearly_unit(cosine_of(angle), sine_of(angle))
+
+  prove every degrees in 0..360 { is_smooth_at(degrees) }
+
+  (degrees, fraction) = (angle.floor_mod(full_turn) / 1000, angle.floor_mod(full_turn) % 1000)
+  turned = (degrees + 90) % 360
+  prove (angle + 90_000).floor_mod(full_turn) == turned * 1000 + fraction
+  prove is_smooth_at(degrees)
+  smooth_is_unit(
+    sines[turned],
+    sines[degrees],
+    sines[turned + 1] - sines[turned],
+    sines[degrees + 1] - sines[degrees],
+    fraction,
+  )
+}

@@ -1,0 +1,69 @@
+// What follows from a foot's being within reach, whatever the body's heading.
+part of rules
+
+proof fn root_is_bounded(number: Int, limit: Int) {
+  require limit >= 0, number * number <= limit * limit
+  claim -limit <= number <= limit
+}
+
+// The Cauchy-Schwarz inequality: a dot product is at most the product of two lengths.
+proof fn dot_is_bounded(a: Place, b: Place, a_length: Int, b_length: Int) {
+  require a_length >= 0, squared(a.x, a.y) <= a_length * a_length
+  require b_length >= 0, squared(b.x, b.y) <= b_length * b_length
+  claim -a_length * b_length <= a.x * b.x + a.y * b.y <= a_length * b_length
+
+  prove squared(a.x * b.x + a.y * b.y, a.x * b.y - a.y * b.x)
+    == squared(a.x, a.y) * squared(b.x, b.y)
+  prove squared(a.x, a.y) * squared(b.x, b.y) <= (a_length * a_length) * (b_length * b_length)
+  prove (a.x * b.x + a.y * b.y) * (a.x * b.x + a.y * b.y)
+    <= (a_length * b_length) * (a_length * b_length)
+
+  root_is_bounded(a.x * b.x + a.y * b.y, a_length * b_length)
+}
+
+// Turning keeps a hip and a home 65 to 68 mm apart.
+proof fn hip_is_near_home(body: Body, leg: Leg, hip: Point) {
+  require is_hip(body, leg, hip)
+  claim 64_000 * 64_000
+    <= squared(home_of(body, leg).x - hip.x, home_of(body, leg).y - hip.y)
+    <= 68_000 * 68_000
+
+  (c, s) = (cosine_of(body.heading), sine_of(body.heading))
+  (a, b) = (home_offset(leg).x - hip_offset(leg).x, home_offset(leg).y - hip_offset(leg).y)
+  (x, y) = (home_of(body, leg).x - hip.x, home_of(body, leg).y - hip.y)
+  (u, v) = (a * c - b * s, a * s + b * c)
+  is_unit(body.heading)
+  prove 65_000 * 65_000 <= squared(a, b) <= 67_300 * 67_300
+  prove squared(u, v) == squared(a, b) * squared(c, s)
+  prove (64_900 << 20) * (64_900 << 20) <= squared(u, v) <= (67_400 << 20) * (67_400 << 20)
+  prove ((x << 20) - u).abs() <= 1 << 20 and ((y << 20) - v).abs() <= 1 << 20 by { cases leg }
+  rounding_keeps_length(u, v, x, y)
+}
+
+proof fn rounding_keeps_length(u: Int, v: Int, x: Int, y: Int) {
+  require (64_900 << 20) * (64_900 << 20) <= squared(u, v) <= (67_400 << 20) * (67_400 << 20)
+  require ((x << 20) - u).abs() <= 1 << 20 and ((y << 20) - v).abs() <= 1 << 20
+  claim 64_000 * 64_000 <= squared(x, y) <= 68_000 * 68_000
+
+  error = Place { x: (x << 20) - u, y: (y << 20) - v }
+  dot_is_bounded(Place { x: u, y: v }, error, 67_400 << 20, 2 << 20)
+  prove squared(x, y) * (1 << 40)
+    == squared(u, v) + 2 * (u * error.x + v * error.y) + squared(error.x, error.y)
+}
+
+// The foot is never straight below the hip either, so the leg has a plane to bend in.
+pub proof fn reach_is_within_span(body: Body, leg: Leg, hip: Point, foot: Point) {
+  require is_hip(body, leg, hip), can_reach(body, leg, foot)
+  claim can_span(hip, foot) and squared(foot.x - hip.x, foot.y - hip.y) > 0
+
+  home = home_of(body, leg)
+  (out, stray) = (
+    Place { x: home.x - hip.x, y: home.y - hip.y },
+    Place { x: foot.x - home.x, y: foot.y - home.y },
+  )
+  hip_is_near_home(body, leg, hip)
+  dot_is_bounded(out, stray, 68_000, 40_000)
+  prove foot.x != hip.x or foot.y != hip.y
+  prove 0 < squared(foot.x - hip.x, foot.y - hip.y) <= 108_000 * 108_000
+  prove 15_000 * 15_000 <= (foot.z - hip.z) * (foot.z - hip.z) <= 105_000 * 105_000
+}

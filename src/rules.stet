@@ -1,0 +1,81 @@
+// The toy's measurements and limits, for claims to use. They're in terms of what a `Frame` shows.
+//
+// This repeats numbers and formulas that are in the code, on purpose: a slip in one place then
+// fails a proof. All that the two share is the table of sines.
+part proofs/reach
+
+import ./body { Leg }
+import ./geometry { Point, cosine_of, is_unit, sine_of }
+
+// A frame's center and heading.
+pub spec data Body { x: Int, y: Int, z: Int, heading: Int }
+
+pub spec fn body_at(center: Point, heading: Int) -> Body {
+  Body { x: center.x, y: center.y, z: center.z, heading }
+}
+
+// A place or a direction, as it's seen from above.
+pub spec data Place { x: Int, y: Int }
+
+// Where an offset from the center, ahead and to the left, is on the floor, to the nearest
+// micrometer.
+pub spec fn on_floor(body: Body, offset: Place) -> Place {
+  Place { x: body.x + turned(offset, body.heading).x, y: body.y + turned(offset, body.heading).y }
+}
+
+spec fn turned(offset: Place, heading: Int) -> Place {
+  opaque
+
+  (cosine, sine) = (cosine_of(heading), sine_of(heading))
+  Place {
+    x: (offset.x * cosine - offset.y * sine + (1 << 19)).floor_div(1 << 20),
+    y: (offset.x * sine + offset.y * cosine + (1 << 19)).floor_div(1 << 20),
+  }
+}
+
+spec fn hip_offset(leg: Leg) -> Place {
+  match leg {
+    :left_front => Place { x: 45_000, y: 35_000 }
+    :left_middle => Place { x: 0, y: 40_000 }
+    :left_rear => Place { x: -45_000, y: 35_000 }
+    :right_rear => Place { x: -45_000, y: -35_000 }
+    :right_middle => Place { x: 0, y: -40_000 }
+    :right_front => Place { x: 45_000, y: -35_000 }
+  }
+}
+
+spec fn home_offset(leg: Leg) -> Place {
+  match leg {
+    :left_front => Place { x: 95_000, y: 80_000 }
+    :left_middle => Place { x: 0, y: 105_000 }
+    :left_rear => Place { x: -95_000, y: 80_000 }
+    :right_rear => Place { x: -95_000, y: -80_000 }
+    :right_middle => Place { x: 0, y: -105_000 }
+    :right_front => Place { x: 95_000, y: -80_000 }
+  }
+}
+
+pub spec fn home_of(body: Body, leg: Leg) -> Place { on_floor(body, home_offset(leg)) }
+
+pub spec fn is_hip(body: Body, leg: Leg, hip: Point) -> Bool {
+  on_floor(body, hip_offset(leg)) == Place { x: hip.x, y: hip.y } and hip.z == body.z
+}
+
+// A foot is within 40 mm of its home, and from 15 to 105 mm below the body.
+pub spec fn can_reach(body: Body, leg: Leg, foot: Point) -> Bool {
+  opaque
+
+  claim if result { 15_000 <= body.z - foot.z <= 105_000 }
+
+  home = home_of(body, leg)
+  15_000 <= body.z - foot.z <= 105_000
+    and squared(foot.x - home.x, foot.y - home.y) <= 40_000 * 40_000
+}
+
+// A thigh of 70 mm and a shin of 85 mm can join a hip to a foot.
+pub spec fn can_span(hip: Point, foot: Point) -> Bool {
+  span_squared = squared(foot.x - hip.x, foot.y - hip.y) + (foot.z - hip.z) * (foot.z - hip.z)
+  15_000 * 15_000 <= span_squared <= 151_000 * 151_000
+}
+
+pub spec fn squared(x: Int, y: Int) -> Int { x * x + y * y }
