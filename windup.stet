@@ -12,7 +12,10 @@ import ./src/geometry
 import ./src/halting
 import ./src/motors { can_carry, can_raise }
 import ./src/rhythm { Rhythm }
-import ./src/rules { Place, body_at, can_reach, can_span, home_of, is_hip, reach_is_within_span }
+import ./src/rules {
+  Body, Place, body_at, can_reach, can_span, home_of, is_hip, is_within_a_pace, steered,
+  reach_is_within_span,
+}
 import ./src/search { Search }
 import ./src/steering { Motion }
 import ./src/stepping { Limb }
@@ -91,6 +94,13 @@ pub type Walker {
 // Stands a walker on all six feet, with its center above place.
 pub fn Walker.new(take floor: Floor, place: Vector, heading: Int = 0) -> Walker
     fails PlacementError {
+  claim if succeeds {
+    identical(result.floor, floor)
+      and result.pose.center.flat() == place
+      and result.pose.heading == heading.floor_mod(360_000)
+      and result.legs_down() == 6
+  }
+
   if floor.height_at(place) is none { fail :off_the_floor }
 
   outline = Pose(place.at_height(0), heading)
@@ -127,12 +137,21 @@ pub fn Walker.new(take floor: Floor, place: Vector, heading: Int = 0) -> Walker
 // Runs the toy for one tick. Before it halts, it puts down any lifted feet and settles its body. A
 // halt only lasts while its reasons do, so another command can lead the walker away.
 pub fn Walker.tick(edit self, command: Command) -> Frame {
+  spec before = (old @pose).body()
+  spec after = body_at(result.center, result.heading)
+  spec ahead = steered(Body { ..before, z: after.z }, command, old @gait)
+  spec prints_before = footprints(old @limbs)
+  spec has_advanced = after != Body { ..before, z: after.z }
+  spec has_lifted = any index in 0..6 {
+    prints_before[index] is not none and result.footprints[index] is none
+  }
+
   // The toy never tips over, so no leg has lifted unless the others surround the center of weight.
   claim surrounds(result.footprints, result.center)
 
   // A planted foot doesn't move, even in the tick in which it's released.
   claim every leg: Leg {
-    if footprints(old @limbs)[Int(leg)] is some(place) { result.joints[Int(leg)].foot == place }
+    if prints_before[Int(leg)] is some(place) { result.joints[Int(leg)].foot == place }
   }
 
   // A footprint is where its foot is, on top of a block.
@@ -142,10 +161,13 @@ pub fn Walker.tick(edit self, command: Command) -> Frame {
     }
   }
 
-  // Each hip is in its place on the body, and each foot is within reach, so no leg is
-  // overstretched.
-  spec after = body_at(result.center, result.heading)
+  // Every new footprint is marked by touching_down, and nothing else is.
+  claim every leg: Leg {
+    (result.activities[Int(leg)] == :touching_down)
+      == (prints_before[Int(leg)] is none and result.footprints[Int(leg)] is not none)
+  }
 
+  // Each hip is in its place, and each foot is within reach, so no leg is overstretched.
   claim every leg: Leg {
     joints = result.joints[Int(leg)]
     is_hip(after, leg, joints.hip)
@@ -153,11 +175,24 @@ pub fn Walker.tick(edit self, command: Command) -> Frame {
       and can_span(joints.hip, joints.foot)
   }
 
-  // No foot is inside a block.
+  // Neither a foot nor the body is inside a block.
   claim every leg: Leg { is_outside_blocks(@floor, result.joints[Int(leg)].foot) }
+  claim misses_blocks(@floor, result.center, 60_000)
 
-  // Nor is the body inside a block.
-  claim misses_blocks(@floor, result.center, body_radius)
+  // The body only goes where it's steered, and nothing moves faster than its motors can.
+  claim if has_advanced { after == ahead }
+  claim 0 <= after.heading < 360_000 and (after.z - before.z).abs() <= 250
+  claim every leg: Leg {
+    is_within_a_pace((old @limbs)[Int(leg)].foot, result.joints[Int(leg)].foot)
+  }
+
+  // The motors have the strength for what they do. Legs lift last, so they can help to raise the
+  // body.
+  claim if has_lifted or after != before {
+    result.footprints.count(place => place is not none) * @strength >= 100
+  }
+
+  claim if after.z > before.z { result.activities.count(is_bearing) * @strength >= 120 }
 
   // A halted walker doesn't change at all, so the same command gets the same halt again.
   claim if result.halt is some(halt) {
@@ -166,7 +201,8 @@ pub fn Walker.tick(edit self, command: Command) -> Frame {
 
   // The next tick starts from what this frame shows, on the same floor.
   claim result.footprints == footprints(@limbs) and after == @pose.body() and result.gait == @gait
-  claim identical(@floor, old @floor)
+  claim every leg: Leg { result.joints[Int(leg)].foot == @limbs[Int(leg)].foot }
+  claim identical(@floor, old @floor) and @strength == old @strength
 
   claim never allocates
   claim terminates
@@ -185,6 +221,14 @@ fn Walker.move_feet(edit self) -> [Activity; leg_count] {
     if (old @limbs)[Int(leg)].is_planted() { @limbs[Int(leg)] == (old @limbs)[Int(leg)] }
   }
 
+  claim every leg: Leg {
+    (was, now) = ((old @limbs)[Int(leg)], @limbs[Int(leg)])
+    is_within_a_pace(was.foot, now.foot)
+      and (result[Int(leg)] == :planted) == was.is_planted()
+      and (result[Int(leg)] == :touching_down) == (now.is_planted() and not was.is_planted())
+  }
+
+  claim result.count(is_bearing) == @legs_down()
   claim if (old self).legs_down() == leg_count { identical(self, old self) }
 
   var activities = [Activity.planted; leg_count]
@@ -199,6 +243,11 @@ fn Walker.move_feet(edit self) -> [Activity; leg_count] {
 fn Walker.follow_ground(edit self) -> Bool {
   claim result or identical(self, old self)
   claim @limbs == old @limbs and identical(@floor, old @floor)
+  claim @pose.body() == Body { ..(old @pose).body(), z: @pose.center.z }
+  claim result == (@pose.center.z != (old @pose).center.z)
+  claim (@pose.center.z - (old @pose).center.z).abs() <= 250
+  claim if result { @legs_down() * @strength >= 100 }
+  claim if @pose.center.z > (old @pose).center.z { @legs_down() * @strength >= 120 }
 
   rise = (riding_level(@limbs) - @pose.center.z).clamp(-climb_speed, climb_speed)
   if rise > 0 and not can_raise(@legs_down(), @strength) { return false }
@@ -208,7 +257,9 @@ fn Walker.follow_ground(edit self) -> Bool {
 // Moves the body on if it can, and lifts the legs that are due, unless there's a reason to halt.
 fn Walker.walk(edit self, command: Command, activities: [Activity; leg_count]) -> Halt? {
   claim if result is some(halt) { halt.has_reason() and identical(self, old self) }
-  claim same_feet(@limbs, old @limbs) and identical(@floor, old @floor)
+  claim only_lifts(old @limbs, @limbs, activities) and identical(@floor, old @floor)
+  claim @pose == old @pose or @pose.body() == steered((old @pose).body(), command, @gait)
+  claim if @pose != old @pose or @limbs != old @limbs { @legs_down() * @strength >= 100 }
 
   refusal = Halt {
     is_told_to_stop: command == Command {},
@@ -258,7 +309,8 @@ fn Walker.move_body(edit self, pose: Pose) -> Bool {
 // Once the body has waited too long, the rhythm pauses, and only the legs that hold it back step.
 // They soon free it or run out of places to try.
 fn Walker.start_steps(edit self, motion: Motion, ahead: Pose, activities: [Activity; leg_count]) {
-  claim same_feet(@limbs, old @limbs)
+  claim only_lifts(old @limbs, @limbs, activities)
+  claim @limbs == old @limbs or @legs_down() * @strength >= 100
 
   is_in_rhythm = not @search.is_overdue()
   if is_in_rhythm {
@@ -302,6 +354,7 @@ fn Walker.frame(self, activities: [Activity; leg_count], halt: Halt?) -> Frame {
   claim result.center == @pose.center
     and result.heading == @pose.heading
     and result.gait == @gait
+    and result.activities == activities
     and result.footprints == footprints(@limbs)
     and result.halt == halt
   claim every leg: Leg { @is_shown_by(result.joints[Int(leg)], leg) }
@@ -342,6 +395,19 @@ fn riding_level(limbs: [Limb; leg_count]) -> Int {
   limbs.sum(limb => limb.foothold.z).floor_div(leg_count) + ride_height
 }
 
-spec fn same_feet(limbs: [Limb; leg_count], others: [Limb; leg_count]) -> Bool {
-  every index in 0..leg_count { limbs[index].foot == others[index].foot }
+// No foot has moved, and the only legs that have changed were planted all through the tick.
+spec fn only_lifts(
+  was: [Limb; leg_count],
+  now: [Limb; leg_count],
+  activities: [Activity; leg_count],
+) -> Bool {
+  every index in 0..leg_count {
+    now[index] == was[index]
+      or (now[index].foot == was[index].foot
+        and was[index].is_planted()
+        and not now[index].is_planted()
+        and activities[index] == :planted)
+  }
 }
+
+spec fn is_bearing(activity: Activity) -> Bool { activity is :planted | :touching_down }

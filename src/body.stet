@@ -53,6 +53,8 @@ pub fn Pose.at_height(self, z: Int) -> Pose { Pose { ..self, center: Point { ..@
 
 // The pose after going forward by a distance, and then turning left by an angle.
 pub fn Pose.advanced(self, distance: Int, angle: Int) -> Pose {
+  claim result.body() == rules.advanced(@body(), distance, angle)
+
   Pose(@to_floor(Vector { x: distance, y: 0 }).at_height(@center.z), @heading + angle)
 }
 

@@ -5,6 +5,8 @@
 part proofs/reach
 
 import ./body { Leg }
+import ./gait { Gait }
+import ./steering { Command }
 import ./geometry { Point, cosine_of, is_unit, sine_of }
 
 // A frame's center and heading.
@@ -76,6 +78,42 @@ pub spec fn can_reach(body: Body, leg: Leg, foot: Point) -> Bool {
 pub spec fn can_span(hip: Point, foot: Point) -> Bool {
   span_squared = squared(foot.x - hip.x, foot.y - hip.y) + (foot.z - hip.z) * (foot.z - hip.z)
   15_000 * 15_000 <= span_squared <= 151_000 * 151_000
+}
+
+// Where a command asks the body to be after one tick. A cycle of any gait covers 60 mm or 27
+// degrees, or a share of each.
+pub spec fn steered(body: Body, command: Command, gait: Gait) -> Body {
+  advanced(
+    body,
+    share(60_000, command.speed, command, gait),
+    share(27_000, command.turn, command, gait),
+  )
+}
+
+pub spec fn share(whole: Int, percent: Int, command: Command, gait: Gait) -> Int {
+  opaque
+
+  cycle = match gait {
+    :tripod => 48
+    :ripple => 72
+    :wave => 144
+  }
+
+  whole * percent / (max(100, command.speed.abs() + command.turn.abs()) * cycle)
+}
+
+pub spec fn advanced(body: Body, distance: Int, angle: Int) -> Body {
+  center = on_floor(body, Place { x: distance, y: 0 })
+  Body { x: center.x, y: center.y, z: body.z, heading: (body.heading + angle).floor_mod(360_000) }
+}
+
+// How far a foot can go in a tick. A pace is 4 mm, and rounding can add less than a micrometer.
+pub spec fn is_within_a_pace(from: Point, to: Point) -> Bool {
+  opaque
+
+  claim if from == to { result }
+
+  squared(to.x - from.x, to.y - from.y) < 4001 * 4001 and (to.z - from.z).abs() <= 3000
 }
 
 pub spec fn squared(x: Int, y: Int) -> Int { x * x + y * y }

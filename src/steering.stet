@@ -2,6 +2,7 @@
 import ./body { Leg, Pose }
 import ./gait { Gait, swing_ticks }
 import ./geometry { Vector, degree, mm }
+import ./rules { share }
 
 // The most that the body moves or turns in one cycle of any gait. Either takes each foot about
 // three quarters of the way across its reach.
@@ -18,6 +19,9 @@ pub data Command { speed: Percent = 0, turn: Percent = 0 }
 pub data Motion { distance: Int, angle: Int }
 
 pub fn Motion.new(command: Command, gait: Gait) -> Motion {
+  claim result.distance == share(60_000, command.speed, command, gait)
+  claim result.angle == share(27_000, command.turn, command, gait)
+
   shares = max(100, command.speed.abs() + command.turn.abs()) * gait.cycle_ticks()
   Motion {
     distance: full_stride * command.speed / shares,

@@ -6,10 +6,12 @@
 // - If the sole switch stays open, the foot feels lower. If it can't, it backs along its line.
 //
 // A leg keeps its old foothold within reach until it has a new one, so every step ends on a block.
+part proofs/stepping
+
 import ./blocks { Floor, is_clear, is_on_block, is_outside_blocks }
 import ./body { Leg, Pose, max_drop, min_drop }
 import ./geometry { Point, Vector, mm }
-import ./rules { Body, can_reach }
+import ./rules { Body, can_reach, is_within_a_pace, squared }
 
 // How far the motors can move a foot in one tick, along the floor and up or down.
 const pace_length = 4 * mm
@@ -25,6 +27,7 @@ pub type Activity = planted | swinging | lifting_higher | feeling_lower | touchi
 // foothold is where the foot is planted, or else where it lifted from.
 pub type Limb { pub readonly foot: Point, pub readonly foothold: Point, swing: Swing? }
   claim if @swing is none { @foot == @foothold }
+  claim if @swing is some(swing) { squared(swing.pace.x, swing.pace.y) < 4001 * 4001 }
 
 // A foot moves by whole paces, so that it comes back through exactly the places that it has passed.
 type Swing { pace: Vector, paces_taken: Int, paces_wanted: Int, peak: Int }
@@ -71,6 +74,7 @@ pub fn Limb.lift(edit self, pose: Pose, target: Vector) {
   if length < pace_length { return }
 
   paces = length.ceil_div(pace_length)
+  proof pace_is_short(line.x, line.y, length, paces)
   @swing = Swing {
     pace: line.scaled(1, paces),
     paces_taken: 0,
@@ -82,7 +86,12 @@ pub fn Limb.lift(edit self, pose: Pose, target: Vector) {
 // Moves the foot for one tick, if it's in the air.
 pub fn Limb.tick(edit self, floor: Floor, pose: Pose, leg: Leg) -> Activity {
   claim if (old self).is_planted() { self == old self }
-  claim if (old self).is_sound(floor, pose, leg) { @is_sound(floor, pose, leg) }
+  claim if (old self).is_sound(floor, pose, leg) {
+    @is_sound(floor, pose, leg) and is_within_a_pace(old @foot, @foot)
+  }
+
+  claim (result == :planted) == (old self).is_planted()
+  claim (result == :touching_down) == (@is_planted() and not (old self).is_planted())
 
   edit swing = @swing else return :planted
   if swing.paces_taken != swing.paces_wanted { return swing.travel(edit @foot, floor, pose, leg) }
