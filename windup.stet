@@ -5,7 +5,7 @@
 
 pub module
 
-import ./src/blocks { is_disk_clear, is_on_block, is_outside_blocks, misses_blocks }
+import ./src/blocks { is_disk_clear, is_on_block, is_outside_blocks }
 import ./src/body { Pose, for_each_leg, knee, leg_count, max_drop, min_drop }
 import ./src/gait { Strain, next_gait, next_strain }
 import ./src/geometry
@@ -13,8 +13,8 @@ import ./src/halting
 import ./src/motors { can_carry, can_raise }
 import ./src/rhythm { Rhythm }
 import ./src/rules {
-  Body, Place, body_at, can_reach, can_span, home_of, is_hip, is_within_a_pace, steered,
-  reach_is_within_span,
+  Body, Place, body_at, can_reach, can_span, home_of, is_body_clear, is_hip, is_near_home, is_stop,
+  steering_is_gentle, steering_moves, is_within_a_pace, steered, reach_is_within_span,
 }
 import ./src/search { Search }
 import ./src/steering { Motion }
@@ -88,7 +88,7 @@ pub type Walker {
   strain: Strain = 0,
 }
   claim surrounds(footprints(@limbs), @pose.center)
-  claim misses_blocks(@floor, @pose.center, body_radius)
+  claim is_body_clear(@floor, @pose.body())
   claim every leg: Leg { @limbs[Int(leg)].is_sound(@floor, @pose, leg) }
 
 // Stands a walker on all six feet, with its center above place.
@@ -177,7 +177,7 @@ pub fn Walker.tick(edit self, command: Command) -> Frame {
 
   // Neither a foot nor the body is inside a block.
   claim every leg: Leg { is_outside_blocks(@floor, result.joints[Int(leg)].foot) }
-  claim misses_blocks(@floor, result.center, 60_000)
+  claim is_body_clear(@floor, after)
 
   // The body only goes where it's steered, and nothing moves faster than its motors can.
   claim if has_advanced { after == ahead }
@@ -194,9 +194,30 @@ pub fn Walker.tick(edit self, command: Command) -> Frame {
 
   claim if after.z > before.z { result.activities.count(is_bearing) * @strength >= 120 }
 
-  // A halted walker doesn't change at all, so the same command gets the same halt again.
+  // A walker that's told to stop, or is too weak, goes no farther and lifts no leg.
+  claim if is_stop(command) or @strength < 20 { not has_advanced and not has_lifted }
+
+  // It halts exactly when it's at rest on six feet and has a reason to, and it gives every reason.
+  claim (result.halt is not none)
+    == (not prints_before.has(none)
+      and after.z == before.z
+      and (old self).has_reason_to_halt(command, ahead))
   claim if result.halt is some(halt) {
-    halt.has_reason() and not result.footprints.has(none) and identical(self, old self)
+    halt.has_reason() and @is_explained_by(halt, command, ahead)
+  }
+
+  // A halted walker doesn't change at all, so the same command gets the same halt again.
+  claim if result.halt is not none {
+    not result.footprints.has(none) and identical(self, old self)
+  }
+
+  // A leg's tries are the steps that it has begun at full stretch since the body last advanced.
+  claim every leg: Leg {
+    is_trying = prints_before[Int(leg)] is some(place)
+      and result.footprints[Int(leg)] is none
+      and not can_reach(ahead, leg, place)
+    @search.tries_by(leg)
+      == if has_advanced { 0 } else { (old @search).tries_by(leg) + Int(is_trying) }
   }
 
   // The next tick starts from what this frame shows, on the same floor.
@@ -213,6 +234,28 @@ pub fn Walker.tick(edit self, command: Command) -> Frame {
   reasons = @walk(command, activities)
   if reasons is none { @adapt_gait(activities) }
   @frame(activities, if was_standing and not is_settling { reasons } else { none })
+}
+
+spec fn Walker.has_reason_to_halt(self, command: Command, ahead: Body) -> Bool {
+  is_stop(command)
+    or @strength < 20
+    or not is_body_clear(@floor, ahead)
+    or any leg: Leg { @has_given_up(leg, ahead) }
+}
+
+spec fn Walker.is_explained_by(self, halt: Halt, command: Command, ahead: Body) -> Bool {
+  is_willing = not is_stop(command) and @strength >= 20
+  halt.is_told_to_stop == is_stop(command)
+    and halt.is_too_weak == (@strength < 20)
+    and halt.is_body_blocked == (is_willing and not is_body_clear(@floor, ahead))
+    and every leg: Leg {
+      halt.has_no_foothold[Int(leg)] == (is_willing and @has_given_up(leg, ahead))
+    }
+}
+
+// The leg has tried seven steps, and the body still can't go on without overstretching it.
+spec fn Walker.has_given_up(self, leg: Leg, ahead: Body) -> Bool {
+  @search.tries_by(leg) >= 7 and not can_reach(ahead, leg, @limbs[Int(leg)].foothold)
 }
 
 fn Walker.move_feet(edit self) -> [Activity; leg_count] {
@@ -256,9 +299,25 @@ fn Walker.follow_ground(edit self) -> Bool {
 
 // Moves the body on if it can, and lifts the legs that are due, unless there's a reason to halt.
 fn Walker.walk(edit self, command: Command, activities: [Activity; leg_count]) -> Halt? {
-  claim if result is some(halt) { halt.has_reason() and identical(self, old self) }
+  spec goal = steered((old @pose).body(), command, old @gait)
+
+  claim (result is not none) == (old self).has_reason_to_halt(command, goal)
+  claim if result is some(halt) {
+    halt.has_reason() and @is_explained_by(halt, command, goal) and identical(self, old self)
+  }
+
+  claim every leg: Leg {
+    @search.tries_by(leg)
+      == if @pose != old @pose {
+        0
+      } else {
+        (old @search).tries_by(leg)
+          + Int(is_new_try((old @limbs)[Int(leg)], @limbs[Int(leg)], leg, goal))
+      }
+  }
+
   claim only_lifts(old @limbs, @limbs, activities) and identical(@floor, old @floor)
-  claim @pose == old @pose or @pose.body() == steered((old @pose).body(), command, @gait)
+  claim @pose == old @pose or (@pose.body() == goal and goal != (old @pose).body())
   claim if @pose != old @pose or @limbs != old @limbs { @legs_down() * @strength >= 100 }
 
   refusal = Halt {
@@ -270,6 +329,14 @@ fn Walker.walk(edit self, command: Command, activities: [Activity; leg_count]) -
 
   motion = Motion(command, @gait)
   ahead = @pose.advanced(motion.distance, motion.angle)
+  proof steering_moves(@pose.body(), command, @gait)
+  prove every leg: Leg { @is_far_if_holding_back(leg, ahead) } by {
+    foothold = @limbs[Int(leg)].foothold
+    if is_near_home(@pose.body(), leg, foothold) {
+      steering_is_gentle(@pose.body(), command, @gait, leg, foothold)
+    }
+  }
+
   if @move_body(ahead) {
     @search = Search()
   } else {
@@ -309,7 +376,14 @@ fn Walker.move_body(edit self, pose: Pose) -> Bool {
 // Once the body has waited too long, the rhythm pauses, and only the legs that hold it back step.
 // They soon free it or run out of places to try.
 fn Walker.start_steps(edit self, motion: Motion, ahead: Pose, activities: [Activity; leg_count]) {
+  proved require every leg: Leg { @is_far_if_holding_back(leg, ahead) }
   claim only_lifts(old @limbs, @limbs, activities)
+  claim every leg: Leg {
+    @search.tries_by(leg)
+      == (old @search).tries_by(leg)
+        + Int(is_new_try((old @limbs)[Int(leg)], @limbs[Int(leg)], leg, ahead.body()))
+  }
+
   claim @limbs == old @limbs or @legs_down() * @strength >= 100
 
   is_in_rhythm = not @search.is_overdue()
@@ -411,3 +485,12 @@ spec fn only_lifts(
 }
 
 spec fn is_bearing(activity: Activity) -> Bool { activity is :planted | :touching_down }
+
+spec fn is_new_try(was: Limb, now: Limb, leg: Leg, ahead: Body) -> Bool {
+  was.is_planted() and not now.is_planted() and not can_reach(ahead, leg, was.foothold)
+}
+
+spec fn Walker.is_far_if_holding_back(self, leg: Leg, ahead: Pose) -> Bool {
+  foothold = @limbs[Int(leg)].foothold
+  can_reach(ahead.body(), leg, foothold) or not is_near_home(@pose.body(), leg, foothold)
+}

@@ -109,31 +109,39 @@ pub fn is_clear(floor: Floor, point: Point) -> Bool {
   not (floor.height_at(point.flat()) is some(top) and top > point.z)
 }
 
+pub spec data Disk { x: Int, y: Int, z: Int, radius: Int }
+
 // No block under a level disk is higher than it.
-pub spec fn misses_blocks(floor: Floor, center: Point, radius: Size) -> Bool {
+pub spec fn misses_blocks(floor: Floor, disk: Disk) -> Bool {
   opaque
 
   every row in 0..floor.rows {
-    every column in 0..floor.columns { misses_block(floor, center, radius, column, row) }
+    every column in 0..floor.columns { misses_block(floor, disk, column, row) }
   }
 }
 
-spec fn misses_block(floor: Floor, center: Point, radius: Size, column: Int, row: Int) -> Bool {
+spec fn misses_block(floor: Floor, disk: Disk, column: Int, row: Int) -> Bool {
   opaque
 
-  claim result or column * block_size - radius <= center.x < (column + 1) * block_size + radius
-  claim result or row * block_size - radius <= center.y < (row + 1) * block_size + radius
+  claim result
+    or disk.radius < 0
+    or column * 40_000 - disk.radius <= disk.x < (column + 1) * 40_000 + disk.radius
+  claim result
+    or disk.radius < 0
+    or row * 40_000 - disk.radius <= disk.y < (row + 1) * 40_000 + disk.radius
 
-  x = max(0, max(column * block_size - center.x, center.x + 1 - (column + 1) * block_size))
-  y = max(0, max(row * block_size - center.y, center.y + 1 - (row + 1) * block_size))
-  x * x + y * y > radius * radius
+  x = max(0, max(column * 40_000 - disk.x, disk.x + 1 - (column + 1) * 40_000))
+  y = max(0, max(row * 40_000 - disk.y, disk.y + 1 - (row + 1) * 40_000))
+  x * x + y * y > disk.radius * disk.radius
     or not (0 <= column < floor.columns and 0 <= row < floor.rows)
-    or not (floor.heights.get(row * floor.columns + column) is some(top) and top > center.z)
+    or not (floor.heights.get(row * floor.columns + column) is some(top) and top > disk.z)
 }
 
 // Whether a level disk is outside every block.
 pub fn is_disk_clear(floor: Floor, center: Point, radius: Size) -> Bool {
-  claim result == misses_blocks(floor, center, radius)
+  spec disk = Disk { x: center.x, y: center.y, z: center.z, radius }
+
+  claim result == misses_blocks(floor, disk)
 
   first_column = (center.x - radius).floor_div(block_size)
   last_column = (center.x + radius).floor_div(block_size)
@@ -141,11 +149,11 @@ pub fn is_disk_clear(floor: Floor, center: Point, radius: Size) -> Bool {
   last_row = (center.y + radius).floor_div(block_size)
   for row in first_row..last_row + 1 {
     invariant every r in first_row..row {
-      every c in first_column..last_column + 1 { misses_block(floor, center, radius, c, r) }
+      every c in first_column..last_column + 1 { misses_block(floor, disk, c, r) }
     }
 
     for column in first_column..last_column + 1 {
-      invariant every c in first_column..column { misses_block(floor, center, radius, c, row) }
+      invariant every c in first_column..column { misses_block(floor, disk, c, row) }
 
       if floor.block_height(column, row) is some(top) and top > center.z {
         gap = Vector { x: gap_to_block(center.x, column), y: gap_to_block(center.y, row) }

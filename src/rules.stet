@@ -2,12 +2,13 @@
 //
 // This repeats numbers and formulas that are in the code, on purpose: a slip in one place then
 // fails a proof. All that the two share is the table of sines.
-part proofs/reach
+part proofs/reach, proofs/steering
 
+import ./blocks { Disk, Floor, misses_blocks }
 import ./body { Leg }
 import ./gait { Gait }
 import ./steering { Command }
-import ./geometry { Point, cosine_of, is_unit, sine_of }
+import ./geometry { Point, cosine_of, is_unit, sine_is_continuous, sine_of }
 
 // A frame's center and heading.
 pub spec data Body { x: Int, y: Int, z: Int, heading: Int }
@@ -74,6 +75,11 @@ pub spec fn can_reach(body: Body, leg: Leg, foot: Point) -> Bool {
     and squared(foot.x - home.x, foot.y - home.y) <= 40_000 * 40_000
 }
 
+// The body is a disk with a radius of 60 mm.
+pub spec fn is_body_clear(floor: Floor, body: Body) -> Bool {
+  misses_blocks(floor, Disk { x: body.x, y: body.y, z: body.z, radius: 60_000 })
+}
+
 // A thigh of 70 mm and a shin of 85 mm can join a hip to a foot.
 pub spec fn can_span(hip: Point, foot: Point) -> Bool {
   span_squared = squared(foot.x - hip.x, foot.y - hip.y) + (foot.z - hip.z) * (foot.z - hip.z)
@@ -90,8 +96,18 @@ pub spec fn steered(body: Body, command: Command, gait: Gait) -> Body {
   )
 }
 
+pub spec fn is_stop(command: Command) -> Bool { command.speed == 0 and command.turn == 0 }
+
 pub spec fn share(whole: Int, percent: Int, command: Command, gait: Gait) -> Int {
   opaque
+
+  claim if whole == 60_000 and percent == command.speed {
+    result.abs() <= 1250 and (percent == 0 or result.abs() >= 2)
+  }
+
+  claim if whole == 27_000 and percent == command.turn {
+    result.abs() <= 563 and (percent == 0 or result != 0)
+  }
 
   cycle = match gait {
     :tripod => 48

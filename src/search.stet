@@ -1,6 +1,8 @@
 // Where a leg looks for a foothold when it's at full stretch, and the body is waiting for it.
+part proofs/search
+
 import ./body { Leg, leg_count }
-import ./geometry { Rotation, Vector, degree }
+import ./geometry { Rotation, Vector, cosine_of, degree, sine_of }
 
 // The leg first steps straight across its reach, and then fans out to each side. These are the
 // targets' bearings from its home, in degrees. A step feels along its whole line if it has to.
@@ -16,6 +18,8 @@ pub type Search { tries: [Size; leg_count], ticks_waited: Size = 0 }
 
 pub fn Search.new() -> Search { Search { tries: [0; leg_count] } }
 
+pub spec fn Search.tries_by(self, leg: Leg) -> Int { @tries[Int(leg)] }
+
 pub fn Search.wait(edit self) {
   if not @is_overdue() { @ticks_waited += 1 }
 }
@@ -26,8 +30,19 @@ pub fn Search.is_exhausted(self, leg: Leg) -> Bool { @tries[Int(leg)] >= bearing
 
 pub fn Search.next_target(edit self, leg: Leg, foothold: Vector, home: Vector) -> Vector {
   require not @is_exhausted(leg)
+  claim every other: Leg {
+    @tries_by(other) == (old self).tries_by(other) + Int(other == leg)
+  }
+
+  claim @ticks_waited == old @ticks_waited
+
+  // The target is more than a pace away, unless the foot is close to its home.
+  claim (result.x - foothold.x).abs() > 4000
+    or (result.y - foothold.y).abs() > 4000
+    or ((foothold.x - home.x).abs() <= 10_000 and (foothold.y - home.y).abs() <= 10_000)
 
   bearing = Rotation(bearings[@tries[Int(leg)]] * degree)
+  proof bearing_leads_away(@tries[Int(leg)], home.x - foothold.x, home.y - foothold.y)
   @tries[Int(leg)] += 1
 
   // Stopping short of full reach leaves the body room to move in any direction afterward.

@@ -63,6 +63,10 @@ pub spec fn Limb.is_sound(self, floor: Floor, pose: Pose, leg: Leg) -> Bool {
 // Begins a step toward a target, unless that's less than a pace away.
 pub fn Limb.lift(edit self, pose: Pose, target: Vector) {
   claim @foot == old @foot and @foothold == old @foothold
+  claim if (target.x - @foothold.x).abs() > 4000 or (target.y - @foothold.y).abs() > 4000 {
+    not @is_planted()
+  }
+
   claim every floor: Floor {
     every leg: Leg {
       if (old self).is_sound(floor, pose, leg) { @is_sound(floor, pose, leg) }

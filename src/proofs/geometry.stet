@@ -58,3 +58,26 @@ pub proof fn is_unit(angle: Int) {
     fraction,
   )
 }
+
+proof fn sine_is_near_table(angle: Int) {
+  claim (sine_of(angle) - sines[angle.floor_mod(full_turn) / 1000]).abs() <= 18_400
+
+  prove every degrees in 0..360 { (sines[degrees + 1] - sines[degrees]).abs() <= 18_400 }
+
+  (degrees, fraction) = (angle.floor_mod(full_turn) / 1000, angle.floor_mod(full_turn) % 1000)
+  prove ((sines[degrees + 1] - sines[degrees]) * fraction).abs() <= 18_400_000
+}
+
+pub proof fn sine_is_continuous(from: Int, to: Int, turn: Int) {
+  require turn.abs() <= 1000, (from + turn).floor_mod(360_000) == to.floor_mod(360_000)
+  claim (sine_of(to) - sine_of(from)).abs() <= 3 * 18_400
+
+  sine_is_near_table(from)
+  sine_is_near_table(to)
+  prove every degrees in 0..360 {
+    (sines[(degrees + 1) % 360] - sines[degrees]).abs() <= 18_400
+  }
+
+  (a, b) = (from.floor_mod(full_turn) / 1000, to.floor_mod(full_turn) / 1000)
+  prove a == b or b == (a + 1) % 360 or a == (b + 1) % 360
+}
