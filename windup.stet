@@ -19,7 +19,7 @@ import ./src/rules {
 import ./src/search { Search }
 import ./src/steering { Motion }
 import ./src/stepping { Limb }
-import ./src/support { is_balanced, surrounds }
+import ./src/support { feet_are_in_order, is_balanced, is_in_order, surrounds }
 
 // Lengths are in micrometers, and angles in thousandths of a degree, so write `25 * mm` and
 // `90 * degree`.
@@ -194,6 +194,9 @@ pub fn Walker.tick(edit self, command: Command) -> Frame {
 
   claim if after.z > before.z { result.activities.count(is_bearing) * @strength >= 120 }
 
+  // On six feet, it does go on, unless that would overstretch a leg or meet a block.
+  claim if not prints_before.has(none) and (old self).is_free(command, ahead) { has_advanced }
+
   // A walker that's told to stop, or is too weak, goes no farther and lifts no leg.
   claim if is_stop(command) or @strength < 20 { not has_advanced and not has_lifted }
 
@@ -241,6 +244,13 @@ spec fn Walker.has_reason_to_halt(self, command: Command, ahead: Body) -> Bool {
     or @strength < 20
     or not is_body_clear(@floor, ahead)
     or any leg: Leg { @has_given_up(leg, ahead) }
+}
+
+spec fn Walker.is_free(self, command: Command, ahead: Body) -> Bool {
+  not is_stop(command)
+    and @strength >= 20
+    and is_body_clear(@floor, ahead)
+    and every leg: Leg { can_reach(ahead, leg, @limbs[Int(leg)].foot) }
 }
 
 spec fn Walker.is_explained_by(self, halt: Halt, command: Command, ahead: Body) -> Bool {
@@ -301,6 +311,7 @@ fn Walker.follow_ground(edit self) -> Bool {
 fn Walker.walk(edit self, command: Command, activities: [Activity; leg_count]) -> Halt? {
   spec goal = steered((old @pose).body(), command, old @gait)
 
+  claim if (old self).legs_down() == 6 and (old self).is_free(command, goal) { @pose != old @pose }
   claim (result is not none) == (old self).has_reason_to_halt(command, goal)
   claim if result is some(halt) {
     halt.has_reason() and @is_explained_by(halt, command, goal) and identical(self, old self)
@@ -364,6 +375,20 @@ fn Walker.holds_back(self, leg: Leg, ahead: Pose) -> Bool {
 // Moves the body if that's safe, and returns whether it did. Nothing else moves it. The legs that
 // are down could carry it when the others lifted, but the caller may have weakened them since.
 fn Walker.move_body(edit self, pose: Pose) -> Bool {
+  claim if result { @pose == pose } else { identical(self, old self) }
+  claim if result { @legs_down() * @strength >= 100 }
+  claim if @legs_down() == 6
+      and @strength >= 20
+      and is_body_clear(@floor, pose.body())
+      and every leg: Leg { can_reach(pose.body(), leg, @limbs[Int(leg)].foot) } {
+    result
+  }
+
+  spec is_within_reach = every leg: Leg { @limbs[Int(leg)].fits(pose.body(), leg) }
+  prove if is_within_reach { is_in_order(footprints(@limbs), pose.center) } by {
+    feet_are_in_order(footprints(@limbs), pose.center, pose.heading)
+  }
+
   is_safe = can_carry(@legs_down(), @strength)
     and Leg.all.all(leg => @limbs[Int(leg)].allows(pose, leg))
     and is_balanced(footprints(@limbs), pose.center)

@@ -1,8 +1,9 @@
 // Whether the planted feet hold the toy up.
 part proofs/support
 
-import ./body { leg_count }
+import ./body { Leg, leg_count }
 import ./geometry { Point, Vector }
+import ./rules { body_at, can_reach, reach_keeps_order }
 
 // Where each leg is planted, in the order of `Leg`, or none for a leg that's in the air.
 pub type Footprints = [Point?; leg_count]
@@ -12,6 +13,20 @@ pub spec fn surrounds(footprints: Footprints, center: Point) -> Bool {
   every way: Vector {
     if way.x != 0 or way.y != 0 { has_foot_ahead(footprints, center, way) }
   }
+}
+
+// Seen from the center, each foot is less than half a turn counterclockwise from the two before it.
+pub spec fn is_in_order(footprints: Footprints, center: Point) -> Bool {
+  opaque
+
+  every index in 0..6 {
+    turns_left(footprints[index], footprints[(index + 1) % 6], center)
+      and turns_left(footprints[index], footprints[(index + 2) % 6], center)
+  }
+}
+
+spec fn turns_left(from: Point?, to: Point?, center: Point) -> Bool {
+  not (from is some(a) and to is some(b) and turn(a, b, center) <= 0)
 }
 
 spec fn has_foot_ahead(footprints: Footprints, center: Point, way: Vector) -> Bool {
@@ -26,6 +41,9 @@ spec fn ahead(foot: Point, center: Point, way: Vector) -> Int {
 // It needs no convex hull, since reach keeps the feet in counterclockwise order around the center.
 pub fn is_balanced(footprints: Footprints, center: Point) -> Bool {
   claim if result { surrounds(footprints, center) }
+  claim if is_in_order(footprints, center) and footprints.count(place => place is none) <= 1 {
+    result
+  }
 
   some(some(last)) = footprints.last_where(footprint => footprint is not none) else return false
   var previous = last.flat().minus(center.flat())

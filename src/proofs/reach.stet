@@ -1,6 +1,11 @@
 // What follows from a foot's being within reach, whatever the body's heading.
 part of rules
 
+proof fn square_is_bounded(number: Int, limit: Int) {
+  require number.abs() <= limit
+  claim 0 <= number * number <= limit * limit
+}
+
 proof fn root_is_bounded(number: Int, limit: Int) {
   require limit >= 0, number * number <= limit * limit
   claim -limit <= number <= limit

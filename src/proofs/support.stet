@@ -89,3 +89,24 @@ proof fn ring_surrounds(footprints: Footprints, center: Point) {
     ring_has_foot_ahead(footprints, center, way)
   }
 }
+
+// So any five feet that are within reach hold the toy up.
+pub proof fn feet_are_in_order(footprints: Footprints, center: Point, heading: Int) {
+  spec body = body_at(center, heading)
+
+  require every leg: Leg {
+    if footprints[Int(leg)] is some(foot) { can_reach(body, leg, foot) }
+  }
+
+  claim is_in_order(footprints, center)
+
+  prove every index in 0..6 {
+    every gap in 1..3 {
+      turns_left(footprints[index], footprints[(index + gap) % 6], center)
+    }
+  } by {
+    if footprints[index] is some(a) and footprints[(index + gap) % 6] is some(b) {
+      reach_keeps_order(body, Leg.all[index], Leg.all[(index + gap) % 6], a, b)
+    }
+  }
+}
