@@ -57,7 +57,7 @@ pub fn Floor.height_at(self, place: Vector) -> Int? {
   claim never panics
 
   (column, row) = (place.x.floor_div(block_size), place.y.floor_div(block_size))
-  prove every z: Int { covers(column, row, place.at_height(z)) }
+  prove covers(column, row, place.x, place.y)
   @block_height(column, row)
 }
 
@@ -78,7 +78,7 @@ pub spec fn is_on_block(floor: Floor, point: Point) -> Bool {
 
   any row in 0..floor.rows {
     any column in 0..floor.columns {
-      covers(column, row, point)
+      covers(column, row, point.x, point.y)
         and floor.heights.get(row * floor.columns + column) is some(top)
         and top == point.z
     }
@@ -86,20 +86,28 @@ pub spec fn is_on_block(floor: Floor, point: Point) -> Bool {
 }
 
 pub spec fn is_outside_blocks(floor: Floor, point: Point) -> Bool {
+  is_open(floor, point.x, point.y, point.z)
+}
+
+pub spec fn is_open(floor: Floor, x: Int, y: Int, z: Int) -> Bool {
   opaque
 
   every row in 0..floor.rows {
     every column in 0..floor.columns {
-      not (covers(column, row, point)
+      not (covers(column, row, x, y)
         and floor.heights.get(row * floor.columns + column) is some(top)
-        and top > point.z)
+        and top > z)
     }
   }
 }
 
-spec fn covers(column: Int, row: Int, point: Point) -> Bool {
-  column * 40_000 <= point.x < (column + 1) * 40_000
-    and row * 40_000 <= point.y < (row + 1) * 40_000
+spec fn covers(column: Int, row: Int, x: Int, y: Int) -> Bool {
+  column * 40_000 <= x < (column + 1) * 40_000 and row * 40_000 <= y < (row + 1) * 40_000
+}
+
+pub proof fn is_open_above(floor: Floor, x: Int, y: Int, z: Int, higher: Int) {
+  about is_open(floor, x, y, z), is_open(floor, x, y, higher)
+  claim if is_open(floor, x, y, z) and z <= higher { is_open(floor, x, y, higher) }
 }
 
 // Whether a point is outside every block. It may be touching the top of one.

@@ -8,10 +8,10 @@
 // A leg keeps its old foothold within reach until it has a new one, so every step ends on a block.
 part proofs/stepping
 
-import ./blocks { Floor, is_clear, is_on_block, is_outside_blocks }
+import ./blocks { Floor, is_clear, is_on_block, is_open, is_outside_blocks }
 import ./body { Leg, Pose, max_drop, min_drop }
 import ./geometry { Point, Vector, mm }
-import ./rules { Body, can_reach, is_within_a_pace, squared }
+import ./rules { Body, can_reach, reach_is_convex, is_within_a_pace, squared }
 
 // How far the motors can move a foot in one tick, along the floor and up or down.
 const pace_length = 4 * mm
@@ -57,11 +57,15 @@ pub spec fn Limb.fits(self, body: Body, leg: Leg) -> Bool {
 
 // The foothold is on top of a block, and the foot is within reach and inside no block.
 pub spec fn Limb.is_sound(self, floor: Floor, pose: Pose, leg: Leg) -> Bool {
-  is_on_block(floor, @foothold) and is_outside_blocks(floor, @foot) and @fits(pose.body(), leg)
+  is_on_block(floor, @foothold)
+    and is_outside_blocks(floor, @foot)
+    and @fits(pose.body(), leg)
+    and @can_go_back(floor)
 }
 
 // Begins a step toward a target, unless that's less than a pace away.
 pub fn Limb.lift(edit self, pose: Pose, target: Vector) {
+  proved require @is_planted()
   claim @foot == old @foot and @foothold == old @foothold
   claim if (target.x - @foothold.x).abs() > 4000 or (target.y - @foothold.y).abs() > 4000 {
     not @is_planted()
@@ -89,16 +93,21 @@ pub fn Limb.lift(edit self, pose: Pose, target: Vector) {
 
 // Moves the foot for one tick, if it's in the air.
 pub fn Limb.tick(edit self, floor: Floor, pose: Pose, leg: Leg) -> Activity {
+  proved require @is_sound(floor, pose, leg)
   claim if (old self).is_planted() { self == old self }
-  claim if (old self).is_sound(floor, pose, leg) {
-    @is_sound(floor, pose, leg) and is_within_a_pace(old @foot, @foot)
-  }
-
+  claim @is_sound(floor, pose, leg) and is_within_a_pace(old @foot, @foot)
   claim (result == :planted) == (old self).is_planted()
   claim (result == :touching_down) == (@is_planted() and not (old self).is_planted())
 
+  // Every step ends.
+  claim @is_planted()
+    or (@foothold == old @foothold
+      and @work_left(pose.center.z) < (old self).work_left(pose.center.z))
+
   edit swing = @swing else return :planted
-  if swing.paces_taken != swing.paces_wanted { return swing.travel(edit @foot, floor, pose, leg) }
+  if swing.paces_taken != swing.paces_wanted {
+    return swing.travel(edit @foot, proof_only(@foothold), floor, pose, leg)
+  }
 
   lower = max(@foot.z - lift_speed, lowest_reach(pose))
   if floor.height_at(@foot.flat()) is some(top) and top >= lower {
@@ -112,11 +121,32 @@ pub fn Limb.tick(edit self, floor: Floor, pose: Pose, leg: Leg) -> Activity {
 }
 
 // Raises the foot toward its peak, and moves it one pace, unless a block or its reach stops it.
-fn Swing.travel(edit self, edit foot: Point, floor: Floor, pose: Pose, leg: Leg) -> Activity {
+fn Swing.travel(
+  edit self,
+  edit foot: Point,
+  foothold: ProofOnly<Point>,
+  floor: Floor,
+  pose: Pose,
+  leg: Leg,
+) -> Activity {
+  proved require @paces_taken != @paces_wanted and can_reach(pose.body(), leg, foothold)
+  proved require @is_sound(foot, foothold, floor, pose, leg)
+  claim @is_sound(foot, foothold, floor, pose, leg) and is_within_a_pace(old foot, foot)
+  claim @work_left(foot.z, pose.center.z) < (old self).work_left((old foot).z, pose.center.z)
+  claim @pace == old @pace and result is :swinging | :lifting_higher
+
   if foot.z < @peak { foot.z = min(foot.z + lift_speed, @peak) }
 
   direction = (@paces_wanted - @paces_taken).sign()
   next = foot.flat().plus(@pace.scaled(direction, 1)).at_height(foot.z)
+  prove if direction < 0 { can_reach(pose.body(), leg, next) } by {
+    reach_is_convex(pose.body(), leg, foothold, foot, next, @paces_taken)
+  }
+
+  prove if direction < 0 {
+    is_pace_open(floor, foothold, @pace, @paces_taken - 1, @peak)
+  }
+
   if not pose.reaches(leg, next) {
     @paces_wanted = @paces_taken
     return :swinging
@@ -128,6 +158,7 @@ fn Swing.travel(edit self, edit foot: Point, floor: Floor, pose: Pose, leg: Leg)
     return :lifting_higher
   }
 
+  prove if direction > 0 { is_pace_open(floor, foothold, @pace, @paces_taken, @peak) }
   foot = next
   @paces_taken += direction
   :swinging

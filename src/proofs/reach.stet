@@ -72,3 +72,38 @@ pub proof fn reach_is_within_span(body: Body, leg: Leg, hip: Point, foot: Point)
   prove 0 < squared(foot.x - hip.x, foot.y - hip.y) <= 108_000 * 108_000
   prove 15_000 * 15_000 <= (foot.z - hip.z) * (foot.z - hip.z) <= 105_000 * 105_000
 }
+
+// If a foot and its foothold are in reach, so is the place that's one of its equal paces back.
+pub proof fn reach_is_convex(
+  body: Body,
+  leg: Leg,
+  foothold: Point,
+  foot: Point,
+  back: Point,
+  paces: Int,
+) {
+  require can_reach(body, leg, foothold), can_reach(body, leg, foot), paces >= 1, back.z == foot.z
+  require foot.x == foothold.x + paces * (foot.x - back.x),
+    foot.y == foothold.y + paces * (foot.y - back.y)
+  claim can_reach(body, leg, back)
+
+  home = home_of(body, leg)
+  disk_is_convex(
+    Place { x: foot.x - home.x, y: foot.y - home.y },
+    Place { x: foot.x - back.x, y: foot.y - back.y },
+    paces,
+  )
+}
+
+proof fn disk_is_convex(end: Place, pace: Place, paces: Int) {
+  require paces >= 1, squared(end.x, end.y) <= 40_000 * 40_000
+  require squared(end.x - paces * pace.x, end.y - paces * pace.y) <= 40_000 * 40_000
+  claim squared(end.x - pace.x, end.y - pace.y) <= 40_000 * 40_000
+
+  prove paces * squared(end.x - pace.x, end.y - pace.y)
+      + paces * (paces - 1) * squared(pace.x, pace.y)
+    == (paces - 1) * squared(end.x, end.y) + squared(end.x - paces * pace.x, end.y - paces * pace.y)
+  prove paces * (paces - 1) * squared(pace.x, pace.y) >= 0
+  prove (paces - 1) * squared(end.x, end.y) <= (paces - 1) * 40_000 * 40_000
+  prove paces * squared(end.x - pace.x, end.y - pace.y) <= paces * 40_000 * 40_000
+}
