@@ -5,6 +5,8 @@
 
 pub module
 
+part src/proofs/walker
+
 import ./src/blocks { is_disk_clear, is_on_block, is_outside_blocks }
 import ./src/body { Pose, for_each_leg, knee, leg_count, max_drop, min_drop }
 import ./src/gait { Strain, next_gait, next_strain }
@@ -197,6 +199,9 @@ pub fn Walker.tick(edit self, command: Command) -> Frame {
   // On six feet, it does go on, unless that would overstretch a leg or meet a block.
   claim if not prints_before.has(none) and (old self).is_free(command, ahead) { has_advanced }
 
+  // It never marks time for ever. src/proofs/walker.stet shows that this can't go on.
+  claim has_advanced or result.halt is not none or @is_further_on_than(old self)
+
   // A walker that's told to stop, or is too weak, goes no farther and lifts no leg.
   claim if is_stop(command) or @strength < 20 { not has_advanced and not has_lifted }
 
@@ -238,6 +243,8 @@ pub fn Walker.tick(edit self, command: Command) -> Frame {
   if reasons is none { @adapt_gait(activities) }
   @frame(activities, if was_standing and not is_settling { reasons } else { none })
 }
+
+spec fn is_bearing(activity: Activity) -> Bool { activity is :planted | :touching_down }
 
 spec fn Walker.has_reason_to_halt(self, command: Command, ahead: Body) -> Bool {
   is_stop(command)
@@ -281,8 +288,14 @@ fn Walker.move_feet(edit self) -> [Activity; leg_count] {
       and (result[Int(leg)] == :touching_down) == (now.is_planted() and not was.is_planted())
   }
 
+  claim @legs_down() > (old self).legs_down()
+    or @legs_down() == 6
+    or (@legs_down() == (old self).legs_down()
+      and level_of(@limbs) == level_of(old @limbs)
+      and @work_left() < (old self).work_left())
+  claim @legs_down() >= (old self).legs_down()
   claim result.count(is_bearing) == @legs_down()
-  claim if (old self).legs_down() == leg_count { identical(self, old self) }
+  claim if (old self).legs_down() == leg_count { identical(self, old self) and is_standing(result) }
 
   var activities = [Activity.planted; leg_count]
   for leg in Leg.all {
@@ -299,7 +312,10 @@ fn Walker.follow_ground(edit self) -> Bool {
   claim @pose.body() == Body { ..(old @pose).body(), z: @pose.center.z }
   claim result == (@pose.center.z != (old @pose).center.z)
   claim (@pose.center.z - (old @pose).center.z).abs() <= 250
-  claim if result { @legs_down() * @strength >= 100 }
+  claim if result {
+    @legs_down() * @strength >= 100 and @height_to_settle() < (old self).height_to_settle()
+  }
+
   claim if @pose.center.z > (old @pose).center.z { @legs_down() * @strength >= 120 }
 
   rise = (riding_level(@limbs) - @pose.center.z).clamp(-climb_speed, climb_speed)
@@ -327,6 +343,11 @@ fn Walker.walk(edit self, command: Command, activities: [Activity; leg_count]) -
       }
   }
 
+  claim @pose != old @pose
+    or @search.budget() < (old @search).budget()
+    or (@search.budget() == (old @search).budget()
+      and @limbs == old @limbs
+      and not (result is none and is_standing(activities) and @legs_down() == 6))
   claim only_lifts(old @limbs, @limbs, activities) and identical(@floor, old @floor)
   claim @pose == old @pose or (@pose.body() == goal and goal != (old @pose).body())
   claim if @pose != old @pose or @limbs != old @limbs { @legs_down() * @strength >= 100 }
@@ -353,6 +374,8 @@ fn Walker.walk(edit self, command: Command, activities: [Activity; leg_count]) -
   } else {
     obstacles = @obstacles(ahead)
     if obstacles.has_reason() { return obstacles }
+    prove @legs_down() < 6
+      or not every leg: Leg { can_reach(ahead.body(), leg, @limbs[Int(leg)].foothold) }
     @search.wait()
   }
 
@@ -410,13 +433,38 @@ fn Walker.start_steps(edit self, motion: Motion, ahead: Pose, activities: [Activ
   }
 
   claim @limbs == old @limbs or @legs_down() * @strength >= 100
+  claim @search.budget() <= (old @search).budget()
+  claim if (old @search).is_overdue() {
+    @search.budget() < (old @search).budget() or @limbs == old @limbs
+  }
+
+  claim if (old @search).is_overdue()
+      and is_standing(activities)
+      and (old self).legs_down() == 6
+      and @strength >= 20 {
+    @search.budget() < (old @search).budget()
+      or every leg: Leg { can_reach(ahead.body(), leg, @limbs[Int(leg)].foothold) }
+  }
 
   is_in_rhythm = not @search.is_overdue()
   if is_in_rhythm {
     @rhythm.tick(@gait, leg => not @limbs[Int(leg)].is_planted())
   }
 
-  for leg in Leg.all {
+  spec start = self
+  for index, leg in Leg.all {
+    invariant @search.budget() <= start.search.budget()
+    invariant is_in_rhythm or @search.budget() < start.search.budget() or @limbs == start.limbs
+    invariant if not is_in_rhythm
+        and is_standing(activities)
+        and start.legs_down() == 6
+        and @strength >= 20
+        and @search.budget() == start.search.budget() {
+      every other: Leg {
+        Int(other) >= index or can_reach(ahead.body(), other, @limbs[Int(other)].foothold)
+      }
+    }
+
     is_due = if is_in_rhythm { @rhythm.is_due(leg) } else { @holds_back(leg, ahead) }
 
     // A foot that has just touched down stays for this tick, so that its footprint is shown.
@@ -434,8 +482,11 @@ fn Walker.start_steps(edit self, motion: Motion, ahead: Pose, activities: [Activ
 }
 
 fn Walker.can_lift(self, leg: Leg) -> Bool {
+  claim if @legs_down() == 6 and @strength >= 20 { result }
+
   var remaining = footprints(@limbs)
   remaining[Int(leg)] = none
+  proof feet_are_in_order(remaining, @pose.center, @pose.heading)
   @limbs[Int(leg)].is_planted()
     and can_carry(@legs_down() - 1, @strength)
     and is_balanced(remaining, @pose.center)
@@ -478,12 +529,6 @@ fn Walker.joints(self, leg: Leg) -> Joints {
   Joints { hip, knee: knee(hip, foot), foot }
 }
 
-spec fn Walker.is_shown_by(self, joints: Joints, leg: Leg) -> Bool {
-  joints.foot == @limbs[Int(leg)].foot
-    and is_hip(@pose.body(), leg, joints.hip)
-    and can_span(joints.hip, joints.foot)
-}
-
 fn footprints(limbs: [Limb; leg_count]) -> Footprints {
   claim every index, limb in limbs { result[index] == limb.footprint() }
 
@@ -491,31 +536,7 @@ fn footprints(limbs: [Limb; leg_count]) -> Footprints {
 }
 
 fn riding_level(limbs: [Limb; leg_count]) -> Int {
+  claim result == level_of(limbs)
+
   limbs.sum(limb => limb.foothold.z).floor_div(leg_count) + ride_height
-}
-
-// No foot has moved, and the only legs that have changed were planted all through the tick.
-spec fn only_lifts(
-  was: [Limb; leg_count],
-  now: [Limb; leg_count],
-  activities: [Activity; leg_count],
-) -> Bool {
-  every index in 0..leg_count {
-    now[index] == was[index]
-      or (now[index].foot == was[index].foot
-        and was[index].is_planted()
-        and not now[index].is_planted()
-        and activities[index] == :planted)
-  }
-}
-
-spec fn is_bearing(activity: Activity) -> Bool { activity is :planted | :touching_down }
-
-spec fn is_new_try(was: Limb, now: Limb, leg: Leg, ahead: Body) -> Bool {
-  was.is_planted() and not now.is_planted() and not can_reach(ahead, leg, was.foothold)
-}
-
-spec fn Walker.is_far_if_holding_back(self, leg: Leg, ahead: Pose) -> Bool {
-  foothold = @limbs[Int(leg)].foothold
-  can_reach(ahead.body(), leg, foothold) or not is_near_home(@pose.body(), leg, foothold)
 }

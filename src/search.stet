@@ -15,12 +15,25 @@ const patience = 5000
 // How many lines each leg has tried, and how many ticks the body has waited, since it last went
 // anywhere.
 pub type Search { tries: [Size; leg_count], ticks_waited: Size = 0 }
+  claim @ticks_waited <= patience and every count in @tries { count <= 7 }
+
+// The tries and the ticks that are left.
+pub spec fn Search.budget(self) -> Int {
+  opaque
+
+  claim result >= 0
+
+  patience - @ticks_waited + 6 * 7 - @tries.sum()
+}
 
 pub fn Search.new() -> Search { Search { tries: [0; leg_count] } }
 
 pub spec fn Search.tries_by(self, leg: Leg) -> Int { @tries[Int(leg)] }
 
 pub fn Search.wait(edit self) {
+  claim @tries == old @tries
+  claim if (old self).is_overdue() { self == old self } else { @budget() < (old self).budget() }
+
   if not @is_overdue() { @ticks_waited += 1 }
 }
 
@@ -34,7 +47,7 @@ pub fn Search.next_target(edit self, leg: Leg, foothold: Vector, home: Vector) -
     @tries_by(other) == (old self).tries_by(other) + Int(other == leg)
   }
 
-  claim @ticks_waited == old @ticks_waited
+  claim @ticks_waited == old @ticks_waited and @budget() == (old self).budget() - 1
 
   // The target is more than a pace away, unless the foot is close to its home.
   claim (result.x - foothold.x).abs() > 4000

@@ -1,0 +1,93 @@
+// Why the walker never marks time for ever, and the terms that its helpers' claims use.
+part of windup
+
+// Whatever the commands and strengths are, the body advances or the walker halts in the end.
+fn tick_until_it_advances_or_halts(edit walker: Walker, orders: [(Command, Strength)]) -> Frame {
+  require not orders.is_empty()
+  claim terminates
+
+  (place, heading) = (walker.pose.center.flat(), walker.pose.heading)
+  var next = 0
+  loop {
+    invariant walker.pose.center.flat() == place and walker.pose.heading == heading
+    decreases (
+      walker.search.budget(),
+      6 - walker.legs_down(),
+      walker.height_to_settle(),
+      walker.work_left(),
+    )
+
+    (command, strength) = orders[next]
+    next = (next + 1) % orders.size
+    walker.strength = strength
+    frame = walker.tick(command)
+    if frame.halt is not none or frame.center.flat() != place or frame.heading != heading {
+      return frame
+    }
+  }
+}
+
+// One of four numbers has fallen, and none before it has risen. None of them can be negative.
+spec fn Walker.is_further_on_than(self, was: Walker) -> Bool {
+  if @search.budget() != was.search.budget() { return @search.budget() < was.search.budget() }
+  if @legs_down() != was.legs_down() { return @legs_down() > was.legs_down() }
+  if @height_to_settle() != was.height_to_settle() {
+    return @height_to_settle() < was.height_to_settle()
+  }
+
+  @work_left() < was.work_left()
+}
+
+spec fn Walker.height_to_settle(self) -> Int { (level_of(@limbs) - @pose.center.z).abs() }
+
+spec fn level_of(limbs: [Limb; leg_count]) -> Int {
+  opaque
+
+  limbs.sum(limb => limb.foothold.z).floor_div(6) + ride_height
+}
+
+spec fn Walker.work_left(self) -> Int {
+  claim result >= 0
+
+  total_work(@limbs, @pose.center.z)
+}
+
+spec fn total_work(limbs: [Limb; leg_count], body_z: Int) -> Int {
+  opaque
+
+  limbs.sum(limb => limb.work_left(body_z))
+}
+
+// No foot has moved, and the only legs that have changed were planted all through the tick.
+spec fn only_lifts(
+  was: [Limb; leg_count],
+  now: [Limb; leg_count],
+  activities: [Activity; leg_count],
+) -> Bool {
+  every index in 0..leg_count {
+    now[index] == was[index]
+      or (now[index].foot == was[index].foot
+        and was[index].is_planted()
+        and not now[index].is_planted()
+        and activities[index] == :planted)
+  }
+}
+
+spec fn is_new_try(was: Limb, now: Limb, leg: Leg, ahead: Body) -> Bool {
+  was.is_planted() and not now.is_planted() and not can_reach(ahead, leg, was.foothold)
+}
+
+spec fn Walker.is_far_if_holding_back(self, leg: Leg, ahead: Pose) -> Bool {
+  foothold = @limbs[Int(leg)].foothold
+  can_reach(ahead.body(), leg, foothold) or not is_near_home(@pose.body(), leg, foothold)
+}
+
+spec fn Walker.is_shown_by(self, joints: Joints, leg: Leg) -> Bool {
+  joints.foot == @limbs[Int(leg)].foot
+    and is_hip(@pose.body(), leg, joints.hip)
+    and can_span(joints.hip, joints.foot)
+}
+
+spec fn is_standing(activities: [Activity; leg_count]) -> Bool {
+  every leg: Leg { activities[Int(leg)] == :planted }
+}
