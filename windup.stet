@@ -7,7 +7,7 @@ pub module
 
 part src/proofs/walker
 
-import ./src/blocks { is_disk_clear, is_on_block, is_outside_blocks }
+import ./src/blocks { floor_is_in_range, is_disk_clear, is_on_block, is_outside_blocks }
 import ./src/body { Pose, for_each_leg, knee, leg_count, max_drop, min_drop }
 import ./src/gait { Strain, next_gait, next_strain }
 import ./src/geometry
@@ -15,13 +15,14 @@ import ./src/halting
 import ./src/motors { can_carry, can_raise }
 import ./src/rhythm { Rhythm }
 import ./src/rules {
-  Body, Place, body_at, can_reach, can_span, home_of, is_body_clear, is_hip, is_near_home, is_stop,
-  steering_is_gentle, steering_moves, is_within_a_pace, steered, reach_is_within_span,
+  Body, Place, body_at, can_reach, can_span, home_of, is_body_clear, is_hip, is_close, is_in_range,
+  is_near_home, is_stop, steering_is_gentle, steering_moves, is_within_a_pace, steered,
+  reach_is_within_span,
 }
 import ./src/search { Search }
 import ./src/steering { Motion }
 import ./src/stepping { Limb }
-import ./src/support { feet_are_in_order, is_balanced, is_in_order, surrounds }
+import ./src/support { feet_are_in_order, is_balanced, is_in_order, six_feet_surround, surrounds }
 
 // Lengths are in micrometers, and angles in thousandths of a degree, so write `25 * mm` and
 // `90 * degree`.
@@ -89,6 +90,7 @@ pub type Walker {
   gait: Gait = :tripod,
   strain: Strain = 0,
 }
+  claim @floor.is_in_range() and is_in_range(@pose.body(), 216_000)
   claim surrounds(footprints(@limbs), @pose.center)
   claim is_body_clear(@floor, @pose.body())
   claim every leg: Leg { @limbs[Int(leg)].is_sound(@floor, @pose, leg) }
@@ -103,7 +105,12 @@ pub fn Walker.new(take floor: Floor, place: Vector, heading: Int = 0) -> Walker
       and result.legs_down() == 6
   }
 
-  if floor.height_at(place) is none { fail :off_the_floor }
+  claim never panics
+  claim terminates
+
+  // The feet couldn't fit on a narrower floor, and a wider one can't be long enough to overflow.
+  if floor.columns < 2 or floor.rows < 2 or floor.height_at(place) is none { fail :off_the_floor }
+  proof floor_is_in_range(floor)
 
   outline = Pose(place.at_height(0), heading)
   var limbs = [Limb(outline.center); leg_count]
@@ -128,11 +135,9 @@ pub fn Walker.new(take floor: Floor, place: Vector, heading: Int = 0) -> Walker
   if highest + min_drop > lowest + max_drop { fail :too_uneven }
   pose = outline.at_height(riding_level(limbs).clamp(highest + min_drop, lowest + max_drop))
   if not is_disk_clear(floor, pose.center, body_radius) { fail :block_in_the_way }
-  if not is_balanced(footprints(limbs), pose.center) {
-    panic("six feet at home surround the center")
-  }
 
   prove every leg: Leg { can_reach(pose.body(), leg, limbs[Int(leg)].foot) }
+  proof six_feet_surround(footprints(limbs), pose.center, pose.heading)
   Walker { floor, pose, limbs }
 }
 
@@ -233,6 +238,7 @@ pub fn Walker.tick(edit self, command: Command) -> Frame {
   claim every leg: Leg { result.joints[Int(leg)].foot == @limbs[Int(leg)].foot }
   claim identical(@floor, old @floor) and @strength == old @strength
 
+  claim never panics
   claim never allocates
   claim terminates
 
@@ -276,6 +282,7 @@ spec fn Walker.has_given_up(self, leg: Leg, ahead: Body) -> Bool {
 }
 
 fn Walker.move_feet(edit self) -> [Activity; leg_count] {
+  claim never panics
   claim identical(@floor, old @floor)
   claim every leg: Leg {
     if (old @limbs)[Int(leg)].is_planted() { @limbs[Int(leg)] == (old @limbs)[Int(leg)] }
@@ -307,6 +314,7 @@ fn Walker.move_feet(edit self) -> [Activity; leg_count] {
 
 // Raises or lowers the body toward its ride height, and returns whether it moved.
 fn Walker.follow_ground(edit self) -> Bool {
+  claim never panics
   claim result or identical(self, old self)
   claim @limbs == old @limbs and identical(@floor, old @floor)
   claim @pose.body() == Body { ..(old @pose).body(), z: @pose.center.z }
@@ -327,6 +335,7 @@ fn Walker.follow_ground(edit self) -> Bool {
 fn Walker.walk(edit self, command: Command, activities: [Activity; leg_count]) -> Halt? {
   spec goal = steered((old @pose).body(), command, old @gait)
 
+  claim never panics
   claim if (old self).legs_down() == 6 and (old self).is_free(command, goal) { @pose != old @pose }
   claim (result is not none) == (old self).has_reason_to_halt(command, goal)
   claim if result is some(halt) {
@@ -385,6 +394,9 @@ fn Walker.walk(edit self, command: Command, activities: [Activity; leg_count]) -
 
 // What keeps the body from a pose, leaving out anything that more steps might cure.
 fn Walker.obstacles(self, ahead: Pose) -> Halt {
+  proved require @is_next_to(ahead)
+  claim never panics
+
   Halt {
     is_body_blocked: not is_disk_clear(@floor, ahead.center, body_radius),
     has_no_foothold: for_each_leg(leg => @search.is_exhausted(leg) and @holds_back(leg, ahead)),
@@ -392,12 +404,17 @@ fn Walker.obstacles(self, ahead: Pose) -> Halt {
 }
 
 fn Walker.holds_back(self, leg: Leg, ahead: Pose) -> Bool {
+  proved require @is_next_to(ahead)
+  claim never panics
+
   not ahead.reaches(leg, @limbs[Int(leg)].foothold)
 }
 
 // Moves the body if that's safe, and returns whether it did. Nothing else moves it. The legs that
 // are down could carry it when the others lifted, but the caller may have weakened them since.
 fn Walker.move_body(edit self, pose: Pose) -> Bool {
+  proved require @is_next_to(pose)
+  claim never panics
   claim if result { @pose == pose } else { identical(self, old self) }
   claim if result { @legs_down() * @strength >= 100 }
   claim if @legs_down() == 6
@@ -424,7 +441,12 @@ fn Walker.move_body(edit self, pose: Pose) -> Bool {
 // Once the body has waited too long, the rhythm pauses, and only the legs that hold it back step.
 // They soon free it or run out of places to try.
 fn Walker.start_steps(edit self, motion: Motion, ahead: Pose, activities: [Activity; leg_count]) {
-  proved require every leg: Leg { @is_far_if_holding_back(leg, ahead) }
+  proved require @is_next_to(ahead) and motion.is_small()
+  proved require every leg: Leg {
+    @is_far_if_holding_back(leg, ahead) and not @has_given_up(leg, ahead.body())
+  }
+
+  claim never panics
   claim only_lifts(old @limbs, @limbs, activities)
   claim every leg: Leg {
     @search.tries_by(leg)
@@ -453,6 +475,16 @@ fn Walker.start_steps(edit self, motion: Motion, ahead: Pose, activities: [Activ
 
   spec start = self
   for index, leg in Leg.all {
+    invariant only_lifts(start.limbs, @limbs, activities)
+    invariant @limbs == start.limbs or @legs_down() * @strength >= 100
+    invariant every other: Leg {
+      (was, now) = (start.limbs[Int(other)], @limbs[Int(other)])
+      now.foothold == was.foothold
+        and (Int(other) < index or now == was)
+        and @search.tries_by(other)
+          == start.search.tries_by(other) + Int(is_new_try(was, now, other, ahead.body()))
+    }
+
     invariant @search.budget() <= start.search.budget()
     invariant is_in_rhythm or @search.budget() < start.search.budget() or @limbs == start.limbs
     invariant if not is_in_rhythm
@@ -470,18 +502,47 @@ fn Walker.start_steps(edit self, motion: Motion, ahead: Pose, activities: [Activ
     // A foot that has just touched down stays for this tick, so that its footprint is shown.
     if not (is_due and activities[Int(leg)] == :planted and @can_lift(leg)) { continue }
 
-    target = if @holds_back(leg, ahead) {
-      @search.next_target(leg, @limbs[Int(leg)].foothold.flat(), @pose.home(leg))
-    } else {
-      steering.step_target(@pose, leg, motion, @gait)
-    }
-
     if is_in_rhythm { @rhythm.restart(leg) }
-    @limbs[Int(leg)].lift(@pose, target)
+    @start_step(leg, motion, ahead)
   }
 }
 
+fn Walker.start_step(edit self, leg: Leg, motion: Motion, ahead: Pose) {
+  spec was = (old @limbs)[Int(leg)]
+  spec is_search = not can_reach(ahead.body(), leg, was.foothold)
+
+  proved require @is_next_to(ahead) and motion.is_small() and @is_spare(leg)
+  proved require @is_far_if_holding_back(leg, ahead) and not @has_given_up(leg, ahead.body())
+  claim every other: Leg {
+    other == leg or @limbs[Int(other)] == (old @limbs)[Int(other)]
+  }
+
+  claim @limbs[Int(leg)].foot == was.foot and @limbs[Int(leg)].foothold == was.foothold
+  claim if @limbs[Int(leg)].is_planted() {
+    not is_search and @limbs == old @limbs
+  } else {
+    @legs_down() == (old self).legs_down() - 1
+  }
+
+  claim every other: Leg {
+    @search.tries_by(other) == (old @search).tries_by(other) + Int(other == leg and is_search)
+  }
+
+  claim @search.budget() == (old @search).budget() - Int(is_search)
+  claim never panics
+
+  target = if @holds_back(leg, ahead) {
+    @search.next_target(leg, @limbs[Int(leg)].foothold.flat(), @pose.home(leg))
+  } else {
+    steering.step_target(@pose, leg, motion, @gait)
+  }
+
+  @limbs[Int(leg)].lift(@pose, target)
+}
+
 fn Walker.can_lift(self, leg: Leg) -> Bool {
+  claim never panics
+  claim if result { @is_spare(leg) and (@legs_down() - 1) * @strength >= 100 }
   claim if @legs_down() == 6 and @strength >= 20 { result }
 
   var remaining = footprints(@limbs)
@@ -492,7 +553,9 @@ fn Walker.can_lift(self, leg: Leg) -> Bool {
     and is_balanced(remaining, @pose.center)
 }
 
-fn Walker.adapt_gait(edit self, activities: [Activity]) {
+fn Walker.adapt_gait(edit self, activities: [Activity; leg_count]) {
+  claim never panics
+
   is_laboring = riding_level(@limbs) > @pose.center.z and not can_raise(@legs_down(), @strength)
   @strain = next_strain(@strain, activities, is_laboring)
   @gait = next_gait(@gait, @strain, @strength)
@@ -501,6 +564,7 @@ fn Walker.adapt_gait(edit self, activities: [Activity]) {
 fn Walker.legs_down(self) -> Int { @limbs.count(limb => limb.is_planted()) }
 
 fn Walker.frame(self, activities: [Activity; leg_count], halt: Halt?) -> Frame {
+  claim never panics
   claim result.center == @pose.center
     and result.heading == @pose.heading
     and result.gait == @gait
@@ -521,6 +585,7 @@ fn Walker.frame(self, activities: [Activity; leg_count], halt: Halt?) -> Frame {
 }
 
 fn Walker.joints(self, leg: Leg) -> Joints {
+  claim never panics
   claim @is_shown_by(result, leg)
 
   hip = @pose.hip(leg)
@@ -536,7 +601,9 @@ fn footprints(limbs: [Limb; leg_count]) -> Footprints {
 }
 
 fn riding_level(limbs: [Limb; leg_count]) -> Int {
+  proved require every limb in limbs { limb.foothold.z.abs() <= 1 << 31 }
   claim result == level_of(limbs)
+  claim never panics
 
   limbs.sum(limb => limb.foothold.z).floor_div(leg_count) + ride_height
 }

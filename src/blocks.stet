@@ -1,12 +1,21 @@
 // The floor is a grid of square blocks, each with its own height. Beyond its edges there's nothing
 // to stand on.
 import ./geometry { Point, Vector, mm }
+import ./rules { body_at, is_in_range }
 
 pub const block_size = 40 * mm
 
 // Copies of a floor share its heights.
 pub type Floor { pub readonly columns: Size, pub readonly rows: Size, heights: Frozen<List<i32>> }
   claim @heights.size == @columns * @rows
+
+// Every place on the floor is far enough from the limits of an Int.
+pub spec fn Floor.is_in_range(self) -> Bool { @columns <= 1 << 47 and @rows <= 1 << 47 }
+
+pub proof fn floor_is_in_range(floor: Floor) {
+  require floor.columns >= 2 and floor.rows >= 2
+  claim floor.is_in_range()
+}
 
 // height_out_of_range holds the height's position in the list.
 pub type FloorError = no_blocks | incomplete_row | height_out_of_range(Int)
@@ -75,6 +84,11 @@ pub spec fn is_on_block(floor: Floor, point: Point) -> Bool {
   opaque
 
   claim if result { is_outside_blocks(floor, point) }
+  claim if result {
+    0 <= point.x < floor.columns * 40_000
+      and 0 <= point.y < floor.rows * 40_000
+      and point.z.abs() <= 1 << 31
+  }
 
   any row in 0..floor.rows {
     any column in 0..floor.columns {
@@ -149,7 +163,9 @@ spec fn misses_block(floor: Floor, disk: Disk, column: Int, row: Int) -> Bool {
 pub fn is_disk_clear(floor: Floor, center: Point, radius: Size) -> Bool {
   spec disk = Disk { x: center.x, y: center.y, z: center.z, radius }
 
+  proved require is_in_range(body_at(center, 0), 300_000) and radius <= 300_000
   claim result == misses_blocks(floor, disk)
+  claim never panics
 
   first_column = (center.x - radius).floor_div(block_size)
   last_column = (center.x + radius).floor_div(block_size)
@@ -165,6 +181,7 @@ pub fn is_disk_clear(floor: Floor, center: Point, radius: Size) -> Bool {
 
       if floor.block_height(column, row) is some(top) and top > center.z {
         gap = Vector { x: gap_to_block(center.x, column), y: gap_to_block(center.y, row) }
+        prove gap.x.abs() <= 300_000 and gap.y.abs() <= 300_000
         if gap.is_within(radius) { return false }
       }
     }

@@ -3,7 +3,10 @@
 // The body is a level disk. Each foot works inside an upright cylinder that moves with the body,
 // and whose axis is the foot's home. No two cylinders overlap, so the feet can't hit each other.
 import ./geometry { Point, Rotation, Vector, full_turn, mm }
-import ./rules { Body, Place, body_at, can_reach, home_of, is_hip, on_floor }
+import ./rules {
+  Body, Place, body_at, can_reach, can_span, is_in_range, is_nearby, knee_is_on_thigh,
+  part_is_bounded, turn_is_bounded, span_is_short, squared, home_of, is_hip, on_floor,
+}
 
 pub const leg_count = 6
 pub const body_radius = 60 * mm
@@ -53,6 +56,10 @@ pub fn Pose.at_height(self, z: Int) -> Pose { Pose { ..self, center: Point { ..@
 
 // The pose after going forward by a distance, and then turning left by an angle.
 pub fn Pose.advanced(self, distance: Int, angle: Int) -> Pose {
+  proved require is_in_range(@body(), 400_000)
+    and distance.abs() <= 200_000
+    and angle.abs() <= full_turn
+  claim never panics
   claim result.body() == rules.advanced(@body(), distance, angle)
 
   Pose(@to_floor(Vector { x: distance, y: 0 }).at_height(@center.z), @heading + angle)
@@ -60,6 +67,10 @@ pub fn Pose.advanced(self, distance: Int, angle: Int) -> Pose {
 
 // Where a place that's measured from the body is on the floor.
 pub fn Pose.to_floor(self, offset: Vector) -> Vector {
+  proved require is_in_range(@body(), 600_000)
+    and offset.x.abs() <= 200_000
+    and offset.y.abs() <= 200_000
+  claim never panics
   claim Place { x: result.x, y: result.y } == on_floor(@body(), Place { x: offset.x, y: offset.y })
 
   @center.flat().plus(@rotation.turn(offset))
@@ -68,18 +79,24 @@ pub fn Pose.to_floor(self, offset: Vector) -> Vector {
 pub fn home_offset(leg: Leg) -> Vector { Vector { x: leg.home_x * mm, y: leg.home_y * mm } }
 
 pub fn Pose.home(self, leg: Leg) -> Vector {
+  proved require is_in_range(@body(), 600_000)
+  claim never panics
   claim Place { x: result.x, y: result.y } == home_of(@body(), leg)
 
   @to_floor(home_offset(leg))
 }
 
 pub fn Pose.hip(self, leg: Leg) -> Point {
+  proved require is_in_range(@body(), 600_000)
+  claim never panics
   claim is_hip(@body(), leg, result)
 
   @to_floor(Vector { x: leg.hip_x * mm, y: leg.hip_y * mm }).at_height(@center.z)
 }
 
 pub fn Pose.reaches(self, leg: Leg, foot: Point) -> Bool {
+  proved require is_nearby(@body(), foot)
+  claim never panics
   claim result == can_reach(@body(), leg, foot)
 
   min_drop <= @center.z - foot.z <= max_drop
@@ -89,18 +106,30 @@ pub fn Pose.reaches(self, leg: Leg, foot: Point) -> Bool {
 // Where the knee is, for a foot that's within reach. It bends upward, in the upright plane through
 // the hip and the foot.
 pub fn knee(hip: Point, foot: Point) -> Point {
+  proved require can_span(hip, foot) and squared(foot.x - hip.x, foot.y - hip.y) > 0
+  proved require is_in_range(body_at(hip, 0), 1_000_000)
+  claim never panics
+
+  proof span_is_short(hip, foot)
   outward = foot.flat().minus(hip.flat())
   spread = outward.length()
   drop = hip.z - foot.z
   span_squared = outward.dot(outward) + drop * drop
   span = span_squared.isqrt()
+  prove 15_000 <= span <= 151_000 and 1 <= spread <= 151_000 and drop.abs() <= 151_000
 
   // By the law of cosines, the knee is this far along the line from the hip to the foot, and this
   // far off it.
   along = (thigh_length * thigh_length - shin_length * shin_length + span_squared) / (2 * span)
+  proof knee_is_on_thigh(span, span_squared)
+  prove along.abs() <= 70_000
   off = (thigh_length * thigh_length - along * along).isqrt()
 
+  prove off <= 70_000
+  proof turn_is_bounded(along, spread, off, drop, span)
   knee_spread = (along * spread + off * drop) / span
   knee_rise = (off * spread - along * drop) / span
+  proof part_is_bounded(outward.x, knee_spread, spread)
+  proof part_is_bounded(outward.y, knee_spread, spread)
   hip.flat().plus(outward.scaled(knee_spread, spread)).at_height(hip.z + knee_rise)
 }

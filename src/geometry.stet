@@ -14,10 +14,19 @@ pub data Point { x: Int, y: Int, z: Int }
 
 pub fn Vector.plus(self, other: Vector) -> Vector { Vector { x: @x + other.x, y: @y + other.y } }
 pub fn Vector.minus(self, other: Vector) -> Vector { Vector { x: @x - other.x, y: @y - other.y } }
-pub fn Vector.dot(self, other: Vector) -> Int { @x * other.x + @y * other.y }
+
+pub fn Vector.dot(self, other: Vector) -> Int {
+  proof product_is_small(@x, other.x)
+  proof product_is_small(@y, other.y)
+  @x * other.x + @y * other.y
+}
 
 // Positive if other points to the left of this vector, and negative if it points to the right.
-pub fn Vector.cross(self, other: Vector) -> Int { @x * other.y - @y * other.x }
+pub fn Vector.cross(self, other: Vector) -> Int {
+  proof product_is_small(@x, other.y)
+  proof product_is_small(@y, other.x)
+  @x * other.y - @y * other.x
+}
 
 pub fn Vector.length(self) -> Int { @dot(self).isqrt() }
 pub fn Vector.is_within(self, radius: Int) -> Bool { @dot(self) <= radius * radius }
@@ -36,6 +45,7 @@ pub fn Point.flat(self) -> Vector { Vector { x: @x, y: @y } }
 
 // An angle that's ready to turn vectors by.
 pub type Rotation { cosine: Int, sine: Int }
+  claim @cosine.abs() <= sine_scale and @sine.abs() <= sine_scale
 
 pub spec fn Rotation.is_by(self, angle: Int) -> Bool {
   @cosine == cosine_of(angle) and @sine == sine_of(angle)
@@ -60,6 +70,16 @@ pub fn Rotation.new(angle: Int) -> Rotation {
 }
 
 pub fn Rotation.turn(self, vector: Vector) -> Vector {
+  proved require vector.x.abs() <= 400_000 and vector.y.abs() <= 400_000
+  claim result.x == (vector.x * @cosine - vector.y * @sine + (1 << 19)).floor_div(1 << 20)
+  claim result.y == (vector.x * @sine + vector.y * @cosine + (1 << 19)).floor_div(1 << 20)
+  claim result.x.abs() <= 800_000 and result.y.abs() <= 800_000
+  claim never panics
+
+  proof product_is_bounded(vector.x, @cosine, 400_000, sine_scale)
+  proof product_is_bounded(vector.y, @sine, 400_000, sine_scale)
+  proof product_is_bounded(vector.x, @sine, 400_000, sine_scale)
+  proof product_is_bounded(vector.y, @cosine, 400_000, sine_scale)
   Vector {
     x: unscaled(vector.x * @cosine - vector.y * @sine),
     y: unscaled(vector.x * @sine + vector.y * @cosine),

@@ -24,6 +24,7 @@ const side_links: [(Leg, Leg); 4] = [
 ]
 
 pub type Rhythm { counters: [Int; leg_count] }
+  claim every counter in @counters { 0 <= counter < 2 * period }
 
 // Starts as a tripod, with the left front leg and its two partners due.
 pub fn Rhythm.new() -> Rhythm {

@@ -8,7 +8,7 @@ import ./blocks { Disk, Floor, misses_blocks }
 import ./body { Leg }
 import ./gait { Gait }
 import ./steering { Command }
-import ./geometry { Point, cosine_of, is_unit, sine_is_continuous, sine_of }
+import ./geometry { Point, cosine_of, is_unit, product_is_bounded, sine_is_continuous, sine_of }
 
 // A frame's center and heading.
 pub spec data Body { x: Int, y: Int, z: Int, heading: Int }
@@ -29,7 +29,11 @@ pub spec fn on_floor(body: Body, offset: Place) -> Place {
 spec fn turned(offset: Place, heading: Int) -> Place {
   opaque
 
+  claim max(result.x.abs(), result.y.abs()) <= offset.x.abs() + offset.y.abs()
+
   (cosine, sine) = (cosine_of(heading), sine_of(heading))
+  proof products_are_bounded(offset.x, heading)
+  proof products_are_bounded(offset.y, heading)
   Place {
     x: (offset.x * cosine - offset.y * sine + (1 << 19)).floor_div(1 << 20),
     y: (offset.x * sine + offset.y * cosine + (1 << 19)).floor_div(1 << 20),
@@ -69,8 +73,10 @@ pub spec fn can_reach(body: Body, leg: Leg, foot: Point) -> Bool {
   opaque
 
   claim if result { 15_000 <= body.z - foot.z <= 105_000 }
+  claim if result { is_close(body, foot.x, foot.y, 216_000) }
 
   home = home_of(body, leg)
+  proof disk_is_in_square(foot.x - home.x, foot.y - home.y, 40_000)
   15_000 <= body.z - foot.z <= 105_000
     and squared(foot.x - home.x, foot.y - home.y) <= 40_000 * 40_000
 }
@@ -133,3 +139,20 @@ pub spec fn is_within_a_pace(from: Point, to: Point) -> Bool {
 }
 
 pub spec fn squared(x: Int, y: Int) -> Int { x * x + y * y }
+
+// The rest keep the code's arithmetic from overflowing. A floor is at most 2^47 blocks long, and
+// each step of a calculation strays a little farther beyond it.
+pub spec fn is_in_range(body: Body, margin: Int) -> Bool {
+  limit = (40_000 << 47) + margin
+  -margin <= body.x <= limit and -margin <= body.y <= limit and body.z.abs() <= (1 << 31) + margin
+}
+
+pub spec fn is_close(body: Body, x: Int, y: Int, limit: Int) -> Bool {
+  (x - body.x).abs() <= limit and (y - body.y).abs() <= limit
+}
+
+pub spec fn is_nearby(body: Body, point: Point) -> Bool {
+  is_in_range(body, 300_000)
+    and is_close(body, point.x, point.y, 300_000)
+    and (point.z - body.z).abs() <= 300_000
+}

@@ -3,6 +3,7 @@ part proofs/search
 
 import ./body { Leg, leg_count }
 import ./geometry { Rotation, Vector, cosine_of, degree, sine_of }
+import ./rules { Body, is_close, is_in_range }
 
 // The leg first steps straight across its reach, and then fans out to each side. These are the
 // targets' bearings from its home, in degrees. A step feels along its whole line if it has to.
@@ -42,7 +43,12 @@ pub fn Search.is_overdue(self) -> Bool { @ticks_waited >= patience }
 pub fn Search.is_exhausted(self, leg: Leg) -> Bool { @tries[Int(leg)] >= bearings.size }
 
 pub fn Search.next_target(edit self, leg: Leg, foothold: Vector, home: Vector) -> Vector {
+  spec origin = Body { x: home.x, y: home.y, z: 0, heading: 0 }
+
   require not @is_exhausted(leg)
+  proved require is_in_range(origin, 500_000) and is_close(origin, foothold.x, foothold.y, 400_000)
+  claim is_close(origin, result.x, result.y, 720_000)
+  claim never panics
   claim every other: Leg {
     @tries_by(other) == (old self).tries_by(other) + Int(other == leg)
   }

@@ -2,7 +2,7 @@
 import ./body { Leg, Pose }
 import ./gait { Gait, swing_ticks }
 import ./geometry { Vector, degree, mm }
-import ./rules { share }
+import ./rules { is_close, is_in_range, share }
 
 // The most that the body moves or turns in one cycle of any gait. Either takes each foot about
 // three quarters of the way across its reach.
@@ -29,9 +29,15 @@ pub fn Motion.new(command: Command, gait: Gait) -> Motion {
   }
 }
 
+pub spec fn Motion.is_small(self) -> Bool { @distance.abs() <= 1250 and @angle.abs() <= 563 }
+
 // Aims a step so that, at the end of its swing, the foot is two fifths of a stride ahead of its
 // home. The foothold that it left is then three fifths behind, and both are within reach.
 pub fn step_target(pose: Pose, leg: Leg, motion: Motion, gait: Gait) -> Vector {
+  proved require is_in_range(pose.body(), 300_000) and motion.is_small()
+  claim is_close(pose.body(), result.x, result.y, 500_000)
+  claim never panics
+
   ticks = swing_ticks + gait.cycle_ticks() * 2 / 5
 
   // The chord of an arc points halfway through its turn.

@@ -11,7 +11,10 @@ part proofs/stepping
 import ./blocks { Floor, is_clear, is_on_block, is_open, is_outside_blocks }
 import ./body { Leg, Pose, max_drop, min_drop }
 import ./geometry { Point, Vector, mm }
-import ./rules { Body, can_reach, reach_is_convex, is_within_a_pace, squared }
+import ./rules {
+  Body, can_reach, disk_is_in_square, is_close, is_in_range, is_nearby, reach_is_convex,
+  is_within_a_pace, squared,
+}
 
 // How far the motors can move a foot in one tick, along the floor and up or down.
 const pace_length = 4 * mm
@@ -42,6 +45,8 @@ pub fn Limb.footprint(self) -> Point? {
 
 // Whether the leg could stay where it is, and still finish or undo its step, with the body at pose.
 pub fn Limb.allows(self, pose: Pose, leg: Leg) -> Bool {
+  proved require is_nearby(pose.body(), @foot) and is_nearby(pose.body(), @foothold)
+  claim never panics
   claim result == @fits(pose.body(), leg)
 
   if not pose.reaches(leg, @foot) { return false }
@@ -66,6 +71,9 @@ pub spec fn Limb.is_sound(self, floor: Floor, pose: Pose, leg: Leg) -> Bool {
 // Begins a step toward a target, unless that's less than a pace away.
 pub fn Limb.lift(edit self, pose: Pose, target: Vector) {
   proved require @is_planted()
+    and is_nearby(pose.body(), @foot)
+    and is_close(pose.body(), target.x, target.y, 1_000_000)
+  claim never panics
   claim @foot == old @foot and @foothold == old @foothold
   claim if (target.x - @foothold.x).abs() > 4000 or (target.y - @foothold.y).abs() > 4000 {
     not @is_planted()
@@ -93,7 +101,8 @@ pub fn Limb.lift(edit self, pose: Pose, target: Vector) {
 
 // Moves the foot for one tick, if it's in the air.
 pub fn Limb.tick(edit self, floor: Floor, pose: Pose, leg: Leg) -> Activity {
-  proved require @is_sound(floor, pose, leg)
+  proved require @is_sound(floor, pose, leg) and floor.is_in_range()
+  claim never panics
   claim if (old self).is_planted() { self == old self }
   claim @is_sound(floor, pose, leg) and is_within_a_pace(old @foot, @foot)
   claim (result == :planted) == (old self).is_planted()
@@ -130,13 +139,15 @@ fn Swing.travel(
   leg: Leg,
 ) -> Activity {
   proved require @paces_taken != @paces_wanted and can_reach(pose.body(), leg, foothold)
-  proved require @is_sound(foot, foothold, floor, pose, leg)
+  proved require @is_sound(foot, foothold, floor, pose, leg) and is_in_range(pose.body(), 300_000)
+  claim never panics
   claim @is_sound(foot, foothold, floor, pose, leg) and is_within_a_pace(old foot, foot)
   claim @work_left(foot.z, pose.center.z) < (old self).work_left((old foot).z, pose.center.z)
   claim @pace == old @pace and result is :swinging | :lifting_higher
 
   if foot.z < @peak { foot.z = min(foot.z + lift_speed, @peak) }
 
+  proof disk_is_in_square(@pace.x, @pace.y, 4001)
   direction = (@paces_wanted - @paces_taken).sign()
   next = foot.flat().plus(@pace.scaled(direction, 1)).at_height(foot.z)
   prove if direction < 0 { can_reach(pose.body(), leg, next) } by {

@@ -3,7 +3,7 @@ part proofs/support
 
 import ./body { Leg, leg_count }
 import ./geometry { Point, Vector }
-import ./rules { body_at, can_reach, reach_keeps_order }
+import ./rules { body_at, can_reach, is_nearby, reach_keeps_order }
 
 // Where each leg is planted, in the order of `Leg`, or none for a leg that's in the air.
 pub type Footprints = [Point?; leg_count]
@@ -40,6 +40,11 @@ spec fn ahead(foot: Point, center: Point, way: Vector) -> Int {
 // Walks around the planted feet, and tests that the center is strictly on the left of each side.
 // It needs no convex hull, since reach keeps the feet in counterclockwise order around the center.
 pub fn is_balanced(footprints: Footprints, center: Point) -> Bool {
+  proved require every place in footprints {
+    if place is some(foot) { is_nearby(body_at(center, 0), foot) }
+  }
+
+  claim never panics
   claim if result { surrounds(footprints, center) }
   claim if is_in_order(footprints, center) and footprints.count(place => place is none) <= 1 {
     result
@@ -48,6 +53,8 @@ pub fn is_balanced(footprints: Footprints, center: Point) -> Bool {
   some(some(last)) = footprints.last_where(footprint => footprint is not none) else return false
   var previous = last.flat().minus(center.flat())
   for footprint in footprints {
+    invariant previous.x.abs() <= 300_000 and previous.y.abs() <= 300_000
+
     if footprint is some(foot) {
       next = foot.flat().minus(center.flat())
       if previous.cross(next) <= 0 { return false }

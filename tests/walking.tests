@@ -5,6 +5,11 @@ test "a walker can only be placed where it can stand" {
   floor = Floor(10, List.filled(100, 0))
   x = each(Int.min_value(), 95 * mm - 1, 305 * mm, Int.max_value())
   expect Walker(floor, Vector { x, y: 200 * mm }) fails :off_the_floor
+  expect Walker(Floor(each(1, 100), List.filled(100, 0)), Vector {
+    x: 0,
+    y: 0,
+  }) fails :off_the_floor
+
   expect Walker(floor, Vector { x: 95 * mm, y: 200 * mm }) succeeds
   expect Rig((column, _) => if column > 11 { 90 } else { 0 }) succeeds
   expect Rig((column, _) => if column > 11 { 91 } else { 0 }) fails :too_uneven
@@ -72,4 +77,12 @@ test "it climbs stairs by lifting higher, and descends them by feeling lower" {
   expect center.z == (4 * rise + 60) * mm
   expect rig.has_shown(:lifting_higher) == (rise > 0)
   expect rig.has_shown(:feeling_lower) == (rise < 0)
+}
+
+test "it walks on the highest floor and on the lowest" {
+  height = each(-(1 << 31), (1 << 31) - 1)
+  var walker = Walker(Floor(20, List.filled(400, height)), Vector { x: 200 * mm, y: 400 * mm })
+  for _ in 0..200 { _ = walker.tick(forward) }
+  center = walker.tick(forward).center
+  expect center.x > 400 * mm and center.z == height + 60 * mm
 }

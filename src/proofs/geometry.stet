@@ -81,3 +81,17 @@ pub proof fn sine_is_continuous(from: Int, to: Int, turn: Int) {
   (a, b) = (from.floor_mod(full_turn) / 1000, to.floor_mod(full_turn) / 1000)
   prove a == b or b == (a + 1) % 360 or a == (b + 1) % 360
 }
+
+pub proof fn product_is_bounded(a: Int, b: Int, a_limit: Int, b_limit: Int) {
+  require a.abs() <= a_limit and b.abs() <= b_limit
+  claim -a_limit * b_limit <= a * b <= a_limit * b_limit
+
+  mul_monotonic(a.abs(), a_limit, b.abs())
+  mul_monotonic(b.abs(), b_limit, a_limit)
+}
+
+proof fn product_is_small(a: Int, b: Int) {
+  claim if a.abs() <= 1 << 21 and b.abs() <= 1 << 21 { -(1 << 42) <= a * b <= 1 << 42 }
+
+  if a.abs() <= 1 << 21 and b.abs() <= 1 << 21 { product_is_bounded(a, b, 1 << 21, 1 << 21) }
+}

@@ -11,19 +11,34 @@ proof fn root_is_bounded(number: Int, limit: Int) {
   claim -limit <= number <= limit
 }
 
+pub proof fn disk_is_in_square(x: Int, y: Int, radius: Int) {
+  require radius >= 0
+  claim if squared(x, y) <= radius * radius { x.abs() <= radius and y.abs() <= radius }
+
+  if squared(x, y) <= radius * radius {
+    root_is_bounded(x, radius)
+    root_is_bounded(y, radius)
+  }
+}
+
+proof fn products_are_bounded(length: Int, heading: Int) {
+  claim (length * cosine_of(heading)).abs() <= length.abs() * (1 << 20)
+  claim (length * sine_of(heading)).abs() <= length.abs() * (1 << 20)
+
+  product_is_bounded(length, cosine_of(heading), length.abs(), 1 << 20)
+  product_is_bounded(length, sine_of(heading), length.abs(), 1 << 20)
+}
+
 // The Cauchy-Schwarz inequality: a dot product is at most the product of two lengths.
 proof fn dot_is_bounded(a: Place, b: Place, a_length: Int, b_length: Int) {
   require a_length >= 0, squared(a.x, a.y) <= a_length * a_length
   require b_length >= 0, squared(b.x, b.y) <= b_length * b_length
   claim -a_length * b_length <= a.x * b.x + a.y * b.y <= a_length * b_length
 
-  prove squared(a.x * b.x + a.y * b.y, a.x * b.y - a.y * b.x)
-    == squared(a.x, a.y) * squared(b.x, b.y)
-  prove squared(a.x, a.y) * squared(b.x, b.y) <= (a_length * a_length) * (b_length * b_length)
-  prove (a.x * b.x + a.y * b.y) * (a.x * b.x + a.y * b.y)
-    <= (a_length * b_length) * (a_length * b_length)
-
-  root_is_bounded(a.x * b.x + a.y * b.y, a_length * b_length)
+  (dot, cross) = (a.x * b.x + a.y * b.y, a.x * b.y - a.y * b.x)
+  prove squared(dot, cross) == squared(a.x, a.y) * squared(b.x, b.y)
+  product_is_bounded(squared(a.x, a.y), squared(b.x, b.y), a_length * a_length, b_length * b_length)
+  disk_is_in_square(dot, cross, a_length * b_length)
 }
 
 // Turning keeps a hip and a home 65 to 68 mm apart.
@@ -106,4 +121,55 @@ proof fn disk_is_convex(end: Place, pace: Place, paces: Int) {
   prove paces * (paces - 1) * squared(pace.x, pace.y) >= 0
   prove (paces - 1) * squared(end.x, end.y) <= (paces - 1) * 40_000 * 40_000
   prove paces * squared(end.x - pace.x, end.y - pace.y) <= paces * 40_000 * 40_000
+}
+
+pub proof fn span_is_short(hip: Point, foot: Point) {
+  require can_span(hip, foot)
+  claim (foot.x - hip.x).abs() <= 151_000
+    and (foot.y - hip.y).abs() <= 151_000
+    and (foot.z - hip.z).abs() <= 151_000
+
+  disk_is_in_square(foot.x - hip.x, foot.y - hip.y, 151_000)
+  disk_is_in_square(foot.x - hip.x, foot.z - hip.z, 151_000)
+}
+
+// The knee's distance along the line from the hip to the foot is no more than a thigh.
+pub proof fn knee_is_on_thigh(span: Int, span_squared: Int) {
+  require 15_000 <= span <= 151_000, span * span <= span_squared < (span + 1) * (span + 1)
+  claim ((70_000 * 70_000 - 85_000 * 85_000 + span_squared) / (2 * span)).abs() <= 70_000
+
+  prove (70_000 * 70_000 - 85_000 * 85_000 + span_squared).abs() <= 70_000 * 2 * span
+}
+
+pub proof fn turn_is_bounded(along: Int, spread: Int, off: Int, drop: Int, span: Int) {
+  require along.abs() <= 70_000,
+    off.abs() <= 70_000,
+    spread.abs() <= 151_000,
+    drop.abs() <= 151_000,
+    span >= 1
+  claim (along * spread).abs() <= 1 << 34 and (off * drop).abs() <= 1 << 34
+  claim (off * spread).abs() <= 1 << 34 and (along * drop).abs() <= 1 << 34
+  claim ((along * spread + off * drop) / span).abs() <= 1 << 35
+  claim ((off * spread - along * drop) / span).abs() <= 1 << 35
+
+  product_is_bounded(along, spread, 70_000, 151_000)
+  product_is_bounded(off, drop, 70_000, 151_000)
+  product_is_bounded(off, spread, 70_000, 151_000)
+  product_is_bounded(along, drop, 70_000, 151_000)
+  quotient_is_smaller(along * spread + off * drop, span)
+  quotient_is_smaller(off * spread - along * drop, span)
+}
+
+pub proof fn part_is_bounded(length: Int, numerator: Int, denominator: Int) {
+  require length.abs() <= 151_000, numerator.abs() <= 1 << 35, denominator >= 1
+  claim (length * numerator).abs() <= 1 << 53
+    and (length * numerator / denominator).abs() <= 1 << 53
+
+  product_is_bounded(length, numerator, 151_000, 1 << 35)
+  quotient_is_smaller(length * numerator, denominator)
+}
+
+proof fn quotient_is_smaller(number: Int, divisor: Int) {
+  require divisor >= 1
+  claim (number / divisor).abs() <= number.abs()
 }

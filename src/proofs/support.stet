@@ -110,3 +110,20 @@ pub proof fn feet_are_in_order(footprints: Footprints, center: Point, heading: I
     }
   }
 }
+
+pub proof fn six_feet_surround(footprints: Footprints, center: Point, heading: Int) {
+  spec body = body_at(center, heading)
+
+  require every leg: Leg {
+    footprints[Int(leg)] is some(foot) and can_reach(body, leg, foot)
+  }
+
+  claim surrounds(footprints, center)
+
+  feet_are_in_order(footprints, center, heading)
+  prove every index in 0..6 {
+    turns_left(footprints[(index + 5) % 6], footprints[index], center)
+  }
+
+  ring_surrounds(footprints, center)
+}

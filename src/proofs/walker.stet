@@ -91,3 +91,14 @@ spec fn Walker.is_shown_by(self, joints: Joints, leg: Leg) -> Bool {
 spec fn is_standing(activities: [Activity; leg_count]) -> Bool {
   every leg: Leg { activities[Int(leg)] == :planted }
 }
+
+spec fn Walker.is_next_to(self, pose: Pose) -> Bool {
+  is_close(@pose.body(), pose.center.x, pose.center.y, 1250)
+    and (pose.center.z - @pose.center.z).abs() <= 250
+}
+
+spec fn Walker.is_spare(self, leg: Leg) -> Bool {
+  var remaining = footprints(@limbs)
+  remaining[Int(leg)] = none
+  @limbs[Int(leg)].is_planted() and surrounds(remaining, @pose.center)
+}
