@@ -204,7 +204,7 @@ pub fn Walker.tick(edit self, command: Command) -> Frame {
   // On six feet, it does go on, unless that would overstretch a leg or meet a block.
   claim if not prints_before.has(none) and (old self).is_free(command, ahead) { has_advanced }
 
-  // It never marks time for ever. src/proofs/walker.stet shows that this can't go on.
+  // It never marks time for ever. proved.stet shows that this can't go on.
   claim has_advanced or result.halt is not none or @is_further_on_than(old self)
 
   // A walker that's told to stop, or is too weak, goes no farther and lifts no leg.

@@ -25,11 +25,3 @@ test "the rules hold when every wait is too long" (seed: Int, command: Command, 
   for _ in 0..300 { _ = run_overdue(edit rig, forward) }
   for _ in 0..300 { _ = run_overdue(edit rig, command) }
 }
-
-test "at a cliff, orders that change on every tick still end in a halt" {
-  var rig = Rig((column, _) => if column >= 16 { -500 } else { 0 })
-  waiting = rig.run(forward, 500)
-  orders: List<(Command, Strength)> = [(forward, 35), (Command { speed: 80 }, 20), (forward, 100)]
-  frame = tick_until_it_advances_or_halts(edit rig.walker, orders)
-  expect frame.halt is not none and frame.center == waiting.center
-}

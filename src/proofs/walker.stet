@@ -1,33 +1,15 @@
-// Why the walker never marks time for ever, and the terms that its helpers' claims use.
+// The terms that the claims on the walker's helpers use, and the measure of its progress.
 part of windup
 
-// Whatever the commands and strengths are, the body advances or the walker halts in the end.
-fn tick_until_it_advances_or_halts(edit walker: Walker, orders: [(Command, Strength)]) -> Frame {
-  require not orders.is_empty()
-  claim terminates
+internal spec fn Walker.body(self) -> Body { @pose.body() }
 
-  (place, heading) = (walker.pose.center.flat(), walker.pose.heading)
-  var next = 0
-  loop {
-    invariant walker.pose.center.flat() == place and walker.pose.heading == heading
-    decreases (
-      walker.search.budget(),
-      6 - walker.legs_down(),
-      walker.height_to_settle(),
-      walker.work_left(),
-    )
-
-    (command, strength) = orders[next]
-    next = (next + 1) % orders.size
-    walker.strength = strength
-    frame = walker.tick(command)
-    if frame.halt is not none or frame.center.flat() != place or frame.heading != heading {
-      return frame
-    }
-  }
+// What's left to happen before the body must advance, or the walker halt: ticks of patience and
+// lines to try, feet to land, height to settle, and the rest of each step.
+internal spec fn Walker.countdown(self) -> (Int, Int, Int, Int) {
+  (@search.budget(), 6 - @legs_down(), @height_to_settle(), @work_left())
 }
 
-// One of four numbers has fallen, and none before it has risen. None of them can be negative.
+// One of those numbers has fallen, and none before it has risen.
 spec fn Walker.is_further_on_than(self, was: Walker) -> Bool {
   if @search.budget() != was.search.budget() { return @search.budget() < was.search.budget() }
   if @legs_down() != was.legs_down() { return @legs_down() > was.legs_down() }

@@ -1,0 +1,35 @@
+// Rules that take more than one tick to state.
+import ./windup { Command, Frame, Strength, Walker }
+
+pub data Order { command: Command, strength: Strength }
+
+// The walker never marks time for ever. Whatever state it's in, and whatever orders it's given over
+// and over, it comes to halt, or to be somewhere else than in the first frame.
+pub fn tick_until_it_advances_or_halts(edit walker: Walker, orders: [Order]) -> Frame {
+  require not orders.is_empty()
+  claim terminates
+
+  first = obey(edit walker, orders[0])
+  var next = 0
+  loop {
+    invariant walker.body().x == first.center.x
+      and walker.body().y == first.center.y
+      and walker.body().heading == first.heading
+    decreases (
+      walker.countdown().0,
+      walker.countdown().1,
+      walker.countdown().2,
+      walker.countdown().3,
+    )
+
+    next = (next + 1) % orders.size
+    frame = obey(edit walker, orders[next])
+    has_advanced = frame.center.flat() != first.center.flat() or frame.heading != first.heading
+    if has_advanced or frame.halt is not none { return frame }
+  }
+}
+
+inline fn obey(edit walker: Walker, order: Order) -> Frame {
+  walker.strength = order.strength
+  walker.tick(order.command)
+}
