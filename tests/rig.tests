@@ -1,6 +1,6 @@
 // Runs a walker through its public calls, and checks every frame against the rules in NOTES.md with
 // geometry of its own.
-import windup { Activity, Command, Floor, Frame, Halt, Leg, Point, Vector, Walker, mm }
+import windup { Activity, Command, Floor, Frame, Halt, Joints, Leg, Point, Vector, Walker, mm }
 import /src/plain { Outline, distance, is_surrounded }
 
 pub const forward = Command { speed: 100 }
@@ -225,9 +225,22 @@ fn Rig.check_leg(self, before: Frame, after: Frame, index: Int) {
   expect overreach(outline(after), after, Leg.all[index]) < rounding
   expect 15 * mm <= after.center.z - foot.z <= 105 * mm
 
-  expect (distance(joints.hip, joints.knee) - 70_000.0).abs() < 20.0
-  expect (distance(joints.knee, foot) - 85_000.0).abs() < 20.0
+  check_knee(joints)
 
   // The motors are too weak for a foot to jump.
   expect distance(foot, Point { ..was, z: foot.z }) < 4001.0 and (foot.z - was.z).abs() <= 3 * mm
+}
+
+// The bones keep their lengths, and bend upward in the upright plane through the hip and the foot.
+fn check_knee(joints: Joints) {
+  (hip, knee, foot) = (joints.hip, joints.knee, joints.foot)
+  expect (distance(hip, knee) - 70_000.0).abs() < 20.0
+  expect (distance(knee, foot) - 85_000.0).abs() < 20.0
+
+  spread = distance(hip, Point { ..foot, z: hip.z })
+  (x, y) = (F64(foot.x - hip.x) / spread, F64(foot.y - hip.y) / spread)
+  outward = F64(knee.x - hip.x) * x + F64(knee.y - hip.y) * y
+  sideways = F64(knee.y - hip.y) * x - F64(knee.x - hip.x) * y
+  expect sideways.abs() < 2.0
+  expect F64(knee.z - hip.z) > F64(foot.z - hip.z) * outward / spread
 }
