@@ -285,16 +285,10 @@ fn Walker.move_feet(edit self) -> [Activity; leg_count] {
   claim never panics
   claim identical(@floor, old @floor)
   claim every leg: Leg {
-    if (old @limbs)[Int(leg)].is_planted() { @limbs[Int(leg)] == (old @limbs)[Int(leg)] }
+    is_one_tick_on((old @limbs)[Int(leg)], @limbs[Int(leg)], result[Int(leg)])
   }
 
-  claim every leg: Leg {
-    (was, now) = ((old @limbs)[Int(leg)], @limbs[Int(leg)])
-    is_within_a_pace(was.foot, now.foot)
-      and (result[Int(leg)] == :planted) == was.is_planted()
-      and (result[Int(leg)] == :touching_down) == (now.is_planted() and not was.is_planted())
-  }
-
+  // A foot lands, or else each one that's in the air gets on with its step.
   claim @legs_down() > (old self).legs_down()
     or @legs_down() == 6
     or (@legs_down() == (old self).legs_down()
@@ -305,8 +299,14 @@ fn Walker.move_feet(edit self) -> [Activity; leg_count] {
   claim if (old self).legs_down() == leg_count { identical(self, old self) and is_standing(result) }
 
   var activities = [Activity.planted; leg_count]
-  for leg in Leg.all {
-    activities[Int(leg)] = @limbs[Int(leg)].tick(@floor, @pose, leg)
+  for index, leg in Leg.all {
+    // Each leg only changes its own limb and activity.
+    invariant every other in 0..leg_count {
+      (was, now) = ((old @limbs)[other], @limbs[other])
+      if other < index { is_one_tick_on(was, now, activities[other]) } else { now == was }
+    }
+
+    activities[index] = @limbs[index].tick(@floor, @pose, leg)
   }
 
   activities

@@ -76,6 +76,7 @@ pub fn Rotation.turn(self, vector: Vector) -> Vector {
   claim result.x.abs() <= 800_000 and result.y.abs() <= 800_000
   claim never panics
 
+  // None of the four products overflows.
   proof product_is_bounded(vector.x, @cosine, 400_000, sine_scale)
   proof product_is_bounded(vector.y, @sine, 400_000, sine_scale)
   proof product_is_bounded(vector.x, @sine, 400_000, sine_scale)

@@ -14,19 +14,6 @@ spec fn is_smooth(cosine: Int, sine: Int, cosine_step: Int, sine_step: Int) -> B
     and sine_step.abs() <= 18_400
 }
 
-spec fn is_smooth_at(degrees: Int) -> Bool {
-  opaque
-
-  turned = (degrees + 90) % 360
-  0 <= degrees < 360
-    and is_smooth(
-      sines[turned],
-      sines[degrees],
-      sines[turned + 1] - sines[turned],
-      sines[degrees + 1] - sines[degrees],
-    )
-}
-
 proof fn smooth_is_unit(c: Int, s: Int, c_step: Int, s_step: Int, fraction: Int) {
   require is_smooth(c, s, c_step, s_step), 0 <= fraction < 1000
   claim is_nearly_unit(c + c_step * fraction / 1000, s + s_step * fraction / 1000)
@@ -34,22 +21,20 @@ proof fn smooth_is_unit(c: Int, s: Int, c_step: Int, s_step: Int, fraction: Int)
   (dc, ds) = (c_step * fraction / 1000, s_step * fraction / 1000)
   (ec, es) = (1000 * dc - c_step * fraction, 1000 * ds - s_step * fraction)
   prove dc.abs() <= 18_400 and ds.abs() <= 18_400 and ec.abs() < 1000 and es.abs() < 1000
+
+  // The step is nearly at a right angle to the radius, so a part of it hardly changes the length.
   prove 1000 * (c * dc + s * ds) == fraction * (c * c_step + s * s_step) + c * ec + s * es
   prove (fraction * (c * c_step + s * s_step)).abs() <= 170_000_000_000
   prove (c * ec).abs() <= 1000 << 20 and (s * es).abs() <= 1000 << 20
-  prove (c * dc + s * ds).abs() <= 173_000_000
   prove 0 <= dc * dc <= 18_400 * 18_400 and 0 <= ds * ds <= 18_400 * 18_400
 }
 
 pub proof fn is_unit(angle: Int) {
   claim is_nearly_unit(cosine_of(angle), sine_of(angle))
 
-  prove every degrees in 0..360 { is_smooth_at(degrees) }
-
   (degrees, fraction) = (angle.floor_mod(full_turn) / 1000, angle.floor_mod(full_turn) % 1000)
   turned = (degrees + 90) % 360
   prove (angle + 90_000).floor_mod(full_turn) == turned * 1000 + fraction
-  prove is_smooth_at(degrees)
   smooth_is_unit(
     sines[turned],
     sines[degrees],
@@ -63,9 +48,6 @@ proof fn sine_is_near_table(angle: Int) {
   claim (sine_of(angle) - sines[angle.floor_mod(full_turn) / 1000]).abs() <= 18_400
 
   prove every degrees in 0..360 { (sines[degrees + 1] - sines[degrees]).abs() <= 18_400 }
-
-  (degrees, fraction) = (angle.floor_mod(full_turn) / 1000, angle.floor_mod(full_turn) % 1000)
-  prove ((sines[degrees + 1] - sines[degrees]) * fraction).abs() <= 18_400_000
 }
 
 pub proof fn sine_is_continuous(from: Int, to: Int, turn: Int) {
@@ -85,13 +67,8 @@ pub proof fn sine_is_continuous(from: Int, to: Int, turn: Int) {
 pub proof fn product_is_bounded(a: Int, b: Int, a_limit: Int, b_limit: Int) {
   require a.abs() <= a_limit and b.abs() <= b_limit
   claim -a_limit * b_limit <= a * b <= a_limit * b_limit
-
-  mul_monotonic(a.abs(), a_limit, b.abs())
-  mul_monotonic(b.abs(), b_limit, a_limit)
 }
 
 proof fn product_is_small(a: Int, b: Int) {
   claim if a.abs() <= 1 << 21 and b.abs() <= 1 << 21 { -(1 << 42) <= a * b <= 1 << 42 }
-
-  if a.abs() <= 1 << 21 and b.abs() <= 1 << 21 { product_is_bounded(a, b, 1 << 21, 1 << 21) }
 }

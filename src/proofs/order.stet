@@ -19,16 +19,12 @@ proof fn reach_stays_ahead(body: Body, leg: Leg, foot: Point, way: Place) {
   is_unit(body.heading)
 
   prove squared(ray.x, ray.y) == squared(way.x, way.y) * squared(c, s)
-  prove squared(ray.x, ray.y) <= (101 << 20) * (101 << 20)
-  prove error.x.abs() <= 1 << 19 and error.y.abs() <= 1 << 19
   square_is_bounded(error.x, 1 << 19)
   square_is_bounded(error.y, 1 << 19)
   dot_is_bounded(stray, ray, 40_000, 101 << 20)
   dot_is_bounded(error, ray, 1 << 20, 101 << 20)
   stretching_keeps_angles(offset, way, body.heading)
   prove exact.x * ray.x + exact.y * ray.y >= 4_090_000 << 40
-  prove (home.x * ray.x + home.y * ray.y) * (1 << 20)
-    == exact.x * ray.x + exact.y * ray.y + error.x * ray.x + error.y * ray.y
 }
 
 // A direction on the body, as it points on the floor, and about 2^20 times as long.
@@ -48,6 +44,7 @@ proof fn ray_is_between(a: Place, b: Place, ray: Place) {
   require b.x * ray.x + b.y * ray.y > 0, b.y * ray.x - b.x * ray.y > 0
   claim a.x * b.y - a.y * b.x > 0
 
+  // The sine of a sum of two angles, each of which is acute.
   prove (a.x * b.y - a.y * b.x) * squared(ray.x, ray.y)
     == (a.x * ray.x + a.y * ray.y) * (b.y * ray.x - b.x * ray.y)
       + (b.x * ray.x + b.y * ray.y) * (a.x * ray.y - a.y * ray.x)

@@ -6,27 +6,14 @@ proof fn square_is_bounded(number: Int, limit: Int) {
   claim 0 <= number * number <= limit * limit
 }
 
-proof fn root_is_bounded(number: Int, limit: Int) {
-  require limit >= 0, number * number <= limit * limit
-  claim -limit <= number <= limit
-}
-
 pub proof fn disk_is_in_square(x: Int, y: Int, radius: Int) {
   require radius >= 0
   claim if squared(x, y) <= radius * radius { x.abs() <= radius and y.abs() <= radius }
-
-  if squared(x, y) <= radius * radius {
-    root_is_bounded(x, radius)
-    root_is_bounded(y, radius)
-  }
 }
 
 proof fn products_are_bounded(length: Int, heading: Int) {
   claim (length * cosine_of(heading)).abs() <= length.abs() * (1 << 20)
   claim (length * sine_of(heading)).abs() <= length.abs() * (1 << 20)
-
-  product_is_bounded(length, cosine_of(heading), length.abs(), 1 << 20)
-  product_is_bounded(length, sine_of(heading), length.abs(), 1 << 20)
 }
 
 // The Cauchy-Schwarz inequality: a dot product is at most the product of two lengths.
@@ -37,6 +24,8 @@ proof fn dot_is_bounded(a: Place, b: Place, a_length: Int, b_length: Int) {
 
   (dot, cross) = (a.x * b.x + a.y * b.y, a.x * b.y - a.y * b.x)
   prove squared(dot, cross) == squared(a.x, a.y) * squared(b.x, b.y)
+
+  // So the dot and the cross product lie in a disk, whose radius is the product of the lengths.
   product_is_bounded(squared(a.x, a.y), squared(b.x, b.y), a_length * a_length, b_length * b_length)
   disk_is_in_square(dot, cross, a_length * b_length)
 }
@@ -53,10 +42,10 @@ proof fn hip_is_near_home(body: Body, leg: Leg, hip: Point) {
   (x, y) = (home_of(body, leg).x - hip.x, home_of(body, leg).y - hip.y)
   (u, v) = (a * c - b * s, a * s + b * c)
   is_unit(body.heading)
-  prove 65_000 * 65_000 <= squared(a, b) <= 67_300 * 67_300
+
+  // Before rounding, the turned offset's length is the offset's times the rotation's.
   prove squared(u, v) == squared(a, b) * squared(c, s)
   prove (64_900 << 20) * (64_900 << 20) <= squared(u, v) <= (67_400 << 20) * (67_400 << 20)
-  prove ((x << 20) - u).abs() <= 1 << 20 and ((y << 20) - v).abs() <= 1 << 20 by { cases leg }
   rounding_keeps_length(u, v, x, y)
 }
 
@@ -67,8 +56,6 @@ proof fn rounding_keeps_length(u: Int, v: Int, x: Int, y: Int) {
 
   error = Place { x: (x << 20) - u, y: (y << 20) - v }
   dot_is_bounded(Place { x: u, y: v }, error, 67_400 << 20, 2 << 20)
-  prove squared(x, y) * (1 << 40)
-    == squared(u, v) + 2 * (u * error.x + v * error.y) + squared(error.x, error.y)
 }
 
 // The foot is never straight below the hip either, so the leg has a plane to bend in.
@@ -84,8 +71,6 @@ pub proof fn reach_is_within_span(body: Body, leg: Leg, hip: Point, foot: Point)
   hip_is_near_home(body, leg, hip)
   dot_is_bounded(out, stray, 68_000, 40_000)
   prove foot.x != hip.x or foot.y != hip.y
-  prove 0 < squared(foot.x - hip.x, foot.y - hip.y) <= 108_000 * 108_000
-  prove 15_000 * 15_000 <= (foot.z - hip.z) * (foot.z - hip.z) <= 105_000 * 105_000
 }
 
 // If a foot and its foothold are in reach, so is the place that's one of its equal paces back.
@@ -118,9 +103,6 @@ proof fn disk_is_convex(end: Place, pace: Place, paces: Int) {
   prove paces * squared(end.x - pace.x, end.y - pace.y)
       + paces * (paces - 1) * squared(pace.x, pace.y)
     == (paces - 1) * squared(end.x, end.y) + squared(end.x - paces * pace.x, end.y - paces * pace.y)
-  prove paces * (paces - 1) * squared(pace.x, pace.y) >= 0
-  prove (paces - 1) * squared(end.x, end.y) <= (paces - 1) * 40_000 * 40_000
-  prove paces * squared(end.x - pace.x, end.y - pace.y) <= paces * 40_000 * 40_000
 }
 
 pub proof fn span_is_short(hip: Point, foot: Point) {
@@ -128,17 +110,12 @@ pub proof fn span_is_short(hip: Point, foot: Point) {
   claim (foot.x - hip.x).abs() <= 151_000
     and (foot.y - hip.y).abs() <= 151_000
     and (foot.z - hip.z).abs() <= 151_000
-
-  disk_is_in_square(foot.x - hip.x, foot.y - hip.y, 151_000)
-  disk_is_in_square(foot.x - hip.x, foot.z - hip.z, 151_000)
 }
 
 // The knee's distance along the line from the hip to the foot is no more than a thigh.
 pub proof fn knee_is_on_thigh(span: Int, span_squared: Int) {
   require 15_000 <= span <= 151_000, span * span <= span_squared < (span + 1) * (span + 1)
   claim ((70_000 * 70_000 - 85_000 * 85_000 + span_squared) / (2 * span)).abs() <= 70_000
-
-  prove (70_000 * 70_000 - 85_000 * 85_000 + span_squared).abs() <= 70_000 * 2 * span
 }
 
 pub proof fn turn_is_bounded(along: Int, spread: Int, off: Int, drop: Int, span: Int) {
@@ -151,25 +128,10 @@ pub proof fn turn_is_bounded(along: Int, spread: Int, off: Int, drop: Int, span:
   claim (off * spread).abs() <= 1 << 34 and (along * drop).abs() <= 1 << 34
   claim ((along * spread + off * drop) / span).abs() <= 1 << 35
   claim ((off * spread - along * drop) / span).abs() <= 1 << 35
-
-  product_is_bounded(along, spread, 70_000, 151_000)
-  product_is_bounded(off, drop, 70_000, 151_000)
-  product_is_bounded(off, spread, 70_000, 151_000)
-  product_is_bounded(along, drop, 70_000, 151_000)
-  quotient_is_smaller(along * spread + off * drop, span)
-  quotient_is_smaller(off * spread - along * drop, span)
 }
 
 pub proof fn part_is_bounded(length: Int, numerator: Int, denominator: Int) {
   require length.abs() <= 151_000, numerator.abs() <= 1 << 35, denominator >= 1
   claim (length * numerator).abs() <= 1 << 53
     and (length * numerator / denominator).abs() <= 1 << 53
-
-  product_is_bounded(length, numerator, 151_000, 1 << 35)
-  quotient_is_smaller(length * numerator, denominator)
-}
-
-proof fn quotient_is_smaller(number: Int, divisor: Int) {
-  require divisor >= 1
-  claim (number / divisor).abs() <= number.abs()
 }

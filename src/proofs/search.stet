@@ -12,6 +12,4 @@ proof fn bearing_leads_away(line: Int, x: Int, y: Int) {
 
   spec angle = (bearings[line] * 1000).floor_mod(360_000)
   claim leads_away(x, y, cosine_of(angle), sine_of(angle))
-
-  prove leads_away(x, y, cosine_of(angle), sine_of(angle)) by { cases line }
 }

@@ -12,8 +12,6 @@ pub proof fn steering_moves(body: Body, command: Command, gait: Gait) {
   prove distance.abs() < 2
     or (distance * cosine).abs() >= 1_400_000
     or (distance * sine).abs() >= 1_400_000
-  prove distance.abs() < 2
-    or turned(Place { x: distance, y: 0 }, body.heading) != Place { x: 0, y: 0 }
 }
 
 pub spec fn is_near_home(body: Body, leg: Leg, foot: Point) -> Bool {
@@ -30,9 +28,8 @@ pub proof fn steering_is_gentle(body: Body, command: Command, gait: Gait, leg: L
   angle = share(27_000, command.turn, command, gait)
   sine_is_continuous(body.heading, ahead.heading, angle)
   sine_is_continuous(body.heading + 90_000, ahead.heading + 90_000, angle)
-  prove (ahead.x - body.x).abs() <= 1251 and (ahead.y - body.y).abs() <= 1251
   (was, now) = (turned(home_offset(leg), body.heading), turned(home_offset(leg), ahead.heading))
-  prove (now.x - was.x).abs() <= 10_000 and (now.y - was.y).abs() <= 10_000 by { cases leg }
+  prove (now.x - was.x).abs() <= 10_000 and (now.y - was.y).abs() <= 10_000
   (x, y) = (foot.x - home_of(ahead, leg).x, foot.y - home_of(ahead, leg).y)
   prove x.abs() <= 22_000 and y.abs() <= 22_000
   prove squared(x, y) <= 40_000 * 40_000

@@ -121,9 +121,5 @@ pub proof fn six_feet_surround(footprints: Footprints, center: Point, heading: I
   claim surrounds(footprints, center)
 
   feet_are_in_order(footprints, center, heading)
-  prove every index in 0..6 {
-    turns_left(footprints[(index + 5) % 6], footprints[index], center)
-  }
-
   ring_surrounds(footprints, center)
 }

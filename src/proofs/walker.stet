@@ -40,6 +40,13 @@ spec fn total_work(limbs: [Limb; leg_count], body_z: Int) -> Int {
   limbs.sum(limb => limb.work_left(body_z))
 }
 
+spec fn is_one_tick_on(was: Limb, now: Limb, activity: Activity) -> Bool {
+  (not was.is_planted() or now == was)
+    and is_within_a_pace(was.foot, now.foot)
+    and (activity == :planted) == was.is_planted()
+    and (activity == :touching_down) == (now.is_planted() and not was.is_planted())
+}
+
 // No foot has moved, and the only legs that have changed were planted all through the tick.
 spec fn only_lifts(
   was: [Limb; leg_count],
