@@ -15,9 +15,9 @@ import ./src/halting
 import ./src/motors { can_carry, can_raise }
 import ./src/rhythm { Rhythm }
 import ./src/rules {
-  Body, Place, body_at, can_reach, can_span, home_of, is_body_clear, is_hip, is_close, is_in_range,
-  is_near_home, is_stop, steering_is_gentle, steering_moves, is_within_a_pace, steered,
-  reach_is_within_span,
+  Body, Place, body_at, can_reach, can_span, home_of, is_body_clear, is_close, is_hip, is_in_range,
+  is_near_home, is_stop, is_within_a_pace, reach_is_within_span, steered, steering_is_gentle,
+  steering_moves,
 }
 import ./src/search { Search }
 import ./src/steering { Motion }
@@ -90,10 +90,11 @@ pub type Walker {
   gait: Gait = :tripod,
   strain: Strain = 0,
 }
-  claim @floor.is_in_range() and is_in_range(@pose.body(), 216_000)
   claim surrounds(footprints(@limbs), @pose.center)
   claim is_body_clear(@floor, @pose.body())
   claim every leg: Leg { @limbs[Int(leg)].is_sound(@floor, @pose, leg) }
+  // The body is never much more than a leg's reach from the floor, so nothing overflows.
+  claim @floor.is_in_range() and is_in_range(@pose.body(), 216_000)
 
 // Stands a walker on all six feet, with its center above place.
 pub fn Walker.new(take floor: Floor, place: Vector, heading: Int = 0) -> Walker
@@ -168,10 +169,11 @@ pub fn Walker.tick(edit self, command: Command) -> Frame {
     }
   }
 
-  // Every new footprint is marked by touching_down, and nothing else is.
+  // The activities say which legs began the tick planted, and which made a new footprint.
   claim every leg: Leg {
-    (result.activities[Int(leg)] == :touching_down)
-      == (prints_before[Int(leg)] is none and result.footprints[Int(leg)] is not none)
+    (activity, was_down) = (result.activities[Int(leg)], prints_before[Int(leg)] is not none)
+    (activity == :planted) == was_down
+      and (activity == :touching_down) == (not was_down and result.footprints[Int(leg)] is not none)
   }
 
   // Each hip is in its place, and each foot is within reach, so no leg is overstretched.
@@ -352,6 +354,7 @@ fn Walker.walk(edit self, command: Command, activities: [Activity; leg_count]) -
       }
   }
 
+  // While the body waits, no leg lifts for free, and on six feet no tick is free either.
   claim @pose != old @pose
     or @search.budget() < (old @search).budget()
     or (@search.budget() == (old @search).budget()
@@ -456,6 +459,8 @@ fn Walker.start_steps(edit self, motion: Motion, ahead: Pose, activities: [Activ
 
   claim @limbs == old @limbs or @legs_down() * @strength >= 100
   claim @search.budget() <= (old @search).budget()
+
+  // Without the rhythm, every step uses up a try, and a leg that holds the body back takes one.
   claim if (old @search).is_overdue() {
     @search.budget() < (old @search).budget() or @limbs == old @limbs
   }
@@ -507,6 +512,7 @@ fn Walker.start_steps(edit self, motion: Motion, ahead: Pose, activities: [Activ
   }
 }
 
+// A leg that holds the body back searches, and any other takes an ordinary stride.
 fn Walker.start_step(edit self, leg: Leg, motion: Motion, ahead: Pose) {
   spec was = (old @limbs)[Int(leg)]
   spec is_search = not can_reach(ahead.body(), leg, was.foothold)

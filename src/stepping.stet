@@ -60,7 +60,8 @@ pub spec fn Limb.fits(self, body: Body, leg: Leg) -> Bool {
     and not (@swing is some(swing) and swing.peak > body.z - 15_000)
 }
 
-// The foothold is on top of a block, and the foot is within reach and inside no block.
+// The foothold is on top of a block, and the foot is within reach, inside no block, and has a clear
+// way back.
 pub spec fn Limb.is_sound(self, floor: Floor, pose: Pose, leg: Leg) -> Bool {
   is_on_block(floor, @foothold)
     and is_outside_blocks(floor, @foot)
