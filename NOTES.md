@@ -4,6 +4,8 @@
 - The title says "windup", but the brief has motors and no spring. Should it run down? For now it
   doesn't by itself. A caller who wants that lowers the motors' strength between ticks.
 - Are "joint positions" points or angles? For now they're points: each leg's hip, knee and foot.
+- What should happen if the strength is lowered so that the legs that are down can't carry the body?
+  For now it doesn't fall or sink. It stays where it is, while the lifted feet finish their steps.
 - Do the legs weigh anything? For now they don't, so the center of weight is the body's center.
 
 ## Rules that must always hold
@@ -35,5 +37,3 @@
 - A walker that's told to stop, or is too weak, doesn't report what's in its way.
 - A halt isn't latched, and another command can lead the toy away. Very rough ground can trap it.
 - Below a strength of 34 there's no tripod, below 25 no ripple, and below 20 the toy halts.
-- If the strength is lowered so that the legs that are down can't carry the body, it doesn't fall or
-  sink. It stays exactly where it is, while the lifted feet finish their steps.

@@ -50,7 +50,7 @@ Lengths are in micrometers and angles in thousandths of a degree, so write `25 *
 | `Floor(columns, heights)` | Makes a floor of 40 mm blocks, row by row, from (0, 0). A pit is just a very low block. |
 | `Walker(floor, place, heading)` | Stands the toy on six feet, which span 190 by 210 mm, or fails with the reason why it can't. Copies of a walker share its floor, so they're cheap. |
 | `walker.tick(Command { speed, turn })` | Runs one tick, and returns a `Frame`. Both numbers are from -100 to 100, and positive is forward or left. |
-| `walker.strength = 25` | Sets how much of the toy's weight one leg can carry, in percent. It starts at 35. |
+| `walker.strength = 25` | Sets how much of the toy's weight one leg can carry, in percent. It starts at 35. If you lower it in midstride, the body waits until enough legs are down to carry it. |
 
 | In a `Frame` | What it holds. Index the arrays by `Int(leg)` |
 |-|-|
@@ -66,34 +66,58 @@ Lengths are in micrometers and angles in thousandths of a degree, so write `25 *
 - **Reflexes.** The toy is blind. A stubbed toe lifts higher, and a foot that finds nothing feels
   lower, by up to 45 mm from level ground. If that fails, it takes a shorter step, and later tries
   to each side.
-- **Motors.** A foot moves at most 4 mm along and 3 mm up or down in a tick. At the standard
-  strength, three legs can carry the body, but it takes four to raise it.
+- **Motors.** In a tick, a foot moves at most 4 mm along and 3 mm up or down, and the body 0.25 mm
+  up or down. At the standard strength, three legs can carry the body, but it takes four to raise
+  it.
 - **Gait.** Reflexes and laboring motors shift it from a tripod (three legs down) to a ripple (four)
   and a wave (five). Easy steps shift it back. A full stride is 60 mm, and takes 48, 72 or 144 ticks.
 
-The body stays level and has no momentum. Feet are points. Only the feet and the body meet blocks,
-so a thigh or a shin can pass through one.
+A foot can reach 40 mm from its home, which is where it starts and moves with the body, and from 15
+to 105 mm below the body. The body stays level and has no momentum. Feet are points. Only the feet
+and the body meet blocks, so a thigh or a shin can pass through one.
 
 ## What's proved
-For every tick that returns, on any floor and after any commands:
-- The planted feet surround the center of weight: whichever way the toy might tip, a planted foot is
-  farther that way. So no leg lifts unless the others surround it. The first stance is checked when
-  the walker is placed.
-- A foot that was planted hasn't moved.
-- Each footprint is on top of a block, and neither a foot nor the body is inside one. Looking up the
-  block under a foot is only tested.
-- Every foot, and the foothold that it last stood on, passes the test of reach, so the body can't go
-  on past a leg that finds no new foothold. That test's geometry is only tested.
-- A halt has a reason and six planted feet, and changes nothing in the walker.
+These hold for every tick, on any floor, after any commands and changes of strength. They're claims
+on `Walker.tick`. Their measurements are in src/rules.stet, which repeats the code's on purpose.
+- **Balance.** The planted feet surround the center of weight: whichever way the toy might tip, a
+  planted foot is farther that way. So no leg lifts unless the others surround it.
+- **Footing.** A foot that was planted hasn't moved. Each footprint is on top of a block, at the
+  height that you gave, and `touching_down` marks exactly the new ones. Neither a foot nor the body
+  is inside a block.
+- **Reach.** By the frame's own center and heading, each hip is in its place and each foot is within
+  reach. A foot is from 15 to 151 mm from its hip, which the bones can span.
+- **Steering.** The body either keeps its place and heading, or goes exactly as far as the command
+  and the gait say. If it's on six feet, strong enough and told to go, it does go, unless that would
+  overstretch a leg or meet a block.
+- **Motors.** A leg lifts, or the body moves, only if the legs that stay down can carry it at that
+  tick's strength. It rises only if those that were down before any lifted can carry 120% of it.
+  The feet and the body keep to the speeds above, though rounding can add under 0.001 mm to a pace.
+- **Halts.** It halts exactly when it's at rest on six feet and has a reason to, and a halt changes
+  nothing in the walker. If it's told to stop or is too weak, it goes no farther, lifts no leg, and
+  says just that. Otherwise it says whether a block is in the body's way, and names exactly the legs
+  that hold the body back and have taken seven steps at full stretch since it last advanced.
+- **Progress.** It never marks time for ever: sooner or later it advances or halts.
 
-A tick also never allocates, and always ends.
+Making a floor, placing a walker and ticking never panic. A tick also never allocates, and always
+ends. `stet add` still counts the package's guards, since they stay in the code. None can fail in
+those calls. Your own arithmetic on a `Vector` can still overflow.
+
+Where the proofs stop:
+- They share the table of sines with the code. It's proved to keep lengths to about 0.05%. That
+  its values are the true sines is only tested, at all 360,000 headings.
+- They're about where things are at the end of each tick, and not the path between two ticks.
+- They don't say how soon it advances or halts, or that a search finds a foothold that's there.
 
 ## What's only tested
-- That the toy gets anywhere: speed, turning, stairs, trenches, and rubble up to 45 mm.
-- That it soon either moves or halts, and that a halt's reasons are the right ones.
-- The reflexes, the motors' limits, the changes of gait, and that the counters settle into each one.
-- The knees, which keep each thigh and shin within 0.02 mm of its length.
-- That a tick doesn't panic. Some of its arithmetic and indexes are checked at run time.
+- That the toy gets anywhere in good time: speed, turning, stairs, trenches, and rubble up to 45 mm.
+- That under a steady command it advances or halts within 4,000 ticks.
+- That a search tries different lines, and that a foot doesn't slip between blocks that meet at an
+  edge.
+- The reflexes, the changes of gait, the body's ride height, and that the counters settle into each
+  gait.
+- The knees, which bend upward and keep each thigh and shin within 0.02 mm of its length.
+- Which places a walker can be put in, and the reasons why a floor or a place is refused.
 
 The tests in tests/ also check each frame of their walks, including those on random floors, with
-geometry of their own. bench/main.stet times ticks.
+geometry of their own: balance, footing, hips, reach, knees, steering, the motors and a halt's
+reasons. bench/main.stet times ticks.
