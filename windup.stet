@@ -265,7 +265,7 @@ spec fn Walker.is_free(self, command: Command, ahead: Body) -> Bool {
   not is_stop(command)
     and @strength >= 20
     and is_body_clear(@floor, ahead)
-    and every leg: Leg { can_reach(ahead, leg, @limbs[Int(leg)].foot) }
+    and every leg: Leg { can_reach(ahead, leg, @limbs[Int(leg)].foothold) }
 }
 
 spec fn Walker.is_explained_by(self, halt: Halt, command: Command, ahead: Body) -> Bool {
@@ -386,8 +386,6 @@ fn Walker.walk(edit self, command: Command, activities: [Activity; leg_count]) -
   } else {
     obstacles = @obstacles(ahead)
     if obstacles.has_reason() { return obstacles }
-    prove @legs_down() < 6
-      or not every leg: Leg { can_reach(ahead.body(), leg, @limbs[Int(leg)].foothold) }
     @search.wait()
   }
 
@@ -399,6 +397,14 @@ fn Walker.walk(edit self, command: Command, activities: [Activity; leg_count]) -
 fn Walker.obstacles(self, ahead: Pose) -> Halt {
   proved require @is_next_to(ahead)
   claim never panics
+  claim not result.is_told_to_stop and not result.is_too_weak
+  claim result.is_body_blocked == not is_body_clear(@floor, ahead.body())
+  claim every leg: Leg {
+    result.has_no_foothold[Int(leg)] == @has_given_up(leg, ahead.body())
+  }
+
+  claim result.has_reason()
+    == (result.is_body_blocked or any leg: Leg { @has_given_up(leg, ahead.body()) })
 
   Halt {
     is_body_blocked: not is_disk_clear(@floor, ahead.center, body_radius),
@@ -423,8 +429,14 @@ fn Walker.move_body(edit self, pose: Pose) -> Bool {
   claim if @legs_down() == 6
       and @strength >= 20
       and is_body_clear(@floor, pose.body())
-      and every leg: Leg { can_reach(pose.body(), leg, @limbs[Int(leg)].foot) } {
+      and every leg: Leg { can_reach(pose.body(), leg, @limbs[Int(leg)].foothold) } {
     result
+  }
+
+  // A planted leg fits wherever its foothold is in reach.
+  prove every leg: Leg {
+    limb = @limbs[Int(leg)]
+    @legs_down() < 6 or limb.fits(pose.body(), leg) == can_reach(pose.body(), leg, limb.foothold)
   }
 
   spec is_within_reach = every leg: Leg { @limbs[Int(leg)].fits(pose.body(), leg) }
