@@ -99,8 +99,9 @@ on `Walker.tick`. Their measurements are in src/rules.stet, which repeats the co
 - **Progress.** It never marks time for ever: sooner or later it advances or halts.
 
 Making a floor, placing a walker and ticking never panic. A tick also never allocates, and always
-ends. `stet add` still counts the package's guards, since they stay in the code. None can fail in
-those calls. Your own arithmetic on a `Vector` can still overflow.
+ends. The guards stay in the code, so `stet add` still counts them, and `must not panic` in your
+module rejects these calls. Write `claim never panics` on your own function instead, which can be
+proved. Your own arithmetic on a `Vector` can still overflow.
 
 Where the proofs stop:
 - They share the table of sines with the code. It's proved to keep lengths to about 0.05%. That

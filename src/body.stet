@@ -2,7 +2,7 @@
 //
 // The body is a level disk. Each foot works inside an upright cylinder that moves with the body,
 // and whose axis is the foot's home. No two cylinders overlap, so the feet can't hit each other.
-import ./geometry { Point, Rotation, Vector, full_turn, mm }
+import ./geometry { Point, Rotation, Vector, full_turn, mm, short_length }
 import ./rules {
   Body, Place, body_at, can_reach, can_span, is_in_range, is_nearby, knee_is_on_thigh,
   part_is_bounded, turn_is_bounded, span_is_short, squared, home_of, is_hip, on_floor,
@@ -112,7 +112,7 @@ pub fn knee(hip: Point, foot: Point) -> Point {
 
   proof span_is_short(hip, foot)
   outward = foot.flat().minus(hip.flat())
-  spread = outward.length()
+  spread = short_length(outward)
   drop = hip.z - foot.z
   span_squared = outward.dot(outward) + drop * drop
   span = span_squared.isqrt()

@@ -29,6 +29,18 @@ pub fn Vector.cross(self, other: Vector) -> Int {
 }
 
 pub fn Vector.length(self) -> Int { @dot(self).isqrt() }
+
+// Callers can give `length` any vector, so it can overflow. A tick uses this, which lets an
+// importer prove that a tick never panics.
+pub fn short_length(vector: Vector) -> Int {
+  proved require vector.x.abs() <= 1 << 21 and vector.y.abs() <= 1 << 21
+  claim result >= 0
+    and result * result <= vector.x * vector.x + vector.y * vector.y < (result + 1) * (result + 1)
+  claim never panics
+
+  vector.dot(vector).isqrt()
+}
+
 pub fn Vector.is_within(self, radius: Int) -> Bool { @dot(self) <= radius * radius }
 
 // Rounds toward 0, so that left and right are treated alike.

@@ -59,6 +59,10 @@ pub fn Rhythm.tick(edit self, gait: Gait, is_airborne: fn(Leg) -> Bool) {
 
 // Pulls two counters, equally and by the shorter way around, toward being `lag` apart.
 fn Rhythm.add_pull(self, edit pulls: [Int; leg_count], leader: Leg, follower: Leg, lag: Int) {
+  proved require 0 <= lag <= period and every pull in pulls { pull.abs() <= 10 * period }
+  claim every index, pull in pulls { (pull - (old pulls)[index]).abs() <= period }
+  claim never panics
+
   lead = @counters[Int(leader)] - @counters[Int(follower)]
   excess = (lead - lag + period / 2).floor_mod(period) - period / 2
   pulls[Int(leader)] -= excess

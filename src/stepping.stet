@@ -10,7 +10,7 @@ part proofs/stepping
 
 import ./blocks { Floor, is_clear, is_on_block, is_open, is_outside_blocks }
 import ./body { Leg, Pose, max_drop, min_drop }
-import ./geometry { Point, Vector, mm }
+import ./geometry { Point, Vector, mm, short_length }
 import ./rules {
   Body, can_reach, disk_is_in_square, is_close, is_in_range, is_nearby, reach_is_convex,
   is_within_a_pace, squared,
@@ -87,7 +87,7 @@ pub fn Limb.lift(edit self, pose: Pose, target: Vector) {
   }
 
   line = target.minus(@foothold.flat())
-  length = line.length()
+  length = short_length(line)
   if length < pace_length { return }
 
   paces = length.ceil_div(pace_length)
