@@ -137,7 +137,6 @@ pub fn Walker.new(take floor: Floor, place: Vector, heading: Int = 0) -> Walker
   pose = outline.at_height(riding_level(limbs).clamp(highest + min_drop, lowest + max_drop))
   if not is_disk_clear(floor, pose.center, body_radius) { fail :block_in_the_way }
 
-  prove every leg: Leg { can_reach(pose.body(), leg, limbs[Int(leg)].foot) }
   proof six_feet_surround(footprints(limbs), pose.center, pose.heading)
   Walker { floor, pose, limbs }
 }

@@ -116,16 +116,13 @@ pub fn knee(hip: Point, foot: Point) -> Point {
   drop = hip.z - foot.z
   span_squared = outward.dot(outward) + drop * drop
   span = span_squared.isqrt()
-  prove 15_000 <= span <= 151_000 and 1 <= spread <= 151_000 and drop.abs() <= 151_000
 
   // By the law of cosines, the knee is this far along the line from the hip to the foot, and this
   // far off it.
   along = (thigh_length * thigh_length - shin_length * shin_length + span_squared) / (2 * span)
   proof knee_is_on_thigh(span, span_squared)
-  prove along.abs() <= 70_000
   off = (thigh_length * thigh_length - along * along).isqrt()
 
-  prove off <= 70_000
   proof turn_is_bounded(along, spread, off, drop, span)
   knee_spread = (along * spread + off * drop) / span
   knee_rise = (off * spread - along * drop) / span

@@ -23,6 +23,8 @@ proof fn dot_is_bounded(a: Place, b: Place, a_length: Int, b_length: Int) {
   claim -a_length * b_length <= a.x * b.x + a.y * b.y <= a_length * b_length
 
   (dot, cross) = (a.x * b.x + a.y * b.y, a.x * b.y - a.y * b.x)
+
+  // Lagrange's identity.
   prove squared(dot, cross) == squared(a.x, a.y) * squared(b.x, b.y)
 
   // So the dot and the cross product lie in a disk, whose radius is the product of the lengths.
