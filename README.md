@@ -121,4 +121,5 @@ Where the proofs stop:
 
 The tests in tests/ also check each frame of their walks, including those on random floors, with
 geometry of their own: balance, footing, hips, reach, knees, steering, the motors and a halt's
-reasons. bench/main.stet times ticks.
+reasons. bench/main.stet times ticks. slow/importer.sh proves `never panics` from an importer's
+side. It takes about a minute and isn't in the gate, so run it after you change the code.
