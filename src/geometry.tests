@@ -4,6 +4,7 @@ const north = Vector { x: 0, y: 100 * mm }
 expect east.cross(north) > 0 and north.cross(east) < 0
 expect Vector { x: -3, y: 4 }.length() == 5
 expect Vector { x: 3, y: 4 }.is_within(5) and not Vector { x: 1, y: 5 }.is_within(5)
+expect not Vector { x: 3, y: 4 }.is_within(-5)
 
 test "quarter turns are exact, and counterclockwise" {
   expect Rotation(0).turn(east) == east

@@ -86,3 +86,12 @@ test "it walks on the highest floor and on the lowest" {
   center = walker.tick(forward).center
   expect center.x > 400 * mm and center.z == height + 60 * mm
 }
+
+test "a place can be measured at the far end of a floor that's 4 km long" {
+  floor = Floor(100_000, List.filled(700_000, 0))
+  var walker = Walker(floor, Vector { x: 3_999_000 * mm, y: 140 * mm })
+  travel = walker.tick(Command {}).center.flat().minus(Vector { x: 0, y: 140 * mm })
+  expect travel.length() == 3_999_000 * mm
+  expect travel.is_within(4_000_000 * mm) and not travel.is_within(mm)
+  expect travel.scaled(3_999_000 * mm, travel.length()) == travel
+}
