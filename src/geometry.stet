@@ -28,7 +28,14 @@ pub fn Vector.cross(self, other: Vector) -> Int {
   @x * other.y - @y * other.x
 }
 
-pub fn Vector.length(self) -> Int { @dot(self).isqrt() }
+// Rounds down.
+pub fn Vector.length(self) -> Int {
+  require @y * @y <= Int.max_value() * Int.max_value() - @x * @x  // The answer fits in an Int.
+  claim result >= 0 and result * result <= @x * @x + @y * @y < (result + 1) * (result + 1)
+  claim never panics
+
+  @dot(self).isqrt()
+}
 
 // Callers can give `length` any vector, so it can overflow. A tick uses this, which lets an
 // importer prove that a tick never panics.
@@ -41,7 +48,12 @@ pub fn short_length(vector: Vector) -> Int {
   vector.dot(vector).isqrt()
 }
 
-pub fn Vector.is_within(self, radius: Int) -> Bool { @dot(self) <= radius * radius }
+pub fn Vector.is_within(self, radius: Int) -> Bool {
+  claim result == (radius >= 0 and @x * @x + @y * @y <= radius * radius)
+  claim never panics
+
+  @dot(self) <= radius * radius
+}
 
 // Rounds toward 0, so that left and right are treated alike.
 pub fn Vector.scaled(self, numerator: Int, denominator: Int) -> Vector {
