@@ -3,7 +3,7 @@
 A Stet package that simulates a six-legged toy as it walks across a floor of blocks. You supply the
 blocks' heights and a steering command for each tick, and get back joint positions, footprints and
 the reasons for any halt. Its state is all integers, so a walk repeats exactly. A tick allocates
-nothing, and takes about half a microsecond.
+nothing, and takes less than a microsecond.
 
 ## Using it
 Add this folder to your project with `stet add DIR toys/windup`. This program, examples/basic.stet,
@@ -101,7 +101,10 @@ on `Walker.tick`. Their measurements are in src/rules.stet, which repeats the co
 Making a floor, placing a walker and ticking never panic. A tick also never allocates, and always
 ends. The guards stay in the code, so `stet add` still counts them, and `must not panic` in your
 module rejects these calls. Write `claim never panics` on your own function instead, which can be
-proved. Your own arithmetic on a `Vector` can still overflow.
+proved.
+
+A `Vector`'s `length` and `is_within` are exact. `is_within` never panics, and `length` only does
+for a vector that's longer than the largest Int.
 
 Where the proofs stop:
 - They share the table of sines with the code. It's proved to keep lengths to about 0.05%. That
@@ -117,6 +120,7 @@ Where the proofs stop:
 - The reflexes, the changes of gait, the body's ride height, and that the counters settle into each
   gait.
 - The knees, which bend upward and keep each thigh and shin within 0.02 mm of its length.
+- That a `Vector`'s `dot`, `cross` and `scaled` only overflow if the answer doesn't fit in an Int.
 - Which places a walker can be put in, and the reasons why a floor or a place is refused.
 
 The tests in tests/ also check each frame of their walks, including those on random floors, with

@@ -15,17 +15,18 @@ pub data Point { x: Int, y: Int, z: Int }
 pub fn Vector.plus(self, other: Vector) -> Vector { Vector { x: @x + other.x, y: @y + other.y } }
 pub fn Vector.minus(self, other: Vector) -> Vector { Vector { x: @x - other.x, y: @y - other.y } }
 
+// Products are worked out in 128 bits, so a method only overflows if its answer doesn't fit.
 pub fn Vector.dot(self, other: Vector) -> Int {
   proof product_is_small(@x, other.x)
   proof product_is_small(@y, other.y)
-  @x * other.x + @y * other.y
+  Int(i128(@x) * other.x + i128(@y) * other.y)
 }
 
 // Positive if other points to the left of this vector, and negative if it points to the right.
 pub fn Vector.cross(self, other: Vector) -> Int {
   proof product_is_small(@x, other.y)
   proof product_is_small(@y, other.x)
-  @x * other.y - @y * other.x
+  Int(i128(@x) * other.y - i128(@y) * other.x)
 }
 
 // Rounds down.
@@ -34,11 +35,20 @@ pub fn Vector.length(self) -> Int {
   claim result >= 0 and result * result <= @x * @x + @y * @y < (result + 1) * (result + 1)
   claim never panics
 
-  @dot(self).isqrt()
+  square = i128(@x) * @x + i128(@y) * @y
+  var low = 0, high = Int.max_value()
+  while low < high {
+    invariant 0 <= low <= high and low * low <= square < (high + 1) * (high + 1)
+    decreases high - low
+
+    middle = high - (high - low) / 2
+    if i128(middle) * middle <= square { low = middle } else { high = middle - 1 }
+  }
+
+  low
 }
 
-// Callers can give `length` any vector, so it can overflow. A tick uses this, which lets an
-// importer prove that a tick never panics.
+// A quicker `length`, for a tick to use.
 pub fn short_length(vector: Vector) -> Int {
   proved require vector.x.abs() <= 1 << 21 and vector.y.abs() <= 1 << 21
   claim result >= 0
@@ -52,14 +62,15 @@ pub fn Vector.is_within(self, radius: Int) -> Bool {
   claim result == (radius >= 0 and @x * @x + @y * @y <= radius * radius)
   claim never panics
 
-  @dot(self) <= radius * radius
+  // This subtracts, since the sum of two squares can overflow even 128 bits.
+  radius >= 0 and i128(@y) * @y <= i128(radius) * radius - i128(@x) * @x
 }
 
 // Rounds toward 0, so that left and right are treated alike.
 pub fn Vector.scaled(self, numerator: Int, denominator: Int) -> Vector {
   require denominator > 0
 
-  Vector { x: @x * numerator / denominator, y: @y * numerator / denominator }
+  Vector { x: Int(i128(@x) * numerator / denominator), y: Int(i128(@y) * numerator / denominator) }
 }
 
 pub fn Vector.at_height(self, z: Int) -> Point { Point { x: @x, y: @y, z } }
