@@ -79,6 +79,17 @@ test "it climbs stairs by lifting higher, and descends them by feeling lower" {
   expect rig.has_shown(:feeling_lower) == (rise < 0)
 }
 
+test "a toy that's strong enough to walk can also climb" {
+  var rig = Rig((column, _) => ((column - 12) / 3).clamp(0, 4) * 25)
+  rig.walker.strength = each(20, 24, 25, 30, 34)
+  _ = rig.run_to_column(29)
+  expect rig.frames[1..].all(frame => frame.halt is none)
+
+  // The weakest only rise while all six feet are down, so they lag until they stop.
+  _ = rig.run_to_halt(Command {})
+  expect rig.latest().center.z == 160 * mm
+}
+
 test "it walks on the highest floor and on the lowest" {
   height = each(-(1 << 31), (1 << 31) - 1)
   var walker = Walker(Floor(20, List.filled(400, height)), Vector { x: 200 * mm, y: 400 * mm })
