@@ -104,6 +104,7 @@ pub fn Walker.new(take floor: Floor, place: Vector, heading: Int = 0) -> Walker
       and result.pose.center.flat() == place
       and result.pose.heading == heading.floor_mod(360_000)
       and result.legs_down() == 6
+      and every leg: Leg { result.search.tries_by(leg) == 0 }
   }
 
   claim never panics
