@@ -7,6 +7,17 @@
 - What should happen if the strength is lowered so that the legs that are down can't carry the body?
   For now it doesn't fall or sink. It stays where it is, while the lifted feet finish their steps.
 - Do the legs weigh anything? For now they don't, so the center of weight is the body's center.
+- Should a new command start a new search? For now only advancing does, so a leg that has given up
+  is named at once under any command that it holds back. On rough floors, a new search would get
+  past about 1 in 13 of those halts. But a toy whose steering wavers would then never stay halted.
+- How hard should a leg look for a foothold? For now it tries seven straight lines, and the body
+  doesn't crouch or stretch to help. At about a third of its halts on rough floors, there's good
+  ground in reach around a block's corner. Looking harder would make halts slower to come.
+- Should the center of weight keep some distance inside the planted feet? For now any distance will
+  do, and on 20 mm rubble it comes within 0.01 mm of the edge. A real toy would need a margin, and
+  would pause more often.
+- Should thighs and shins meet blocks? For now they pass through, as one does in about 1 frame in 7
+  on 45 mm rubble. Stopping them would take more geometry in each tick, and a third kind of switch.
 
 ## Rules that must always hold
 1. The toy never tips over. A leg lifts only if the remaining planted feet surround the center of
@@ -26,10 +37,15 @@
 - A height has to fit in 32 bits, which is about 2 km either way. A floor never changes.
 - If speed and turn add up to more than 100, ignoring their signs, both are scaled down.
 - The body moves by whole micrometers, so at the very slowest speeds it strays from its heading by
-  a few degrees.
+  up to about 8 degrees. It turns by whole thousandths of a degree, rounded toward 0, so the very
+  slowest turn can lose nearly half of its rate.
 - The body pauses while it waits for a leg, as it does in its first stride. That isn't a halt.
 - A leg has no foothold when it's at full stretch, and seven steps along different lines haven't
-  freed the body. That can take a few thousand ticks, and can miss a foothold between the lines.
+  freed the body. That can take a few thousand ticks, and can miss a foothold between the lines,
+  or one that came within reach as the body rose or sank after its line was tried.
+- Steep stairs can stop the toy, though it could take any one of their steps. It manages steps of
+  25 mm that are three blocks deep, and steps of 45 mm that are four blocks deep.
+- A leg that's as high as it can go may skim the top of a block. It has no footprint there.
 - If the body has waited for 5,000 ticks, the rhythm pauses until it moves, and only the legs that
   are at full stretch step.
 - The body stops going forward at once, but a halt is only reported after the feet are down and the
@@ -37,3 +53,7 @@
 - A walker that's told to stop, or is too weak, doesn't report what's in its way.
 - A halt isn't latched, and another command can lead the toy away. Very rough ground can trap it.
 - Below a strength of 34 there's no tripod, below 25 no ripple, and below 20 the toy halts.
+- The gait only changes at the end of a tick in which there's no reason to halt. So a halted toy
+  shows the gait that it had, and the first tick after a change of strength is at the old pace.
+- A gait's count of legs is what the rhythm aims for. When reflexes make steps late, fewer can be
+  down, even three in a wave, as long as they surround the center and can carry the body.

@@ -87,8 +87,8 @@ on `Walker.tick`. Their measurements are in src/rules.stet, which repeats the co
 - **Reach.** By the frame's own center and heading, each hip is in its place and each foot is within
   reach. A foot is from 15 to 151 mm from its hip, which the bones can span.
 - **Steering.** The body either keeps its place and heading, or goes exactly as far as the command
-  and the gait say. If it's on six feet, strong enough and told to go, it does go, unless that would
-  overstretch a leg or meet a block.
+  and the last frame's gait say. If it's on six feet, strong enough and told to go, it does go,
+  unless that would overstretch a leg or meet a block.
 - **Motors.** A leg lifts, or the body moves, only if the legs that stay down can carry it at that
   tick's strength. It rises only if those that were down before any lifted can carry 120% of it.
   The feet and the body keep to the speeds above, though rounding can add under 0.001 mm to a pace.
@@ -115,8 +115,8 @@ Where the proofs stop:
 ## What's only tested
 - That the toy gets anywhere in good time: speed, turning, stairs, trenches, and rubble up to 45 mm.
 - That under a steady command it advances or halts within 4,000 ticks.
-- That a search tries different lines, and that a foot doesn't slip between blocks that meet at an
-  edge.
+- That a search tries different lines, on both sides, and that a foot doesn't slip between blocks
+  that meet at an edge.
 - The reflexes, the changes of gait, the body's ride height, and that the counters settle into each
   gait.
 - The knees, which bend upward and keep each thigh and shin within 0.02 mm of its length.
