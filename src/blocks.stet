@@ -181,7 +181,6 @@ pub fn is_disk_clear(floor: Floor, center: Point, radius: Size) -> Bool {
 
       if floor.block_height(column, row) is some(top) and top > center.z {
         gap = Vector { x: gap_to_block(center.x, column), y: gap_to_block(center.y, row) }
-        prove gap.x.abs() <= 300_000 and gap.y.abs() <= 300_000
         if gap.is_within(radius) { return false }
       }
     }

@@ -38,6 +38,7 @@ pub fn Vector.length(self) -> Int {
   square = i128(@x) * @x + i128(@y) * @y
   var low = 0, high = Int.max_value()
   while low < high {
+    // The answer is from low to high.
     invariant 0 <= low <= high and low * low <= square < (high + 1) * (high + 1)
     decreases high - low
 
