@@ -1,48 +1,43 @@
 # Notes
 
 ## Open questions
-- The title says "windup", but the brief has motors and no spring. Should it run down? For now it
-  doesn't by itself. A caller who wants that lowers the motors' strength between ticks.
-- Are "joint positions" points or angles? For now they're points: each leg's hip, knee and foot.
-- What should happen if the strength is lowered so that the legs that are down can't carry the body?
-  For now it doesn't fall or sink. It stays where it is, while the lifted feet finish their steps.
-- Do the legs weigh anything? For now they don't, so the center of weight is the body's center.
-- Should a new command start a new search? For now only advancing does, so a leg that has given up
-  is named at once under any command that it holds back. On rough floors, a new search would get
-  past about 1 in 13 of those halts. But a toy whose steering wavers would then never stay halted.
-- How hard should a leg look for a foothold? For now it tries seven straight lines, and the body
-  doesn't crouch or stretch to help. At about a third of its halts on rough floors, there's good
-  ground in reach around a block's corner. Looking harder would make halts slower to come.
-- Should the center of weight keep some distance inside the planted feet? For now any distance will
-  do, and on 20 mm rubble it comes within 0.01 mm of the edge. A real toy would need a margin, and
-  would pause more often.
-- Should thighs and shins meet blocks? For now they pass through, as one does in about 1 frame in 7
-  on 45 mm rubble. Stopping them would take more geometry in each tick, and a third kind of switch.
+None.
 
 ## Rules that must always hold
-1. The toy never tips over. A leg lifts only if the remaining planted feet surround the center of
-   weight, and the body never moves out from between them.
+1. The toy never tips over. In every frame, and in a newly placed walker, the center of weight is at
+   least 5 mm inside every side of the planted feet's outline, which is the smallest convex shape
+   that holds them, seen from above. A leg waits to lift, and the body to move, if it would lose
+   that margin.
 2. A planted foot keeps exactly the same floor position.
-3. The toy never stands on thin air, and neither a foot nor the body is ever inside a block.
+3. The toy never stands on thin air, and neither a foot nor the body is ever inside a block. Thighs
+   and shins may pass through blocks.
 4. No leg is stretched beyond its reach.
 5. When it can't find a reachable foothold, the walker stops. It says why whenever it halts, and
-   never marks time for ever.
+   never marks time for ever. Keeping the margin never makes it give a false reason for a halt.
 6. A tick uses fixed memory, and always ends.
 7. The motors do no more than they can. A leg lifts, or the body moves, only if the legs that stay
    down can carry the body at that tick's strength. It rises only if they can carry 120% of it.
 
 ## Other rules that a user would notice
-- A center of weight that's exactly on the edge of the planted feet's outline isn't surrounded.
+- The 5 mm margin is the same at every strength and in every gait. The toy may be up to 2.5 mm more
+  careful than that. The margin never stops it on six feet, or keeps it from being placed.
+- Joint positions are points. The legs weigh nothing, so the center of weight is the body's center.
+- The toy doesn't run down by itself. A caller who wants that lowers its strength between ticks.
+- If the legs that are down can't carry the body, it doesn't fall or sink. It stays where it is,
+  while the lifted feet finish their steps.
 - There's nothing to stand on beyond the floor's edges.
 - A height has to fit in 32 bits, which is about 2 km either way. A floor never changes.
 - If speed and turn add up to more than 100, ignoring their signs, both are scaled down.
 - The body moves by whole micrometers, so at the very slowest speeds it strays from its heading by
   up to about 8 degrees. It turns by whole thousandths of a degree, rounded toward 0, so the very
   slowest turn can lose nearly half of its rate.
-- The body pauses while it waits for a leg, as it does in its first stride. That isn't a halt.
+- The body pauses while it waits for a leg, as it does in its first stride, or to keep the 5 mm
+  margin. That isn't a halt.
 - A leg has no foothold when it's at full stretch, and seven steps along different lines haven't
   freed the body. That can take a few thousand ticks, and can miss a foothold between the lines,
   or one that came within reach as the body rose or sank after its line was tried.
+- A new command doesn't start a new search. Only advancing does, so a leg that has given up is named
+  at once under any command that it holds back.
 - Steep stairs can stop the toy, though it could take any one of their steps. It manages steps of
   25 mm that are three blocks deep, and steps of 45 mm that are four blocks deep.
 - A leg that's as high as it can go may skim the top of a block. It has no footprint there.
@@ -56,4 +51,4 @@
 - The gait only changes at the end of a tick in which there's no reason to halt. So a halted toy
   shows the gait that it had, and the first tick after a change of strength is at the old pace.
 - A gait's count of legs is what the rhythm aims for. When reflexes make steps late, fewer can be
-  down, even three in a wave, as long as they surround the center and can carry the body.
+  down, even three in a wave, as long as they keep the 5 mm margin and can carry the body.
