@@ -6,7 +6,7 @@ import /src/plain { Outline, distance, is_surrounded }
 pub const forward = Command { speed: 100 }
 pub const backward = Command { speed: -100 }
 
-// Every floor is this many blocks each way. Walks start in column 10 and row 20.
+// The usual floor is this many blocks each way, and its walks start in column 10 and row 20.
 const side = 40
 pub const start = Vector { x: 420 * mm, y: 820 * mm }
 
@@ -20,6 +20,7 @@ const rounding = 6.0
 pub type Rig {
   pub walker: Walker,
   pub frames: List<Frame>,
+  columns: Int,
   heights: List<Int>,
   searches: [Searches; 6] = [Searches {}; 6],
 }
@@ -30,11 +31,21 @@ data Searches { at_least: Int = 0, at_most: Int = 0 }
 
 // height_of takes a column and a row, and returns millimeters.
 pub fn Rig.new(height_of: fn(Int, Int) -> Int, heading: Int = 0) -> Rig {
-  heights = List.filled_by(side * side, index => height_of(index % side, index / side) * mm)
-  var walker = Walker(Floor(side, heights), start, heading)
+  Rig.on_floor(side, side, start, height_of, heading)
+}
+
+pub fn Rig.on_floor(
+  columns: Int,
+  rows: Int,
+  place: Vector,
+  height_of: fn(Int, Int) -> Int,
+  heading: Int = 0,
+) -> Rig {
+  heights = List.filled_by(columns * rows, at => height_of(at % columns, at / columns) * mm)
+  var walker = Walker(Floor(columns, heights), place, heading)
   first = walker.tick(Command {})
-  expect first.center.flat() == start and first.heading == heading.floor_mod(360_000)
-  Rig { walker, frames: [first], heights }
+  expect first.center.flat() == place and first.heading == heading.floor_mod(360_000)
+  Rig { walker, frames: [first], columns, heights }
 }
 
 pub fn flat_rig() -> Rig { Rig((_, _) => 0) }
@@ -118,8 +129,8 @@ fn check_steering(before: Frame, after: Frame, command: Command) {
 }
 
 fn Rig.top_at(self, x: Int, y: Int) -> Int? {
-  if x < 0 or y < 0 or x / 40_000 >= side or y / 40_000 >= side { return none }
-  @heights[y / 40_000 * side + x / 40_000]
+  if x < 0 or y < 0 or x / 40_000 >= @columns { return none }
+  @heights.get(y / 40_000 * @columns + x / 40_000)
 }
 
 fn Rig.check_body(self, frame: Frame) {
