@@ -1,13 +1,27 @@
 // Slow and obvious versions of the geometry, which share no code with the package.
 import ./geometry { Point }
 
-// The feet fail to surround the center exactly if they're all on one side of a line through it.
-// Such a line can be turned until it meets a foot, so those are the only lines to try.
+// Whether the center is at least 5 mm inside every side of the feet's outline.
 pub fn is_surrounded(feet: [Point], center: Point) -> Bool {
-  feet.size >= 3 and feet.all(a => {
-    sides = feet.map(b => (a.x - center.x) * (b.y - center.y) - (a.y - center.y) * (b.x - center.x))
-    sides.any(side => side > 0) and sides.any(side => side < 0)
-  })
+  feet.size >= 3 and depth_inside(feet, center) >= 5000.0
+}
+
+// The line from one foot to another is a side of the outline if no foot is to its right.
+fn depth_inside(feet: [Point], center: Point) -> F64 {
+  var depth = F64.infinity()
+  for a in feet {
+    for b in feet {
+      if a == b or feet.any(foot => leftward(a, b, foot) < 0) { continue }
+      depth = min(depth, F64(leftward(a, b, center)) / distance(a, Point { ..b, z: a.z }))
+    }
+  }
+
+  depth
+}
+
+// How far a point is to the left of the line from a to b, times that line's length.
+fn leftward(a: Point, b: Point, point: Point) -> Int {
+  (b.x - a.x) * (point.y - a.y) - (b.y - a.y) * (point.x - a.x)
 }
 
 pub fn distance(a: Point, b: Point) -> F64 {

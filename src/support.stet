@@ -2,8 +2,12 @@
 part proofs/support
 
 import ./body { Leg, leg_count }
-import ./geometry { Point, Vector }
+import ./geometry { Point, Vector, mm }
 import ./rules { body_at, can_reach, is_nearby, reach_keeps_order }
+
+// How far the center of weight stays inside every side of the planted feet's outline. Any five feet
+// keep almost 8 mm. With a margin beyond that, a toy on six feet might have no leg that can lift.
+const margin = 5 * mm
 
 // Where each leg is planted, in the order of `Leg`, or none for a leg that's in the air.
 pub type Footprints = [Point?; leg_count]
@@ -37,7 +41,7 @@ spec fn ahead(foot: Point, center: Point, way: Vector) -> Int {
   way.x * (foot.x - center.x) + way.y * (foot.y - center.y)
 }
 
-// Walks around the planted feet, and tests that the center is strictly on the left of each side.
+// Walks around the planted feet, and tests that the center is a margin to the left of each side.
 // It needs no convex hull, since reach keeps the feet in counterclockwise order around the center.
 pub fn is_balanced(footprints: Footprints, center: Point) -> Bool {
   proved require every place in footprints {
@@ -57,11 +61,19 @@ pub fn is_balanced(footprints: Footprints, center: Point) -> Bool {
 
     if footprint is some(foot) {
       next = foot.flat().minus(center.flat())
-      if previous.cross(next) <= 0 { return false }
+      if not clears_center(previous, next) { return false }
       previous = next
     }
   }
 
   proof ring_surrounds(footprints, center)
   true
+}
+
+// Whether the center is a margin or more to the left of the line from one foot to another. Both are
+// measured from the center.
+fn clears_center(from: Vector, to: Vector) -> Bool {
+  // This is the side's length times the center's distance from it.
+  area = from.cross(to)
+  area > 0 and to.minus(from).scaled(margin, 1).is_within(area)
 }

@@ -17,10 +17,28 @@ test "a tripod surrounds the center, and one side, two feet or none don't" {
   expect not is_balanced(standing_on([]), origin)
 }
 
-test "a center on the line between two feet isn't surrounded" {
+test "a center has to be 5 mm inside the line between two feet" {
   back_four = standing_on([:left_middle, :left_rear, :right_rear, :right_middle])
-  expect not is_balanced(back_four, origin)
-  expect is_balanced(back_four, Point { ..origin, x: -1 })
+  expect not is_balanced(back_four, Point { ..origin, x: each(5 * mm, 0, -1, -5 * mm + 1) })
+  expect is_balanced(back_four, Point { ..origin, x: -5 * mm })
+}
+
+test "the margin is measured at a right angle to a slanting side" {
+  var tripod = standing_on([:left_rear])
+  tripod[Int(Leg.left_front)] = Point { x: 75 * mm, y: 100 * mm, z: 0 }
+  tripod[Int(Leg.right_rear)] = Point { x: -75 * mm, y: -100 * mm, z: 0 }
+  expect is_balanced(tripod, Point { x: -4 * mm, y: 3 * mm, z: 0 })
+  expect not is_balanced(tripod, Point { x: -4 * mm, y: 3 * mm - 1, z: 0 })
+}
+
+test "five feet keep the margin, even when the two beside the gap are as far in as they go" {
+  var five = standing_on(Leg.all[1..])
+  inward = Vector { x: -35_582, y: -18_272 }
+  for leg in [Leg.left_middle, Leg.right_front] {
+    five[Int(leg)] = home_offset(leg).plus(inward).at_height(0)
+  }
+
+  expect inward.length() == reach_radius - 1 and is_balanced(five, origin)
 }
 
 type Stretch = Int where 0 <= it <= reach_radius

@@ -43,7 +43,7 @@ test "it stops at the floor's edge, and names a leg that's at the edge" {
 test "a leg that has finished its search is only named while it holds the body back" {
   var rig = Rig((column, _) => if column >= 16 { 46 } else { 0 })
   only_right = [false, false, false, false, false, true]
-  expect rig.run_to_halt(Command { speed: 50 }) == Halt { has_no_foothold: only_right }
+  expect rig.run_to_halt(Command { speed: 51 }) == Halt { has_no_foothold: only_right }
 
   // Turning right would ease that leg, but stretches the other, so the body stays where it is.
   halted = rig.latest()

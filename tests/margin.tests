@@ -1,9 +1,44 @@
 // Walks that the 5 mm margin has to change, or to leave alone. The rig checks each frame's balance.
+import random
 import windup { Command, Vector, mm }
-import ./rig { Rig, forward }
+import ./rig { Rig, backward, forward }
+
+fn table_rig(columns: Int, height_of: fn(Int, Int) -> Int) -> Rig {
+  Rig.on_floor(columns, 7, Vector { x: 120 * mm, y: 140 * mm }, height_of)
+}
 
 fn hall_rig() -> Rig {
   Rig.on_floor(40, 40, Vector { x: 800 * mm, y: 800 * mm }, (_, _) => 0)
+}
+
+fn walk_to_the_edge(height_of: fn(Int, Int) -> Int) {
+  var rig = table_rig(24, height_of)
+  halt = rig.run_to_halt(forward)
+  expect halt.has_no_foothold.has(true) and not halt.is_body_blocked
+  expect rig.latest().center.x > 880 * mm
+}
+
+test "it keeps the margin down a step or up one, and goes on to the table's edge" {
+  height = each(-40, 25)
+  walk_to_the_edge((column, _) => if column >= 8 { height } else { 0 })
+}
+
+test "it keeps the margin over a checkerboard, and goes on to the table's edge" {
+  walk_to_the_edge((column, row) => if 8 <= column <= 15 { (column + row) % 2 * 15 } else { 0 })
+}
+
+test "a weak toy keeps the margin as it walks backward" {
+  var rig = hall_rig()
+  rig.walker.strength = 30
+  expect rig.run(backward, 480).center.x <= 450 * mm
+  expect rig.frames[1..].all(frame => frame.halt is none)
+}
+
+test "it keeps the margin over 20 columns of rubble, without halting" {
+  var rng = random.new(each(0..24))
+  var rig = table_rig(40, (column, _) => if 8 <= column < 28 { rng.below(46) } else { 0 })
+  _ = rig.run_to_column(32)
+  expect rig.frames[1..].all(frame => frame.halt is none)
 }
 
 // Covers all that each frame shows. The tests' checksums are from before there was a margin.
