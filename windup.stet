@@ -90,6 +90,7 @@ pub type Walker {
   gait: Gait = :tripod,
   strain: Strain = 0,
 }
+  // From the moment that it's placed, the center of weight is 5 mm inside the planted feet.
   claim surrounds(footprints(@limbs), @pose.center)
   claim is_body_clear(@floor, @pose.body())
   claim every leg: Leg { @limbs[Int(leg)].is_sound(@floor, @pose, leg) }
@@ -154,7 +155,7 @@ pub fn Walker.tick(edit self, command: Command) -> Frame {
     prints_before[index] is not none and result.footprints[index] is none
   }
 
-  // The toy never tips over, so no leg has lifted unless the others surround the center of weight.
+  // The toy never tips over. The center of weight is at least 5 mm inside the planted feet.
   claim surrounds(result.footprints, result.center)
 
   // A planted foot doesn't move, even in the tick in which it's released.

@@ -2,7 +2,7 @@
 //
 // This repeats numbers and formulas that are in the code, on purpose: a slip in one place then
 // fails a proof. All that the two share is the table of sines.
-part proofs/order, proofs/reach, proofs/steering
+part proofs/margin, proofs/order, proofs/reach, proofs/steering
 
 import ./blocks { Disk, Floor, misses_blocks }
 import ./body { Leg }

@@ -1,15 +1,17 @@
 // Feet that are within reach are in counterclockwise order around the center. For two legs that are
 // neighbors, or have one leg between them, there's a ray from the center that runs between their
-// reaches, at less than a right angle from each.
+// reaches, at less than a right angle from each. Each reach is over 5 mm along that ray, and over
+// 5 mm to its side, so the line between the feet misses the center by the margin.
 part of rules
 
-// A foot is farther than the center in any direction in which its home is 41 mm farther.
+// A foot is over 5 mm farther than the center in any direction in which its home is 47 mm farther.
 proof fn reach_stays_ahead(body: Body, leg: Leg, foot: Point, way: Place) {
   require can_reach(body, leg, foot), squared(way.x, way.y) <= 100 * 100
-  require home_offset(leg).x * way.x + home_offset(leg).y * way.y >= 4_100_000
+  require home_offset(leg).x * way.x + home_offset(leg).y * way.y >= 4_700_000
 
   spec ray = stretched(way, body.heading)
-  claim (foot.x - body.x) * ray.x + (foot.y - body.y) * ray.y > 0
+  claim (foot.x - body.x) * ray.x + (foot.y - body.y) * ray.y >= 5000 * (101 << 20)
+  claim squared(ray.x, ray.y) <= (101 << 20) * (101 << 20)
 
   (c, s) = (cosine_of(body.heading), sine_of(body.heading))
   (offset, home) = (home_offset(leg), turned(home_offset(leg), body.heading))
@@ -24,7 +26,7 @@ proof fn reach_stays_ahead(body: Body, leg: Leg, foot: Point, way: Place) {
   dot_is_bounded(stray, ray, 40_000, 101 << 20)
   dot_is_bounded(error, ray, 1 << 20, 101 << 20)
   stretching_keeps_angles(offset, way, body.heading)
-  prove exact.x * ray.x + exact.y * ray.y >= 4_090_000 << 40
+  prove exact.x * ray.x + exact.y * ray.y >= 4_690_000 << 40
 }
 
 // A direction on the body, as it points on the floor, and about 2^20 times as long.
@@ -37,17 +39,6 @@ proof fn stretching_keeps_angles(a: Place, b: Place, heading: Int) {
   claim stretched(a, heading).x * stretched(b, heading).x
       + stretched(a, heading).y * stretched(b, heading).y
     == (a.x * b.x + a.y * b.y) * squared(cosine_of(heading), sine_of(heading))
-}
-
-proof fn ray_is_between(a: Place, b: Place, ray: Place) {
-  require a.x * ray.x + a.y * ray.y > 0, a.x * ray.y - a.y * ray.x > 0
-  require b.x * ray.x + b.y * ray.y > 0, b.y * ray.x - b.x * ray.y > 0
-  claim a.x * b.y - a.y * b.x > 0
-
-  // The sine of a sum of two angles, each of which is acute.
-  prove (a.x * b.y - a.y * b.x) * squared(ray.x, ray.y)
-    == (a.x * ray.x + a.y * ray.y) * (b.y * ray.x - b.x * ray.y)
-      + (b.x * ray.x + b.y * ray.y) * (a.x * ray.y - a.y * ray.x)
 }
 
 // The rays to the next leg, and to the one after it.
@@ -67,16 +58,23 @@ spec fn ray_after(leg: Leg, is_next: Bool) -> Place {
 pub proof fn reach_keeps_order(body: Body, leg: Leg, later: Leg, a: Point, b: Point) {
   require 1 <= (Int(later) - Int(leg)).floor_mod(6) <= 2
   require can_reach(body, leg, a), can_reach(body, later, b)
-  claim (a.x - body.x) * (b.y - body.y) - (a.y - body.y) * (b.x - body.x) > 0
+
+  spec from = Place { x: a.x - body.x, y: a.y - body.y }
+  spec to = Place { x: b.x - body.x, y: b.y - body.y }
+  claim is_wide_turn(from, to)
 
   way = ray_after(leg, (Int(later) - Int(leg)).floor_mod(6) == 1)
   reach_stays_ahead(body, leg, a, way)
   reach_stays_ahead(body, later, b, way)
   reach_stays_ahead(body, leg, a, Place { x: way.y, y: -way.x })
   reach_stays_ahead(body, later, b, Place { x: -way.y, y: way.x })
-  ray_is_between(
-    Place { x: a.x - body.x, y: a.y - body.y },
-    Place { x: b.x - body.x, y: b.y - body.y },
-    stretched(way, body.heading),
+
+  ray = stretched(way, body.heading)
+  width_is_the_same_along(from, to, ray)
+  straddling_is_wide(
+    along(from, ray),
+    along(to, ray),
+    5000 * (101 << 20),
+    5000 * 5000 * squared(ray.x, ray.y),
   )
 }

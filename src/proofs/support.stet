@@ -1,13 +1,22 @@
-// Why feet that form a ring surround the center. If they were all behind some line through it,
-// turning left would put them in order, and the first in that order would have no foot before it.
+// Why feet that form a ring surround the center. Turning left puts the feet that are behind a line
+// through the center in order, so the first of them follows a foot that's ahead of the line. That
+// means that a side crosses every ray from the center, and one of its ends is well along the ray.
 part of support
 
 spec fn turn(a: Point, b: Point, center: Point) -> Int {
   (a.x - center.x) * (b.y - center.y) - (a.y - center.y) * (b.x - center.x)
 }
 
+spec fn seen_from(center: Point, foot: Point) -> Place {
+  Place { x: foot.x - center.x, y: foot.y - center.y }
+}
+
+spec fn is_side(a: Point, b: Point, center: Point) -> Bool {
+  is_wide_turn(seen_from(center, a), seen_from(center, b))
+}
+
 spec fn follows_another(foot: Point, footprints: Footprints, center: Point) -> Bool {
-  any footprint in footprints { footprint is some(other) and turn(other, foot, center) > 0 }
+  any footprint in footprints { footprint is some(other) and is_side(other, foot, center) }
 }
 
 spec fn is_ring(footprints: Footprints, center: Point) -> Bool {
@@ -16,12 +25,12 @@ spec fn is_ring(footprints: Footprints, center: Point) -> Bool {
   }
 }
 
-spec fn leftward(foot: Point, center: Point, way: Vector) -> Int {
+spec fn leftward(foot: Point, center: Point, way: Place) -> Int {
   way.x * (foot.y - center.y) - way.y * (foot.x - center.x)
 }
 
 // The second case is for two feet that are on the line, at opposite ends.
-spec fn precedes(a: Point, b: Point, center: Point, way: Vector) -> Bool {
+spec fn precedes(a: Point, b: Point, center: Point, way: Place) -> Bool {
   opaque
   ahead(a, center, way) <= 0
     and ahead(b, center, way) <= 0
@@ -29,7 +38,7 @@ spec fn precedes(a: Point, b: Point, center: Point, way: Vector) -> Bool {
 }
 
 // A turn has the same sign when it's measured along and across any way.
-proof fn turn_along(a: Point, b: Point, center: Point, way: Vector) {
+proof fn turn_along(a: Point, b: Point, center: Point, way: Place) {
   require way.x != 0 or way.y != 0
   claim (turn(a, b, center) > 0)
     == (ahead(a, center, way) * leftward(b, center, way)
@@ -40,7 +49,7 @@ proof fn turn_along(a: Point, b: Point, center: Point, way: Vector) {
     == (way.x * way.x + way.y * way.y) * turn(a, b, center)
 }
 
-proof fn precedes_chains(a: Point, b: Point, c: Point, center: Point, way: Vector) {
+proof fn precedes_chains(a: Point, b: Point, c: Point, center: Point, way: Place) {
   about precedes(a, b, center, way), precedes(b, c, center, way)
   claim if (way.x != 0 or way.y != 0)
       and precedes(a, b, center, way)
@@ -55,27 +64,60 @@ proof fn precedes_chains(a: Point, b: Point, c: Point, center: Point, way: Vecto
   }
 }
 
-// A planted foot that no other precedes.
-spec fn earliest(footprints: [Point?], center: Point, way: Vector) -> Point? {
+// A planted foot that isn't ahead, and that no other precedes.
+spec fn earliest(footprints: [Point?], center: Point, way: Place) -> Point? {
   require way.x != 0 or way.y != 0
-  claim result is none or any footprint in footprints { footprint == result }
+  claim if result is some(first) {
+    ahead(first, center, way) <= 0 and any footprint in footprints { footprint == result }
+  }
+
   claim every footprint in footprints {
-    if footprint is some(foot) {
+    if footprint is some(foot) and ahead(foot, center, way) <= 0 {
       result is some(first) and not precedes(foot, first, center, way)
     }
   }
 
   last = footprints.last() else return none
-  first = earliest(footprints[..footprints.size - 1], center, way) else return last
-  if last is some(foot) and precedes(foot, first, center, way) { foot } else { first }
+  rest = earliest(footprints[..footprints.size - 1], center, way)
+  foot = last else return rest
+  if ahead(foot, center, way) > 0 { return rest }
+  if rest is some(first) and not precedes(foot, first, center, way) { first } else { foot }
 }
 
-proof fn ring_has_foot_ahead(footprints: Footprints, center: Point, way: Vector) {
+// A side that crosses a ray does so at least 5 mm along it, and one of its ends is no nearer.
+proof fn side_has_end_ahead(a: Point, b: Point, center: Point, way: Place) {
+  require is_side(a, b, center), leftward(a, center, way) < 0, leftward(b, center, way) >= 0
+  claim is_well_ahead(a, center, way) or is_well_ahead(b, center, way)
+
+  (from, to) = (seen_from(center, a), seen_from(center, b))
+  width_is_the_same_along(from, to, way)
+  crossing_is_far(along(from, way), along(to, way), 5000 * 5000 * squared(way.x, way.y))
+}
+
+proof fn ring_has_foot_ahead(footprints: Footprints, center: Point, way: Place) {
   require is_ring(footprints, center), way.x != 0 or way.y != 0
   claim has_foot_ahead(footprints, center, way)
 
-  if earliest(footprints, center, way) is some(first) {
+  (left, right) = (Place { x: -way.y, y: way.x }, Place { x: way.y, y: -way.x })
+
+  // The feet aren't all on the right of the ray.
+  if earliest(footprints, center, left) is some(first) {
     prove follows_another(first, footprints, center)
+  }
+
+  // The side that leads to the first foot on its left crosses it.
+  if earliest(footprints, center, right) is some(first) {
+    prove follows_another(first, footprints, center)
+    prove every footprint in footprints {
+      if footprint is some(other) and is_side(other, first, center) {
+        is_well_ahead(other, center, way) or is_well_ahead(first, center, way)
+      }
+    } by {
+      if footprint is some(other) and is_side(other, first, center) {
+        prove not precedes(other, first, center, right)
+        side_has_end_ahead(other, first, center, way)
+      }
+    }
   }
 }
 
@@ -83,7 +125,7 @@ proof fn ring_surrounds(footprints: Footprints, center: Point) {
   require is_ring(footprints, center)
   claim surrounds(footprints, center)
 
-  prove every way: Vector {
+  prove every way: Place {
     if way.x != 0 or way.y != 0 { has_foot_ahead(footprints, center, way) }
   } by {
     ring_has_foot_ahead(footprints, center, way)
