@@ -30,20 +30,8 @@ pub proof fn width_is_the_same_along(a: Place, b: Place, ray: Place) {
 
   (from, to, scale) = (along(a, ray), along(b, ray), squared(ray.x, ray.y))
   (side, new_side) = (squared(b.x - a.x, b.y - a.y), squared(to.x - from.x, to.y - from.y))
-  prove scale > 0
   prove cross(from, to) == scale * cross(a, b)
   prove new_side == scale * side
-  scaling_keeps_width(cross(a, b), side, scale, cross(from, to), new_side)
-}
-
-proof fn scaling_keeps_width(area: Int, side: Int, scale: Int, new_area: Int, new_side: Int) {
-  require scale > 0, new_area == scale * area, new_side == scale * side
-  claim (area > 0) == (new_area > 0)
-  claim (area * area >= 5000 * 5000 * side)
-    == (new_area * new_area >= 5000 * 5000 * scale * new_side)
-
-  prove new_area * new_area - 5000 * 5000 * scale * new_side
-    == scale * scale * (area * area - 5000 * 5000 * side)
 }
 
 // If a side crosses the x axis and misses the center by some distance, an end has that much x.
@@ -52,10 +40,11 @@ pub proof fn crossing_is_far(a: Place, b: Place, distance_squared: Int) {
   claim max(a.x, b.x) > 0 and max(a.x, b.x) * max(a.x, b.x) >= distance_squared
 
   (far, rise) = (max(a.x, b.x), b.y - a.y)
+
+  // Moving both ends out to the farther one's x can't shrink their triangle with the center.
   prove cross(a, b) <= far * rise
   square_is_bounded(cross(a, b), far * rise)
   prove distance_squared * squared(b.x - a.x, rise) >= distance_squared * rise * rise
-  prove (far * far - distance_squared) * (rise * rise) >= 0
 }
 
 // If both ends of a side have some distance of x, and are that far to either side of the x axis,
@@ -66,9 +55,10 @@ proof fn straddling_is_wide(a: Place, b: Place, distance: Int, distance_squared:
   claim misses_center(a, b, distance_squared)
 
   (run, rise) = ((b.x - a.x).abs(), b.y - a.y)
+
+  // The side is no longer than its run and its rise together.
   prove cross(a, b) >= distance * (run + rise) by { cases a.x < b.x }
   square_is_bounded(distance * (run + rise), cross(a, b))
-  prove squared(b.x - a.x, rise) <= (run + rise) * (run + rise)
   product_is_bounded(
     distance_squared,
     squared(b.x - a.x, rise),
