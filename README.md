@@ -66,6 +66,9 @@ Lengths are in micrometers and angles in thousandths of a degree, so write `25 *
 - **Reflexes.** The toy is blind. A stubbed toe lifts higher, and a foot that finds nothing feels
   lower, by up to 45 mm from level ground. If that fails, it takes a shorter step, and later tries
   to each side.
+- **Balance.** The center of weight stays at least 5 mm inside the outline of the planted feet,
+  which is the smallest convex shape that holds them, seen from above. A leg waits to lift, and the
+  body to move, if it would lose that margin. Such a wait is a pause, and not a halt.
 - **Motors.** In a tick, a foot moves at most 4 mm along and 3 mm up or down, and the body 0.25 mm
   up or down. At the standard strength, three legs can carry the body, but it takes four to raise
   it.
@@ -78,9 +81,11 @@ and the body meet blocks, so a thigh or a shin can pass through one.
 
 ## What's proved
 These hold for every tick, on any floor, after any commands and changes of strength. They're claims
-on `Walker.tick`. Their measurements are in src/rules.stet, which repeats the code's on purpose.
-- **Balance.** The planted feet surround the center of weight: whichever way the toy might tip, a
-  planted foot is farther that way. So no leg lifts unless the others surround it.
+on `Walker.tick`. Their measurements are in src/rules.stet and src/support.stet, and repeat the
+code's on purpose.
+- **Balance.** The center of weight is at least 5 mm inside the planted feet's outline: whichever
+  way the toy might tip, a planted foot is 5 mm or more farther that way. So no leg lifts unless the
+  others keep that margin. A newly placed walker has it too.
 - **Footing.** A foot that was planted hasn't moved. Each footprint is on top of a block, at the
   height that you gave, and `touching_down` marks exactly the new ones. Neither a foot nor the body
   is inside a block.
@@ -114,6 +119,7 @@ Where the proofs stop:
 
 ## What's only tested
 - That the toy gets anywhere in good time: speed, turning, stairs, trenches, and rubble up to 45 mm.
+- That on three or four feet, the test of balance asks for no more than the 5 mm margin.
 - That under a steady command it advances or halts within 4,000 ticks.
 - That a search tries different lines, on both sides, and that a foot doesn't slip between blocks
   that meet at an edge.
@@ -124,6 +130,6 @@ Where the proofs stop:
 - Which places a walker can be put in, and the reasons why a floor or a place is refused.
 
 The tests in tests/ also check each frame of their walks, including those on random floors, with
-geometry of their own: balance, footing, hips, reach, knees, steering, the motors and a halt's
-reasons. bench/main.stet times ticks. slow/importer.sh proves `never panics` from an importer's
-side. It takes about a minute and isn't in the gate, so run it after you change the code.
+geometry of their own: the 5 mm margin of balance, footing, hips, reach, knees, steering, the motors
+and a halt's reasons. bench/main.stet times ticks. slow/importer.sh proves `never panics` from an
+importer's side. It takes about a minute and isn't in the gate, so run it after you change the code.
