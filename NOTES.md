@@ -17,12 +17,29 @@ None.
 6. A tick uses fixed memory, and always ends.
 7. The motors do no more than they can. A leg lifts, or the body moves, only if the legs that stay
    down can carry the body at that tick's strength. It rises only if they can carry 120% of it.
+8. The spring is never overdrawn, and its books balance. After every tick, what's left is exactly
+   what was there before, less the frame's cost, and is never below 0.
+9. A toy that runs down always ends at rest on six feet, and says why.
 
 ## Other rules that a user would notice
 - The 5 mm margin is the same at every strength and in every gait. The toy may be up to 2.5 mm more
   careful than that. The margin never stops it on six feet, or keeps it from being placed.
 - Joint positions are points. The legs weigh nothing, so the center of weight is the body's center.
-- The toy doesn't run down by itself. A caller who wants that lowers its strength between ticks.
+- Every tick has a cost, with or without a spring: 1 for each micrometer of travel, 2 for each
+  thousandth of a degree of turn, 10 for each micrometer of rise, 10,000 for each leg that lifts,
+  and 1,000 for each of the first 30 ticks of reflexes in a step. A halt costs nothing.
+- A step's 30 ticks are counted from its lift, even if a spring is fitted or wound in midstride.
+- A spring's size is from 500,000 to 1,000,000,000,000. It's fitted fully wound, and replaces any
+  other. Winding loses what doesn't fit. A negative amount, or winding with no spring, is refused,
+  and if both apply, the reason given is the amount. Taking out a spring that isn't there does
+  nothing.
+- A tick that begins with less than a quarter of the spring has a strength of
+  set strength × (size + 4 × left) ÷ (2 × size), rounded down. The motors and gaits go by that.
+- A toy is run down in a tick that begins with less than 250,000 left, or whose strength has faded
+  below 20 from a set strength of 20 or more. It goes no farther, lifts no leg and doesn't rise, so
+  it can halt below its ride height. Its lifted feet finish their steps, and its body can sink.
+- Being run down isn't latched. If at least 250,000 is left, a higher set strength can get the toy
+  going again, and one below 20 makes it only too weak.
 - If the legs that are down can't carry the body, it doesn't fall or sink. It stays where it is,
   while the lifted feet finish their steps.
 - There's nothing to stand on beyond the floor's edges.
@@ -36,8 +53,8 @@ None.
 - A leg has no foothold when it's at full stretch, and seven steps along different lines haven't
   freed the body. That can take a few thousand ticks, and can miss a foothold between the lines,
   or one that came within reach as the body rose or sank after its line was tried.
-- A new command doesn't start a new search. Only advancing does, so a leg that has given up is named
-  at once under any command that it holds back.
+- Neither a new command nor a change to the spring starts a new search. Only advancing does, so a
+  leg that has given up is named at once under any command that it holds back.
 - Steep stairs can stop the toy, though it could take any one of their steps. It manages steps of
   25 mm that are three blocks deep, and steps of 45 mm that are four blocks deep.
 - A leg that's as high as it can go may skim the top of a block. It has no footprint there.
@@ -45,9 +62,10 @@ None.
   are at full stretch step.
 - The body stops going forward at once, but a halt is only reported after the feet are down and the
   body's height has settled.
-- A walker that's told to stop, or is too weak, doesn't report what's in its way.
+- A walker that's told to stop, too weak or run down doesn't report what's in its way.
 - A halt isn't latched, and another command can lead the toy away. Very rough ground can trap it.
-- Below a strength of 34 there's no tripod, below 25 no ripple, and below 20 the toy halts.
+- Below a tick's strength of 34 there's no tripod, below 25 no ripple, and below 20 the toy halts.
+  "The motors are too weak" only means that the set strength is below 20.
 - The gait only changes at the end of a tick in which there's no reason to halt. So a halted toy
   shows the gait that it had, and the first tick after a change of strength is at the old pace.
 - A gait's count of legs is what the rhythm aims for. When reflexes make steps late, fewer can be
