@@ -9,6 +9,7 @@ part src/proofs/walker
 
 import ./src/blocks { floor_is_in_range, is_disk_clear, is_on_block, is_outside_blocks }
 import ./src/body { Pose, for_each_leg, knee, leg_count, max_drop, min_drop }
+import ./src/costs { Meter }
 import ./src/gait { Strain, next_gait, next_strain }
 import ./src/geometry
 import ./src/halting
@@ -53,6 +54,7 @@ pub type Gait = gait.Gait
 pub type Activity = stepping.Activity
 pub type Footprints = support.Footprints
 pub type Halt = halting.Halt
+pub type Cost = costs.Cost
 
 pub data Joints { hip: Point, knee: Point, foot: Point }
 
@@ -65,6 +67,7 @@ pub data Frame {
   footprints: Footprints,
   activities: [Activity; leg_count],
   halt: Halt?,
+  cost: Cost,
 }
 
 pub type PlacementError = off_the_floor | too_uneven | block_in_the_way
@@ -89,6 +92,7 @@ pub type Walker {
   search: Search = Search(),
   gait: Gait = :tripod,
   strain: Strain = 0,
+  meter: Meter = Meter(),
 }
   // From the moment that it's placed, the center of weight is 5 mm inside the planted feet.
   claim surrounds(footprints(@limbs), @pose.center)
@@ -245,12 +249,14 @@ pub fn Walker.tick(edit self, command: Command) -> Frame {
   claim never allocates
   claim terminates
 
+  start = @pose
   was_standing = @legs_down() == leg_count
   activities = @move_feet()
   is_settling = @follow_ground()
   reasons = @walk(command, activities)
   if reasons is none { @adapt_gait(activities) }
-  @frame(activities, if was_standing and not is_settling { reasons } else { none })
+  cost = @meter.charge(start, @pose, activities, footprints(@limbs))
+  @frame(activities, if was_standing and not is_settling { reasons } else { none }, cost)
 }
 
 spec fn is_bearing(activity: Activity) -> Bool { activity is :planted | :touching_down }
@@ -582,7 +588,7 @@ fn Walker.adapt_gait(edit self, activities: [Activity; leg_count]) {
 
 fn Walker.legs_down(self) -> Int { @limbs.count(limb => limb.is_planted()) }
 
-fn Walker.frame(self, activities: [Activity; leg_count], halt: Halt?) -> Frame {
+fn Walker.frame(self, activities: [Activity; leg_count], halt: Halt?, cost: Cost) -> Frame {
   claim never panics
   claim result.center == @pose.center
     and result.heading == @pose.heading
@@ -590,6 +596,7 @@ fn Walker.frame(self, activities: [Activity; leg_count], halt: Halt?) -> Frame {
     and result.activities == activities
     and result.footprints == footprints(@limbs)
     and result.halt == halt
+    and result.cost == cost
   claim every leg: Leg { @is_shown_by(result.joints[Int(leg)], leg) }
 
   Frame {
@@ -600,6 +607,7 @@ fn Walker.frame(self, activities: [Activity; leg_count], halt: Halt?) -> Frame {
     footprints: footprints(@limbs),
     activities,
     halt,
+    cost,
   }
 }
 

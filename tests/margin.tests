@@ -1,15 +1,7 @@
 // Walks that the 5 mm margin has to change, or to leave alone. The rig checks each frame's balance.
 import random
 import windup { Command, Vector, mm }
-import ./rig { Rig, backward, forward }
-
-fn table_rig(columns: Int, height_of: fn(Int, Int) -> Int) -> Rig {
-  Rig.on_floor(columns, 7, Vector { x: 120 * mm, y: 140 * mm }, height_of)
-}
-
-fn hall_rig() -> Rig {
-  Rig.on_floor(40, 40, Vector { x: 800 * mm, y: 800 * mm }, (_, _) => 0)
-}
+import ./rig { Rig, backward, forward, hall_rig, table_rig }
 
 fn walk_to_the_edge(height_of: fn(Int, Int) -> Int) {
   var rig = table_rig(24, height_of)

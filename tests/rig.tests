@@ -1,6 +1,8 @@
 // Runs a walker through its public calls, and checks every frame against the rules in NOTES.md with
 // geometry of its own.
-import windup { Activity, Command, Floor, Frame, Halt, Joints, Leg, Point, Vector, Walker, mm }
+import windup {
+  Activity, Command, Cost, Floor, Frame, Halt, Joints, Leg, Point, Vector, Walker, mm,
+}
 import /src/plain { Outline, distance, is_surrounded }
 
 pub const forward = Command { speed: 100 }
@@ -23,6 +25,8 @@ pub type Rig {
   columns: Int,
   heights: List<Int>,
   searches: [Searches; 6] = [Searches {}; 6],
+  // How many ticks of reflexes each leg has shown since it was last on the floor.
+  reflex_ticks: [Int; 6] = [0; 6],
 }
 
 // How many times a leg has lifted at full stretch since the body last advanced. A foot that's
@@ -50,6 +54,18 @@ pub fn Rig.on_floor(
 
 pub fn flat_rig() -> Rig { Rig((_, _) => 0) }
 
+pub fn table_rig(columns: Int, height_of: fn(Int, Int) -> Int) -> Rig {
+  Rig.on_floor(columns, 7, Vector { x: 120 * mm, y: 140 * mm }, height_of)
+}
+
+pub fn step_up_rig() -> Rig {
+  table_rig(24, (column, _) => if column >= 8 { 25 } else { 0 })
+}
+
+pub fn hall_rig() -> Rig {
+  Rig.on_floor(40, 40, Vector { x: 800 * mm, y: 800 * mm }, (_, _) => 0)
+}
+
 pub fn Rig.latest(self) -> Frame { @frames[@frames.size - 1] }
 
 // Returns the last frame.
@@ -62,6 +78,8 @@ pub fn Rig.run(edit self, command: Command, ticks: Int) -> Frame {
     @check_motors(@latest(), frame)
     @check_halt(@latest(), frame, command)
     @count_searches(@latest(), frame, command)
+    @count_reflexes(frame)
+    @check_cost(@latest(), frame)
     @frames.push(frame)
   }
 
@@ -84,6 +102,15 @@ pub fn Rig.run_to_halt(edit self, command: Command) -> Halt {
 
 pub fn Rig.has_shown(self, activity: Activity) -> Bool {
   @frames.any(frame => frame.activities.has(activity))
+}
+
+pub fn Rig.total_cost(self) -> Cost {
+  Cost {
+    travel: @frames.sum(frame => frame.cost.travel),
+    climbing: @frames.sum(frame => frame.cost.climbing),
+    steps: @frames.sum(frame => frame.cost.steps),
+    reflexes: @frames.sum(frame => frame.cost.reflexes),
+  }
 }
 
 pub fn legs_down(frame: Frame) -> Int { Leg.all.count(leg => is_down(frame, leg)) }
@@ -216,6 +243,28 @@ fn Rig.count_searches(edit self, before: Frame, after: Frame, command: Command) 
     @searches[Int(leg)].at_least += Int(excess >= rounding)
     @searches[Int(leg)].at_most += Int(excess > -rounding)
   }
+}
+
+fn is_in_reflex(frame: Frame, leg: Leg) -> Bool {
+  frame.activities[Int(leg)] is :lifting_higher | :feeling_lower
+}
+
+fn Rig.count_reflexes(edit self, frame: Frame) {
+  for leg in Leg.all {
+    if is_down(frame, leg) { @reflex_ticks[Int(leg)] = 0 }
+    if is_in_reflex(frame, leg) { @reflex_ticks[Int(leg)] += 1 }
+  }
+}
+
+fn Rig.check_cost(self, before: Frame, after: Frame) {
+  length = distance(before.center, Point { ..after.center, z: before.center.z })
+  angle = (after.heading - before.heading + 180_000).floor_mod(360_000) - 180_000
+  expect F64(after.cost.travel - 2 * angle.abs()) == length.floor()
+  expect after.cost.climbing == 10 * max(after.center.z - before.center.z, 0)
+  expect after.cost.steps == 10_000 * Leg.all.count(leg => has_lifted(before, after, leg))
+  expect after.cost.reflexes
+    == 1000 * Leg.all.count(leg => is_in_reflex(after, leg) and @reflex_ticks[Int(leg)] <= 30)
+  expect after.halt is none or after.cost == Cost {}
 }
 
 fn Rig.check_leg(self, before: Frame, after: Frame, index: Int) {
