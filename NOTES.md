@@ -31,8 +31,8 @@ None.
 - A step's 30 ticks are counted from its lift, even if a spring is fitted or wound in midstride.
 - A spring's size is from 500,000 to 1,000,000,000,000. It's fitted fully wound, and replaces any
   other. Winding loses what doesn't fit. A negative amount, or winding with no spring, is refused,
-  and if both apply, the reason given is the amount. Taking out a spring that isn't there does
-  nothing.
+  and if both apply, the reason given is the missing spring. Taking out a spring that isn't there
+  does nothing.
 - A tick that begins with less than a quarter of the spring has a strength of
   set strength × (size + 4 × left) ÷ (2 × size), rounded down. The motors and gaits go by that.
 - A toy is run down in a tick that begins with less than 250,000 left, or whose strength has faded

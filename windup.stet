@@ -21,6 +21,7 @@ import ./src/rules {
   steering_moves,
 }
 import ./src/search { Search }
+import ./src/spring
 import ./src/steering { Motion }
 import ./src/stepping { Limb }
 import ./src/support { feet_are_in_order, is_balanced, is_in_order, six_feet_surround, surrounds }
@@ -55,6 +56,8 @@ pub type Activity = stepping.Activity
 pub type Footprints = support.Footprints
 pub type Halt = halting.Halt
 pub type Cost = costs.Cost
+pub type Spring = spring.Spring
+pub type SpringError = spring.SpringError
 
 pub data Joints { hip: Point, knee: Point, foot: Point }
 
@@ -85,6 +88,8 @@ PlacementError is Shown {
 pub type Walker {
   // What each leg can carry, as a percentage of the toy's weight. You can change it between ticks.
   pub strength: Strength = motors.standard_strength,
+  // A walker that has no spring never runs down.
+  pub readonly spring: Spring? = none,
   floor: Floor,
   pose: Pose,
   limbs: [Limb; leg_count],
@@ -146,6 +151,17 @@ pub fn Walker.new(take floor: Floor, place: Vector, heading: Int = 0) -> Walker
   proof six_feet_surround(footprints(limbs), pose.center, pose.heading)
   Walker { floor, pose, limbs }
 }
+
+// Fits a fully wound spring, in place of any other. Its size is from 500,000 to 1,000,000,000,000.
+pub fn Walker.fit_spring(edit self, size: Int) fails SpringError { @spring = Spring(size) }
+
+// Winds the spring, and returns how much went in. What doesn't fit is lost.
+pub fn Walker.wind(edit self, amount: Int) -> Int fails SpringError {
+  edit fitted = @spring else fail :no_spring
+  fitted.wind(amount)
+}
+
+pub fn Walker.remove_spring(edit self) { @spring = none }
 
 // Runs the toy for one tick. Before it halts, it puts down any lifted feet and settles its body. A
 // halt only lasts while its reasons do, so another command can lead the walker away.

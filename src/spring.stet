@@ -1,0 +1,37 @@
+// The spring that a walker can be fitted with.
+
+const min_size = 500_000
+const max_size = 1_000_000_000_000
+
+// How much energy it holds when it's fully wound, and how much is left.
+pub type Spring { pub readonly size: Int, pub readonly left: Int }
+  claim min_size <= @size <= max_size and 0 <= @left <= @size
+
+pub type SpringError = too_small | too_large | negative_amount | no_spring
+
+SpringError is Shown {
+  fn text(self) -> Text {
+    match self {
+      :too_small => "a spring's size must be at least {min_size.with_commas()}"
+      :too_large => "a spring's size must be at most {max_size.with_commas()}"
+      :negative_amount => "a spring can't be wound by a negative amount"
+      :no_spring => "there's no spring to wind"
+    }
+  }
+}
+
+// A new spring is fully wound.
+pub fn Spring.new(size: Int) -> Spring fails SpringError {
+  if size < min_size { fail :too_small }
+  if size > max_size { fail :too_large }
+  Spring { size, left: size }
+}
+
+// Returns how much went in.
+pub fn Spring.wind(edit self, amount: Int) -> Int fails SpringError {
+  if amount < 0 { fail :negative_amount }
+
+  added = min(amount, @size - @left)
+  @left += added
+  added
+}
