@@ -71,6 +71,8 @@ pub data Frame {
   activities: [Activity; leg_count],
   halt: Halt?,
   cost: Cost,
+  // What's left in the spring after the cost, or none if there's no spring.
+  energy_left: Int?,
 }
 
 pub type PlacementError = off_the_floor | too_uneven | block_in_the_way
@@ -272,6 +274,7 @@ pub fn Walker.tick(edit self, command: Command) -> Frame {
   reasons = @walk(command, activities)
   if reasons is none { @adapt_gait(activities) }
   cost = @meter.charge(start, @pose, activities, footprints(@limbs))
+  if edit @spring is some(fitted) { fitted.pay(cost.total()) }
   @frame(activities, if was_standing and not is_settling { reasons } else { none }, cost)
 }
 
@@ -352,7 +355,7 @@ fn Walker.follow_ground(edit self) -> Bool {
   claim if @pose.center.z > (old @pose).center.z { @legs_down() * @strength >= 120 }
 
   rise = (riding_level(@limbs) - @pose.center.z).clamp(-climb_speed, climb_speed)
-  if rise > 0 and not can_raise(@legs_down(), @strength) { return false }
+  if rise > 0 and (@is_run_down() or not can_raise(@legs_down(), @strength)) { return false }
   rise != 0 and @move_body(@pose.at_height(@pose.center.z + rise))
 }
 
@@ -390,6 +393,7 @@ fn Walker.walk(edit self, command: Command, activities: [Activity; leg_count]) -
   refusal = Halt {
     is_told_to_stop: command == Command {},
     is_too_weak: not can_carry(leg_count - 1, @strength),
+    is_run_down: @is_run_down(),
   }
 
   if refusal.has_reason() { return refusal }
@@ -602,6 +606,8 @@ fn Walker.adapt_gait(edit self, activities: [Activity; leg_count]) {
   @gait = next_gait(@gait, @strain, @strength)
 }
 
+fn Walker.is_run_down(self) -> Bool { @spring is some(fitted) and fitted.is_run_down() }
+
 fn Walker.legs_down(self) -> Int { @limbs.count(limb => limb.is_planted()) }
 
 fn Walker.frame(self, activities: [Activity; leg_count], halt: Halt?, cost: Cost) -> Frame {
@@ -624,6 +630,7 @@ fn Walker.frame(self, activities: [Activity; leg_count], halt: Halt?, cost: Cost
     activities,
     halt,
     cost,
+    energy_left: @spring?.left,
   }
 }
 

@@ -5,8 +5,10 @@ import ./body { Leg, leg_count }
 pub data Halt {
   // The command has no speed and no turn.
   is_told_to_stop: Bool = false,
-  // The motors can't carry the body with even one leg lifted.
+  // At their set strength, the motors can't carry the body with even one leg lifted.
   is_too_weak: Bool = false,
+  // The spring has too little left to go on.
+  is_run_down: Bool = false,
   // Going on would push the body into a block.
   is_body_blocked: Bool = false,
   // These legs are at full stretch, and have searched without finding a way on.
@@ -20,6 +22,7 @@ pub Halt is Shown {
     var reasons = List<Text>()
     if @is_told_to_stop { reasons.push("told to stop") }
     if @is_too_weak { reasons.push("the motors are too weak") }
+    if @is_run_down { reasons.push("the spring has run down") }
     if @is_body_blocked { reasons.push("a block is in the body's way") }
     for leg in Leg.all {
       if @has_no_foothold[Int(leg)] { reasons.push("no foothold for {leg.name}") }

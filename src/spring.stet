@@ -3,6 +3,10 @@
 const min_size = 500_000
 const max_size = 1_000_000_000_000
 
+// A toy stops with less than this left. It covers one more tick, and the reflexes of all the steps
+// that have then begun, so the feet can always be put down.
+const reserve = 250_000
+
 // How much energy it holds when it's fully wound, and how much is left.
 pub type Spring { pub readonly size: Int, pub readonly left: Int }
   claim min_size <= @size <= max_size and 0 <= @left <= @size
@@ -34,4 +38,12 @@ pub fn Spring.wind(edit self, amount: Int) -> Int fails SpringError {
   added = min(amount, @size - @left)
   @left += added
   added
+}
+
+pub fn Spring.is_run_down(self) -> Bool { @left < reserve }
+
+pub fn Spring.pay(edit self, cost: Int) {
+  proved require 0 <= cost <= @left
+
+  @left -= cost
 }

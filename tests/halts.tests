@@ -72,7 +72,7 @@ test "a post between the legs stops the body" {
   expect 538 * mm < rig.latest().center.x < 540 * mm
 }
 
-test "it halts when its motors run down, and goes on when they're wound up" {
+test "it halts when its motors are too weak, and goes on when they're stronger" {
   var rig = flat_rig()
   moving = rig.run(forward, 10)
   rig.walker.strength = each(0, 19)

@@ -71,15 +71,18 @@ pub fn Rig.latest(self) -> Frame { @frames[@frames.size - 1] }
 // Returns the last frame.
 pub fn Rig.run(edit self, command: Command, ticks: Int) -> Frame {
   for _ in 0..ticks {
+    left = @walker.spring?.left
+    is_run_down = @is_run_down()
     frame = @walker.tick(command)
     @check_body(frame)
     check_steering(@latest(), frame, command)
     for leg in Leg.all { @check_leg(@latest(), frame, Int(leg)) }
     @check_motors(@latest(), frame)
-    @check_halt(@latest(), frame, command)
+    @check_halt(@latest(), frame, command, is_run_down)
     @count_searches(@latest(), frame, command)
     @count_reflexes(frame)
     @check_cost(@latest(), frame)
+    @check_books(left, frame)
     @frames.push(frame)
   }
 
@@ -103,6 +106,9 @@ pub fn Rig.run_to_halt(edit self, command: Command) -> Halt {
 pub fn Rig.has_shown(self, activity: Activity) -> Bool {
   @frames.any(frame => frame.activities.has(activity))
 }
+
+// Whether the toy will be run down in its next tick.
+pub fn Rig.is_run_down(self) -> Bool { @walker.spring is some(spring) and spring.left < 250_000 }
 
 pub fn Rig.total_cost(self) -> Cost {
   Cost {
@@ -196,11 +202,14 @@ fn Rig.check_motors(self, before: Frame, after: Frame) {
 
 // A halt gives all of the reasons that apply, and no others. A toy that stands on six feet only
 // stays where it is for one of them, or for a leg that's at full stretch.
-fn Rig.check_halt(self, before: Frame, after: Frame, command: Command) {
+fn Rig.check_halt(self, before: Frame, after: Frame, command: Command, is_run_down: Bool) {
   refusal = Halt {
     is_told_to_stop: command.speed == 0 and command.turn == 0,
     is_too_weak: @walker.strength < 20,
+    is_run_down,
   }
+
+  expect not is_run_down or after.center.z <= before.center.z
 
   is_at_rest = legs_down(before) == 6 and after.center.z == before.center.z
   expect after.halt is none or (is_at_rest and after.joints == before.joints)
@@ -215,6 +224,7 @@ fn Rig.check_halt(self, before: Frame, after: Frame, command: Command) {
 
   halt = after.halt else Halt {}
   expect after.halt != Halt {} and not halt.is_told_to_stop and not halt.is_too_weak
+  expect not halt.is_run_down
 
   ahead = outline_ahead(before, command)
   clearance = @clearance(ahead.center(before.center.z))
@@ -265,6 +275,13 @@ fn Rig.check_cost(self, before: Frame, after: Frame) {
   expect after.cost.reflexes
     == 1000 * Leg.all.count(leg => is_in_reflex(after, leg) and @reflex_ticks[Int(leg)] <= 30)
   expect after.halt is none or after.cost == Cost {}
+}
+
+fn Rig.check_books(self, left_before: Int?, frame: Frame) {
+  cost = frame.cost.travel + frame.cost.climbing + frame.cost.steps + frame.cost.reflexes
+  expect frame.energy_left == left_before.map(left => left - cost)
+  expect frame.energy_left == @walker.spring?.left
+  expect not (frame.energy_left is some(left) and left < 0)
 }
 
 fn Rig.check_leg(self, before: Frame, after: Frame, index: Int) {
