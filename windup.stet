@@ -13,7 +13,7 @@ import ./src/costs { Meter }
 import ./src/gait { Strain, next_gait, next_strain }
 import ./src/geometry
 import ./src/halting
-import ./src/motors { can_carry, can_raise }
+import ./src/motors { can_carry, can_raise, can_walk }
 import ./src/rhythm { Rhythm }
 import ./src/rules {
   Body, Place, body_at, can_reach, can_span, home_of, is_body_clear, is_close, is_hip, is_in_range,
@@ -70,6 +70,8 @@ pub data Frame {
   footprints: Footprints,
   activities: [Activity; leg_count],
   halt: Halt?,
+  // The strength that the motors had in this tick.
+  strength: Strength,
   cost: Cost,
   // What's left in the spring after the cost, or none if there's no spring.
   energy_left: Int?,
@@ -89,6 +91,7 @@ PlacementError is Shown {
 
 pub type Walker {
   // What each leg can carry, as a percentage of the toy's weight. You can change it between ticks.
+  // A tick has less than this once the spring is down to its last quarter.
   pub strength: Strength = motors.standard_strength,
   // A walker that has no spring never runs down.
   pub readonly spring: Spring? = none,
@@ -267,7 +270,7 @@ pub fn Walker.tick(edit self, command: Command) -> Frame {
   claim never allocates
   claim terminates
 
-  start = @pose
+  (start, strength) = (@pose, @tick_strength())
   was_standing = @legs_down() == leg_count
   activities = @move_feet()
   is_settling = @follow_ground()
@@ -275,7 +278,8 @@ pub fn Walker.tick(edit self, command: Command) -> Frame {
   if reasons is none { @adapt_gait(activities) }
   cost = @meter.charge(start, @pose, activities, footprints(@limbs))
   if edit @spring is some(fitted) { fitted.pay(cost.total()) }
-  @frame(activities, if was_standing and not is_settling { reasons } else { none }, cost)
+  halt = if was_standing and not is_settling { reasons } else { none }
+  @frame(activities, halt, strength, cost)
 }
 
 spec fn is_bearing(activity: Activity) -> Bool { activity is :planted | :touching_down }
@@ -355,7 +359,7 @@ fn Walker.follow_ground(edit self) -> Bool {
   claim if @pose.center.z > (old @pose).center.z { @legs_down() * @strength >= 120 }
 
   rise = (riding_level(@limbs) - @pose.center.z).clamp(-climb_speed, climb_speed)
-  if rise > 0 and (@is_run_down() or not can_raise(@legs_down(), @strength)) { return false }
+  if rise > 0 and (@is_run_down() or not can_raise(@legs_down(), @tick_strength())) { return false }
   rise != 0 and @move_body(@pose.at_height(@pose.center.z + rise))
 }
 
@@ -392,7 +396,7 @@ fn Walker.walk(edit self, command: Command, activities: [Activity; leg_count]) -
 
   refusal = Halt {
     is_told_to_stop: command == Command {},
-    is_too_weak: not can_carry(leg_count - 1, @strength),
+    is_too_weak: not can_walk(@strength),
     is_run_down: @is_run_down(),
   }
 
@@ -447,7 +451,7 @@ fn Walker.holds_back(self, leg: Leg, ahead: Pose) -> Bool {
 }
 
 // Moves the body if that's safe, and returns whether it did. Nothing else moves it. The legs that
-// are down could carry it when the others lifted, but the caller may have weakened them since.
+// are down could carry it when the others lifted, but they may have weakened since.
 fn Walker.move_body(edit self, pose: Pose) -> Bool {
   proved require @is_next_to(pose)
   claim never panics
@@ -471,7 +475,7 @@ fn Walker.move_body(edit self, pose: Pose) -> Bool {
     feet_are_in_order(footprints(@limbs), pose.center, pose.heading)
   }
 
-  is_safe = can_carry(@legs_down(), @strength)
+  is_safe = can_carry(@legs_down(), @tick_strength())
     and Leg.all.all(leg => @limbs[Int(leg)].allows(pose, leg))
     and is_balanced(footprints(@limbs), pose.center)
     and is_disk_clear(@floor, pose.center, body_radius)
@@ -594,23 +598,36 @@ fn Walker.can_lift(self, leg: Leg) -> Bool {
   remaining[Int(leg)] = none
   proof feet_are_in_order(remaining, @pose.center, @pose.heading)
   @limbs[Int(leg)].is_planted()
-    and can_carry(@legs_down() - 1, @strength)
+    and can_carry(@legs_down() - 1, @tick_strength())
     and is_balanced(remaining, @pose.center)
 }
 
 fn Walker.adapt_gait(edit self, activities: [Activity; leg_count]) {
   claim never panics
 
-  is_laboring = riding_level(@limbs) > @pose.center.z and not can_raise(@legs_down(), @strength)
+  is_laboring =
+    riding_level(@limbs) > @pose.center.z and not can_raise(@legs_down(), @tick_strength())
   @strain = next_strain(@strain, activities, is_laboring)
-  @gait = next_gait(@gait, @strain, @strength)
+  @gait = next_gait(@gait, @strain, @tick_strength())
 }
 
-fn Walker.is_run_down(self) -> Bool { @spring is some(fitted) and fitted.is_run_down() }
+// The spring is only drawn on at the end of a tick, so these two hold steady until then.
+fn Walker.tick_strength(self) -> Strength {
+  fitted = @spring else return @strength
+  fitted.strength(@strength)
+}
+
+fn Walker.is_run_down(self) -> Bool { @spring is some(fitted) and fitted.is_run_down(@strength) }
 
 fn Walker.legs_down(self) -> Int { @limbs.count(limb => limb.is_planted()) }
 
-fn Walker.frame(self, activities: [Activity; leg_count], halt: Halt?, cost: Cost) -> Frame {
+fn Walker.frame(
+  self,
+  activities: [Activity; leg_count],
+  halt: Halt?,
+  strength: Strength,
+  cost: Cost,
+) -> Frame {
   claim never panics
   claim result.center == @pose.center
     and result.heading == @pose.heading
@@ -618,6 +635,7 @@ fn Walker.frame(self, activities: [Activity; leg_count], halt: Halt?, cost: Cost
     and result.activities == activities
     and result.footprints == footprints(@limbs)
     and result.halt == halt
+    and result.strength == strength
     and result.cost == cost
   claim every leg: Leg { @is_shown_by(result.joints[Int(leg)], leg) }
 
@@ -629,6 +647,7 @@ fn Walker.frame(self, activities: [Activity; leg_count], halt: Halt?, cost: Cost
     footprints: footprints(@limbs),
     activities,
     halt,
+    strength,
     cost,
     energy_left: @spring?.left,
   }

@@ -1,4 +1,5 @@
 // The motors are weak, so the planted legs have to share the body's weight.
+import ./body { leg_count }
 
 // What one leg can carry, as a percentage of the toy's weight.
 pub type Strength = Int where 0 <= it <= 100
@@ -12,3 +13,6 @@ const raising_load = 120
 
 pub fn can_carry(legs: Int, strength: Strength) -> Bool { legs * strength >= carrying_load }
 pub fn can_raise(legs: Int, strength: Strength) -> Bool { legs * strength >= raising_load }
+
+// To walk at all, the toy has to be able to lift one leg.
+pub fn can_walk(strength: Strength) -> Bool { can_carry(leg_count - 1, strength) }

@@ -1,4 +1,5 @@
 // The spring that a walker can be fitted with.
+import ./motors { Strength, can_walk }
 
 const min_size = 500_000
 const max_size = 1_000_000_000_000
@@ -40,7 +41,15 @@ pub fn Spring.wind(edit self, amount: Int) -> Int fails SpringError {
   added
 }
 
-pub fn Spring.is_run_down(self) -> Bool { @left < reserve }
+// Over the spring's last quarter, the motors fade to half of the strength that the caller set.
+pub fn Spring.strength(self, set_strength: Strength) -> Strength {
+  if 4 * @left >= @size { return set_strength }
+  set_strength * (@size + 4 * @left) / (2 * @size)
+}
+
+pub fn Spring.is_run_down(self, set_strength: Strength) -> Bool {
+  @left < reserve or (can_walk(set_strength) and not can_walk(@strength(set_strength)))
+}
 
 pub fn Spring.pay(edit self, cost: Int) {
   proved require 0 <= cost <= @left

@@ -72,12 +72,13 @@ pub fn Rig.latest(self) -> Frame { @frames[@frames.size - 1] }
 pub fn Rig.run(edit self, command: Command, ticks: Int) -> Frame {
   for _ in 0..ticks {
     left = @walker.spring?.left
-    is_run_down = @is_run_down()
+    (strength, is_run_down) = (@tick_strength(), @is_run_down())
     frame = @walker.tick(command)
+    expect frame.strength == strength
     @check_body(frame)
     check_steering(@latest(), frame, command)
     for leg in Leg.all { @check_leg(@latest(), frame, Int(leg)) }
-    @check_motors(@latest(), frame)
+    check_motors(@latest(), frame)
     @check_halt(@latest(), frame, command, is_run_down)
     @count_searches(@latest(), frame, command)
     @count_reflexes(frame)
@@ -107,8 +108,17 @@ pub fn Rig.has_shown(self, activity: Activity) -> Bool {
   @frames.any(frame => frame.activities.has(activity))
 }
 
-// Whether the toy will be run down in its next tick.
-pub fn Rig.is_run_down(self) -> Bool { @walker.spring is some(spring) and spring.left < 250_000 }
+// The strength that the next tick should have.
+pub fn Rig.tick_strength(self) -> Int {
+  spring = @walker.spring else return @walker.strength
+  min(@walker.strength, @walker.strength * (spring.size + 4 * spring.left) / (2 * spring.size))
+}
+
+// Whether the toy should be run down in the next tick.
+pub fn Rig.is_run_down(self) -> Bool {
+  spring = @walker.spring else return false
+  spring.left < 250_000 or @tick_strength() < 20 <= @walker.strength
+}
 
 pub fn Rig.total_cost(self) -> Cost {
   Cost {
@@ -187,16 +197,16 @@ fn Rig.clearance(self, center: Point) -> F64 {
   nearest - 60_000.0
 }
 
-fn Rig.check_motors(self, before: Frame, after: Frame) {
+fn check_motors(before: Frame, after: Frame) {
   is_lifting = Leg.all.any(leg => has_lifted(before, after, leg))
   rise = after.center.z - before.center.z
   if is_lifting or has_advanced(before, after) or rise != 0 {
-    expect legs_down(after) * @walker.strength >= 100
+    expect legs_down(after) * after.strength >= 100
   }
 
   // Legs lift at the end of a tick, so they can have helped to raise the body first.
   bearing = Leg.all.count(leg => is_down(before, leg) or is_down(after, leg))
-  expect rise <= 0 or bearing * @walker.strength >= 120
+  expect rise <= 0 or bearing * after.strength >= 120
   expect rise.abs() <= 250
 }
 

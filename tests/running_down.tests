@@ -1,6 +1,6 @@
 // The rig checks the spring's books in every frame, and what a toy does once it's run down.
 import windup { Command, Cost, Halt, Point, mm }
-import ./rig { Rig, forward, step_up_rig }
+import ./rig { Rig, forward, step_up_rig, table_rig }
 
 const run_down = Halt { is_run_down: true }
 
@@ -32,7 +32,7 @@ test "with less than 250,000 left, it finishes its steps, and halts without risi
 
   expect rig.run_to_halt(forward) == run_down
   halted = rig.latest()
-  expect ticks(rig) == 242 and halted.energy_left == 244_590
+  expect ticks(rig) == 242 and halted.strength == 98 and halted.energy_left == 244_590
   expect rig.run(forward, 100) == halted
   expect rig.frames[228..].all(frame => frame.center == last.center)
   expect halted.center.z < halted.joints.sum(joints => joints.foot.z).floor_div(6) + 60 * mm
@@ -95,4 +95,50 @@ test "a run-down toy doesn't report what's in its way" {
   expect rig.run_to_halt(forward) == run_down
   rig.walker.remove_spring()
   expect rig.run(forward, 1).halt == Halt { is_body_blocked: true }
+}
+
+fn lane_rig() -> Rig {
+  var rig = table_rig(200, (_, _) => 0)
+  rig.walker.fit_spring(10_000_000)
+  rig
+}
+
+test "as the spring fades, the toy slows to a ripple and a wave, and then halts" {
+  var rig = lane_rig()
+  expect rig.run_to_halt(forward) == run_down
+  expect rig.frames.find_where(frame => frame.strength == 34) == 3003
+  expect rig.frames.find_where(frame => frame.gait == :ripple) == 3061
+  expect rig.frames.find_where(frame => frame.gait == :wave) == 3839
+  expect rig.frames.find_where(frame => frame.strength == 19) == 4704
+
+  halted = rig.latest()
+  expect ticks(rig) == 4723 and halted.center.x == 4_922_504 and halted.energy_left == 347_496
+  expect halted.cost.total() == 0 and rig.run(forward, 100) == halted
+  expect rig.walker.strength == 35
+}
+
+test "wound again, it goes on from where it stands, and a copy doesn't" {
+  var rig = lane_rig()
+  _ = rig.run_to_halt(forward)
+  var unwound = copy rig.walker
+
+  expect rig.walker.wind(20_000_000) == 9_652_504
+  next = rig.run(forward, 1)
+  expect next.strength == 35 and next.halt is none
+  expect next.cost.total() == 416 and next.energy_left == 9_999_584
+  last = rig.run(forward, 479)
+  expect last.center.x == 5_481_670 and last.energy_left == 8_860_834
+
+  expect unwound.spring?.left == 347_496 and unwound.tick(forward).halt == run_down
+}
+
+test "whether a faded toy is run down depends on its set strength" {
+  var rig = lane_rig()
+  _ = rig.run_to_halt(forward)
+  rig.walker.strength = 20
+  expect rig.run(forward, 1).halt == run_down
+  rig.walker.strength = 19
+  expect rig.run(forward, 1).halt == Halt { is_too_weak: true }
+  rig.walker.strength = 36
+  expect rig.run(forward, 1).halt is none
 }
