@@ -1,6 +1,6 @@
 import random
-import windup { Command, Strength }
-import ./rig { Rig, forward, has_advanced }
+import windup { Command, Frame, Strength, Walker }
+import ./rig { Rig, forward, has_advanced, legs_down }
 
 // Blocks of any height up to the roughness in millimeters, with pits and posts among them. Only the
 // place where the walker starts is level.
@@ -78,5 +78,79 @@ test "a halt's reasons are right when the toy is turned from one dead end to the
     for _ in 0..2500 {
       if rig.run(command, 1).halt is not none { break }
     }
+  }
+}
+
+// Fits, winds or takes out a small spring, and checks what's then left in it.
+fn tamper_with_spring(edit walker: Walker, edit rng: random.Rng) {
+  match rng.below(8) {
+    0 => walker.remove_spring()
+    1 | 2 => {
+      size = 500_000 + rng.below(1_000_000)
+      walker.fit_spring(size)
+      expect walker.spring?.size == size and walker.spring?.left == size
+    }
+    else => if walker.spring is some(before) {
+      amount = rng.below(1 << rng.below(22))
+      added = walker.wind(amount)
+      expect added == min(amount, before.size - before.left)
+      expect walker.spring?.size == before.size and walker.spring?.left == before.left + added
+    }
+  }
+}
+
+fn any_command(edit rng: random.Rng) -> Command {
+  if rng.below(10) == 0 { return Command {} }
+  Command { speed: rng.below(131) - 30, turn: rng.below(121) - 60 }
+}
+
+test "the books balance as springs come and go, and a run-down toy halts" (seed: Int) {
+  var rig = cluttered_rig(seed, 80, 15, heading: seed *% 7919), rng = random.new(seed)
+  var command = forward
+  rig.walker.fit_spring(500_000)
+  for _ in 0..1500 {
+    if rng.below(40) == 0 { tamper_with_spring(edit rig.walker, edit rng) }
+    if rng.below(60) == 0 { rig.walker.strength = 15 + rng.below(86) }
+    if rng.below(60) == 0 { command = any_command(edit rng) }
+
+    was_run_down = rig.is_run_down()
+    _ = rig.run(command, 1)
+    if rig.is_run_down() and not was_run_down {
+      var unwound = copy rig
+      expect unwound.run_to_halt(command).is_run_down and legs_down(unwound.latest()) == 6
+    }
+  }
+}
+
+// Pits make for the longest reflexes, and so for the most to pay after the toy has run down.
+test "the least that lets a toy go on always pays for its steps" (seed: Int) {
+  var rig = cluttered_rig(seed, 90, 50, heading: seed *% 7919), rng = random.new(seed)
+  rig.walker.strength = 100
+  _ = rig.run(forward, 100)
+  rig.walker.fit_spring(500_000)
+  for _ in 0..5 {
+    for _ in 0..100 + rng.below(100) {
+      _ = rig.walker.wind(max(250_000 - (rig.walker.spring?.left else panic("it's fitted")), 0))
+      _ = rig.run(forward, 1)
+    }
+
+    expect not rig.is_run_down() or rig.run_to_halt(forward).is_run_down
+  }
+}
+
+test "until it's run down, it moves like a toy with no spring and each tick's strength" (
+  seed: Int,
+) {
+  var rig = cluttered_rig(seed, 60, 5), rng = random.new(seed)
+  var springless = copy rig.walker, command = forward
+  rig.walker.strength = 20 + rng.below(40)
+  rig.walker.fit_spring(1_000_000 + rng.below(3_000_000))
+  for _ in 0..3000 {
+    if rig.is_run_down() { break }
+    if rng.below(200) == 0 { command = any_command(edit rng) }
+
+    frame = rig.run(command, 1)
+    springless.strength = frame.strength
+    expect springless.tick(command) == Frame { ..frame, energy_left: none }
   }
 }
