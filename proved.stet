@@ -1,4 +1,5 @@
 // Rules that take more than one tick to state.
+import ./src/rules { stays_run_down }
 import ./windup { Command, Frame, Strength, Walker }
 
 pub data Order { command: Command, strength: Strength }
@@ -26,6 +27,32 @@ pub fn tick_until_it_advances_or_halts(edit walker: Walker, orders: [Order]) -> 
     frame = obey(edit walker, orders[next])
     has_advanced = frame.center.flat() != first.center.flat() or frame.heading != first.heading
     if has_advanced or frame.halt is not none { return frame }
+  }
+}
+
+// A toy that's run down, and is left unwound, comes to rest on six feet and says why, whatever
+// commands it's given over and over.
+pub fn tick_until_it_rests(edit walker: Walker, commands: [Command]) -> Frame {
+  require not commands.is_empty()
+  proved require walker.is_spent()
+  claim terminates
+  claim result.halt is some(halt) and halt.is_run_down and not result.footprints.has(none)
+
+  var next = 0
+  loop {
+    invariant walker.is_spent() and 0 <= next < commands.size
+    decreases (
+      walker.countdown().0,
+      walker.countdown().1,
+      walker.countdown().2,
+      walker.countdown().3,
+    )
+
+    spec spring = walker.spring
+    frame = walker.tick(commands[next])
+    proof stays_run_down(walker.strength, spring, walker.spring)
+    if frame.halt is not none { return frame }
+    next = (next + 1) % commands.size
   }
 }
 

@@ -9,7 +9,7 @@ part src/proofs/walker
 
 import ./src/blocks { floor_is_in_range, is_disk_clear, is_on_block, is_outside_blocks }
 import ./src/body { Pose, for_each_leg, knee, leg_count, max_drop, min_drop }
-import ./src/costs { Meter }
+import ./src/costs { Meter, is_lift }
 import ./src/gait { Strain, next_gait, next_strain }
 import ./src/geometry
 import ./src/halting
@@ -17,8 +17,8 @@ import ./src/motors { can_carry, can_raise, can_walk }
 import ./src/rhythm { Rhythm }
 import ./src/rules {
   Body, Place, body_at, can_reach, can_span, home_of, is_body_clear, is_close, is_hip, is_in_range,
-  is_near_home, is_stop, is_within_a_pace, reach_is_within_span, steered, steering_is_gentle,
-  steering_moves,
+  is_near_home, is_one_move, is_run_down_with, is_stop, is_travel_cost, is_within_a_pace,
+  reach_is_within_span, steered, steering_is_gentle, steering_moves, strength_with,
 }
 import ./src/search { Search }
 import ./src/spring
@@ -110,6 +110,8 @@ pub type Walker {
   claim every leg: Leg { @limbs[Int(leg)].is_sound(@floor, @pose, leg) }
   // The body is never much more than a leg's reach from the floor, so nothing overflows.
   claim @floor.is_in_range() and is_in_range(@pose.body(), 216_000)
+  // The spring can always pay for the rest of the steps that have begun.
+  claim if @spring is some(fitted) { fitted.left >= @meter.most_owed() }
 
 // Stands a walker on all six feet, with its center above place.
 pub fn Walker.new(take floor: Floor, place: Vector, heading: Int = 0) -> Walker
@@ -119,6 +121,7 @@ pub fn Walker.new(take floor: Floor, place: Vector, heading: Int = 0) -> Walker
       and result.pose.center.flat() == place
       and result.pose.heading == heading.floor_mod(360_000)
       and result.legs_down() == 6
+      and result.spring is none
       and every leg: Leg { result.search.tries_by(leg) == 0 }
   }
 
@@ -158,15 +161,43 @@ pub fn Walker.new(take floor: Floor, place: Vector, heading: Int = 0) -> Walker
 }
 
 // Fits a fully wound spring, in place of any other. Its size is from 500,000 to 1,000,000,000,000.
-pub fn Walker.fit_spring(edit self, size: Int) fails SpringError { @spring = Spring(size) }
+pub fn Walker.fit_spring(edit self, size: Int) fails SpringError {
+  claim succeeds == (500_000 <= size <= 1_000_000_000_000)
+  claim if succeeds {
+    @spring is some(fitted) and fitted.size == size and fitted.left == size
+  }
+
+  claim if fails { @spring == old @spring }
+  claim identical(self, Walker { ..old self, spring: @spring })
+  claim never panics
+
+  @spring = Spring(size)
+}
 
 // Winds the spring, and returns how much went in. What doesn't fit is lost.
 pub fn Walker.wind(edit self, amount: Int) -> Int fails SpringError {
+  claim succeeds == (amount >= 0 and old @spring is not none)
+  claim if succeeds {
+    old @spring is some(was)
+      and @spring is some(now)
+      and now.size == was.size
+      and now.left == min(was.left + amount, was.size)
+      and result == now.left - was.left
+  }
+
+  claim if fails { @spring == old @spring }
+  claim identical(self, Walker { ..old self, spring: @spring })
+  claim never panics
+
   edit fitted = @spring else fail :no_spring
   fitted.wind(amount)
 }
 
-pub fn Walker.remove_spring(edit self) { @spring = none }
+pub fn Walker.remove_spring(edit self) {
+  claim identical(self, Walker { ..old self, spring: none })
+
+  @spring = none
+}
 
 // Runs the toy for one tick. Before it halts, it puts down any lifted feet and settles its body. A
 // halt only lasts while its reasons do, so another command can lead the walker away.
@@ -179,6 +210,9 @@ pub fn Walker.tick(edit self, command: Command) -> Frame {
   spec has_lifted = any index in 0..6 {
     prints_before[index] is not none and result.footprints[index] is none
   }
+
+  spec is_run_down = is_run_down_with(old @strength, old @spring)
+  spec price = result.cost.travel + result.cost.climbing + result.cost.steps + result.cost.reflexes
 
   // The toy never tips over. The center of weight is at least 5 mm inside the planted feet.
   claim surrounds(result.footprints, result.center)
@@ -221,13 +255,16 @@ pub fn Walker.tick(edit self, command: Command) -> Frame {
     is_within_a_pace((old @limbs)[Int(leg)].foot, result.joints[Int(leg)].foot)
   }
 
+  // A tick's strength goes by what's left in the spring when it begins.
+  claim result.strength == strength_with(@strength, old @spring)
+
   // The motors have the strength for what they do. Legs lift last, so they can help to raise the
   // body.
   claim if has_lifted or after != before {
-    result.footprints.count(place => place is not none) * @strength >= 100
+    result.footprints.count(place => place is not none) * result.strength >= 100
   }
 
-  claim if after.z > before.z { result.activities.count(is_bearing) * @strength >= 120 }
+  claim if after.z > before.z { result.activities.count(is_bearing) * result.strength >= 120 }
 
   // On six feet, it does go on, unless that would overstretch a leg or meet a block.
   claim if not prints_before.has(none) and (old self).is_free(command, ahead) { has_advanced }
@@ -235,8 +272,9 @@ pub fn Walker.tick(edit self, command: Command) -> Frame {
   // It never marks time for ever. proved.stet shows that this can't go on.
   claim has_advanced or result.halt is not none or @is_further_on_than(old self)
 
-  // A walker that's told to stop, or is too weak, goes no farther and lifts no leg.
-  claim if is_stop(command) or @strength < 20 { not has_advanced and not has_lifted }
+  // A walker that's told to stop, too weak or run down goes no farther and lifts no leg.
+  claim if is_stop(command) or @strength < 20 or is_run_down { not has_advanced and not has_lifted }
+  claim if is_run_down { after.z <= before.z }
 
   // It halts exactly when it's at rest on six feet and has a reason to, and it gives every reason.
   claim (result.halt is not none)
@@ -261,6 +299,19 @@ pub fn Walker.tick(edit self, command: Command) -> Frame {
       == if has_advanced { 0 } else { (old @search).tries_by(leg) + Int(is_trying) }
   }
 
+  // The cost is what the frames show.
+  claim is_travel_cost(result.cost.travel, before, after)
+  claim result.cost.climbing == 10 * max(after.z - before.z, 0)
+  claim @meter.has_charged(old @meter, result.cost, result.activities, result.footprints)
+
+  // The spring is never overdrawn, and its books balance. No tick winds it, and a halt is free.
+  claim result.energy_left == @spring?.left and @spring?.size == (old @spring)?.size
+  claim if old @spring is some(was) {
+    result.energy_left is some(left) and left == was.left - price and 0 <= left <= was.left
+  }
+
+  claim if result.halt is not none { result.cost == Cost {} }
+
   // The next tick starts from what this frame shows, on the same floor.
   claim result.footprints == footprints(@limbs) and after == @pose.body() and result.gait == @gait
   claim every leg: Leg { result.joints[Int(leg)].foot == @limbs[Int(leg)].foot }
@@ -276,8 +327,7 @@ pub fn Walker.tick(edit self, command: Command) -> Frame {
   is_settling = @follow_ground()
   reasons = @walk(command, activities)
   if reasons is none { @adapt_gait(activities) }
-  cost = @meter.charge(start, @pose, activities, footprints(@limbs))
-  if edit @spring is some(fitted) { fitted.pay(cost.total()) }
+  cost = @pay(start, activities)
   halt = if was_standing and not is_settling { reasons } else { none }
   @frame(activities, halt, strength, cost)
 }
@@ -287,6 +337,7 @@ spec fn is_bearing(activity: Activity) -> Bool { activity is :planted | :touchin
 spec fn Walker.has_reason_to_halt(self, command: Command, ahead: Body) -> Bool {
   is_stop(command)
     or @strength < 20
+    or @is_spent()
     or not is_body_clear(@floor, ahead)
     or any leg: Leg { @has_given_up(leg, ahead) }
 }
@@ -294,14 +345,16 @@ spec fn Walker.has_reason_to_halt(self, command: Command, ahead: Body) -> Bool {
 spec fn Walker.is_free(self, command: Command, ahead: Body) -> Bool {
   not is_stop(command)
     and @strength >= 20
+    and not @is_spent()
     and is_body_clear(@floor, ahead)
     and every leg: Leg { can_reach(ahead, leg, @limbs[Int(leg)].foothold) }
 }
 
 spec fn Walker.is_explained_by(self, halt: Halt, command: Command, ahead: Body) -> Bool {
-  is_willing = not is_stop(command) and @strength >= 20
+  is_willing = not is_stop(command) and @strength >= 20 and not @is_spent()
   halt.is_told_to_stop == is_stop(command)
     and halt.is_too_weak == (@strength < 20)
+    and halt.is_run_down == @is_spent()
     and halt.is_body_blocked == (is_willing and not is_body_clear(@floor, ahead))
     and every leg: Leg {
       halt.has_no_foothold[Int(leg)] == (is_willing and @has_given_up(leg, ahead))
@@ -353,10 +406,12 @@ fn Walker.follow_ground(edit self) -> Bool {
   claim result == (@pose.center.z != (old @pose).center.z)
   claim (@pose.center.z - (old @pose).center.z).abs() <= 250
   claim if result {
-    @legs_down() * @strength >= 100 and @height_to_settle() < (old self).height_to_settle()
+    @legs_down() * @power() >= 100 and @height_to_settle() < (old self).height_to_settle()
   }
 
-  claim if @pose.center.z > (old @pose).center.z { @legs_down() * @strength >= 120 }
+  claim if @pose.center.z > (old @pose).center.z {
+    @legs_down() * @power() >= 120 and not @is_spent()
+  }
 
   rise = (riding_level(@limbs) - @pose.center.z).clamp(-climb_speed, climb_speed)
   if rise > 0 and (@is_run_down() or not can_raise(@legs_down(), @tick_strength())) { return false }
@@ -392,7 +447,7 @@ fn Walker.walk(edit self, command: Command, activities: [Activity; leg_count]) -
       and not (result is none and is_standing(activities) and @legs_down() == 6))
   claim only_lifts(old @limbs, @limbs, activities) and identical(@floor, old @floor)
   claim @pose == old @pose or (@pose.body() == goal and goal != (old @pose).body())
-  claim if @pose != old @pose or @limbs != old @limbs { @legs_down() * @strength >= 100 }
+  claim if @pose != old @pose or @limbs != old @limbs { @legs_down() * @power() >= 100 }
 
   refusal = Halt {
     is_told_to_stop: command == Command {},
@@ -428,7 +483,7 @@ fn Walker.walk(edit self, command: Command, activities: [Activity; leg_count]) -
 fn Walker.obstacles(self, ahead: Pose) -> Halt {
   proved require @is_next_to(ahead)
   claim never panics
-  claim not result.is_told_to_stop and not result.is_too_weak
+  claim not result.is_told_to_stop and not result.is_too_weak and not result.is_run_down
   claim result.is_body_blocked == not is_body_clear(@floor, ahead.body())
   claim every leg: Leg {
     result.has_no_foothold[Int(leg)] == @has_given_up(leg, ahead.body())
@@ -456,9 +511,9 @@ fn Walker.move_body(edit self, pose: Pose) -> Bool {
   proved require @is_next_to(pose)
   claim never panics
   claim if result { @pose == pose } else { identical(self, old self) }
-  claim if result { @legs_down() * @strength >= 100 }
+  claim if result { @legs_down() * @power() >= 100 }
   claim if @legs_down() == 6
-      and @strength >= 20
+      and @power() >= 20
       and is_body_clear(@floor, pose.body())
       and every leg: Leg { can_reach(pose.body(), leg, @limbs[Int(leg)].foothold) } {
     result
@@ -500,7 +555,7 @@ fn Walker.start_steps(edit self, motion: Motion, ahead: Pose, activities: [Activ
         + Int(is_new_try((old @limbs)[Int(leg)], @limbs[Int(leg)], leg, ahead.body()))
   }
 
-  claim @limbs == old @limbs or @legs_down() * @strength >= 100
+  claim @limbs == old @limbs or @legs_down() * @power() >= 100
   claim @search.budget() <= (old @search).budget()
 
   // Without the rhythm, every step uses up a try, and a leg that holds the body back takes one.
@@ -511,7 +566,7 @@ fn Walker.start_steps(edit self, motion: Motion, ahead: Pose, activities: [Activ
   claim if (old @search).is_overdue()
       and is_standing(activities)
       and (old self).legs_down() == 6
-      and @strength >= 20 {
+      and @power() >= 20 {
     @search.budget() < (old @search).budget()
       or every leg: Leg { can_reach(ahead.body(), leg, @limbs[Int(leg)].foothold) }
   }
@@ -524,7 +579,7 @@ fn Walker.start_steps(edit self, motion: Motion, ahead: Pose, activities: [Activ
   spec start = self
   for index, leg in Leg.all {
     invariant only_lifts(start.limbs, @limbs, activities)
-    invariant @limbs == start.limbs or @legs_down() * @strength >= 100
+    invariant @limbs == start.limbs or @legs_down() * @power() >= 100
     invariant every other: Leg {
       (was, now) = (start.limbs[Int(other)], @limbs[Int(other)])
       now.foothold == was.foothold
@@ -538,7 +593,7 @@ fn Walker.start_steps(edit self, motion: Motion, ahead: Pose, activities: [Activ
     invariant if not is_in_rhythm
         and is_standing(activities)
         and start.legs_down() == 6
-        and @strength >= 20
+        and @power() >= 20
         and @search.budget() == start.search.budget() {
       every other: Leg {
         Int(other) >= index or can_reach(ahead.body(), other, @limbs[Int(other)].foothold)
@@ -591,8 +646,8 @@ fn Walker.start_step(edit self, leg: Leg, motion: Motion, ahead: Pose) {
 
 fn Walker.can_lift(self, leg: Leg) -> Bool {
   claim never panics
-  claim if result { @is_spare(leg) and (@legs_down() - 1) * @strength >= 100 }
-  claim if @legs_down() == 6 and @strength >= 20 { result }
+  claim if result { @is_spare(leg) and (@legs_down() - 1) * @power() >= 100 }
+  claim if @legs_down() == 6 and @power() >= 20 { result }
 
   var remaining = footprints(@limbs)
   remaining[Int(leg)] = none
@@ -611,13 +666,48 @@ fn Walker.adapt_gait(edit self, activities: [Activity; leg_count]) {
   @gait = next_gait(@gait, @strain, @tick_strength())
 }
 
+// Works out the cost of a tick that began at a pose, and takes it from the spring.
+fn Walker.pay(edit self, start: Pose, activities: [Activity; leg_count]) -> Cost {
+  spec prints = footprints(old @limbs)
+  spec is_idle = (old @pose).body() == Body { ..start.body(), z: (old @pose).center.z }
+    and (old @pose).center.z <= start.center.z
+    and every leg: Leg { not is_lift(activities[Int(leg)], prints[Int(leg)]) }
+
+  proved require is_one_move(start.body(), @pose.body())
+  proved require is_idle or not @is_spent()
+  claim never panics
+  claim @meter.has_charged(old @meter, result, activities, prints)
+  claim is_travel_cost(result.travel, start.body(), @pose.body())
+  claim result.climbing == 10 * max(@pose.center.z - start.center.z, 0)
+  claim @spring?.size == (old @spring)?.size
+  claim if old @spring is some(was) {
+    @spring is some(now)
+      and now.left == was.left - (result.travel + result.climbing + result.steps + result.reflexes)
+      and now.left <= was.left
+  }
+
+  claim if is_idle and is_standing(activities) { result == Cost {} and identical(self, old self) }
+
+  cost = @meter.charge(start, @pose, activities, footprints(@limbs))
+  if edit @spring is some(fitted) { fitted.pay(cost.total()) }
+  cost
+}
+
 // The spring is only drawn on at the end of a tick, so these two hold steady until then.
 fn Walker.tick_strength(self) -> Strength {
+  claim result == @power()
+  claim never panics
+
   fitted = @spring else return @strength
   fitted.strength(@strength)
 }
 
-fn Walker.is_run_down(self) -> Bool { @spring is some(fitted) and fitted.is_run_down(@strength) }
+fn Walker.is_run_down(self) -> Bool {
+  claim result == @is_spent()
+  claim never panics
+
+  @spring is some(fitted) and fitted.is_run_down(@strength)
+}
 
 fn Walker.legs_down(self) -> Int { @limbs.count(limb => limb.is_planted()) }
 
@@ -637,6 +727,7 @@ fn Walker.frame(
     and result.halt == halt
     and result.strength == strength
     and result.cost == cost
+    and result.energy_left == @spring?.left
   claim every leg: Leg { @is_shown_by(result.joints[Int(leg)], leg) }
 
   Frame {

@@ -7,6 +7,7 @@ part proofs/margin, proofs/order, proofs/reach, proofs/steering
 import ./blocks { Disk, Floor, misses_blocks }
 import ./body { Leg }
 import ./gait { Gait }
+import ./spring { Spring }
 import ./steering { Command }
 import ./geometry { Point, cosine_of, is_unit, product_is_bounded, sine_is_continuous, sine_of }
 
@@ -136,6 +137,47 @@ pub spec fn is_within_a_pace(from: Point, to: Point) -> Bool {
   claim if from == to { result }
 
   squared(to.x - from.x, to.y - from.y) < 4001 * 4001 and (to.z - from.z).abs() <= 3000
+}
+
+// A tick's strength, by the set strength and the spring that it begins with.
+pub spec fn strength_with(set_strength: Int, spring: Spring?) -> Int {
+  opaque
+
+  fitted = spring else return set_strength
+  if 4 * fitted.left >= fitted.size { return set_strength }
+  (set_strength * (fitted.size + 4 * fitted.left)).floor_div(2 * fitted.size)
+}
+
+pub spec fn is_run_down_with(set_strength: Int, spring: Spring?) -> Bool {
+  spring is some(fitted)
+    and (fitted.left < 250_000 or strength_with(set_strength, spring) < 20 <= set_strength)
+}
+
+pub proof fn stays_run_down(set_strength: Int, was: Spring?, now: Spring?) {
+  require set_strength >= 0 and is_run_down_with(set_strength, was)
+  require was is some(before)
+    and now is some(after)
+    and after.size == before.size
+    and after.left <= before.left
+  claim is_run_down_with(set_strength, now)
+}
+
+// Travel costs 1 for each whole micrometer, and 2 for each thousandth of a degree.
+pub spec fn is_travel_cost(cost: Int, from: Body, to: Body) -> Bool {
+  opaque
+
+  turn = (to.heading - from.heading + 180_000).floor_mod(360_000) - 180_000
+  length = cost - 2 * turn.abs()
+  length >= 0
+    and length * length <= squared(to.x - from.x, to.y - from.y) < (length + 1) * (length + 1)
+}
+
+// No tick takes the body farther than this.
+pub spec fn is_one_move(from: Body, to: Body) -> Bool {
+  turn = (to.heading - from.heading).abs()
+  is_close(from, to.x, to.y, 1250)
+    and (to.z - from.z).abs() <= 250
+    and (turn <= 563 or turn >= 360_000 - 563)
 }
 
 pub spec fn squared(x: Int, y: Int) -> Int { x * x + y * y }

@@ -1,5 +1,6 @@
 // The spring that a walker can be fitted with.
 import ./motors { Strength, can_walk }
+import ./rules { is_run_down_with, strength_with }
 
 const min_size = 500_000
 const max_size = 1_000_000_000_000
@@ -27,6 +28,9 @@ SpringError is Shown {
 
 // A new spring is fully wound.
 pub fn Spring.new(size: Int) -> Spring fails SpringError {
+  claim succeeds == (500_000 <= size <= 1_000_000_000_000)
+  claim if succeeds { result.size == size and result.left == size }
+
   if size < min_size { fail :too_small }
   if size > max_size { fail :too_large }
   Spring { size, left: size }
@@ -43,11 +47,17 @@ pub fn Spring.wind(edit self, amount: Int) -> Int fails SpringError {
 
 // Over the spring's last quarter, the motors fade to half of the strength that the caller set.
 pub fn Spring.strength(self, set_strength: Strength) -> Strength {
+  claim result == strength_with(set_strength, self)
+  claim never panics
+
   if 4 * @left >= @size { return set_strength }
   set_strength * (@size + 4 * @left) / (2 * @size)
 }
 
 pub fn Spring.is_run_down(self, set_strength: Strength) -> Bool {
+  claim result == is_run_down_with(set_strength, self)
+  claim never panics
+
   @left < reserve or (can_walk(set_strength) and not can_walk(@strength(set_strength)))
 }
 

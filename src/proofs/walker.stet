@@ -3,6 +3,10 @@ part of windup
 
 internal spec fn Walker.body(self) -> Body { @pose.body() }
 
+// The next tick's strength, and whether the toy is run down in it.
+spec fn Walker.power(self) -> Int { strength_with(@strength, @spring) }
+internal spec fn Walker.is_spent(self) -> Bool { is_run_down_with(@strength, @spring) }
+
 // What's left to happen before the body must advance, or the walker halt: ticks of patience and
 // lines to try, feet to land, height to settle, and the rest of each step.
 internal spec fn Walker.countdown(self) -> (Int, Int, Int, Int) {
