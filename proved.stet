@@ -2,7 +2,8 @@
 import ./src/rules { stays_run_down }
 import ./windup { Command, Frame, Strength, Walker }
 
-pub data Order { command: Command, strength: Strength }
+pub type SpringChange = fit(Int) | wind(Int) | remove
+pub data Order { command: Command, strength: Strength, change: SpringChange? = none }
 
 // The walker never marks time for ever. Whatever state it's in, and whatever orders it's given over
 // and over, it comes to halt, or to be somewhere else than in the first frame.
@@ -58,5 +59,17 @@ pub fn tick_until_it_rests(edit walker: Walker, commands: [Command]) -> Frame {
 
 inline fn obey(edit walker: Walker, order: Order) -> Frame {
   walker.strength = order.strength
+  if order.change is some(change) {
+    change_spring(edit walker, change) catch _ {}
+  }
+
   walker.tick(order.command)
+}
+
+inline fn change_spring(edit walker: Walker, change: SpringChange) {
+  match change {
+    :fit(size) => walker.fit_spring(size)
+    :wind(amount) => _ = walker.wind(amount)
+    :remove => walker.remove_spring()
+  }
 }

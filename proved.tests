@@ -7,8 +7,21 @@ test "at a cliff, orders that change on every tick still end in a halt" {
     Order { command: forward, strength: 35 },
     Order { command: Command { speed: 80 }, strength: 20 },
     Order { command: forward, strength: 100 },
+    Order { command: forward, strength: 35, change: :fit(500_000) },
+    Order { command: forward, strength: 35, change: :wind(-1) },
+    Order { command: forward, strength: 35, change: :remove },
   ]
 
   frame = tick_until_it_advances_or_halts(edit rig.walker, orders)
   expect frame.halt is not none and frame.center == waiting.center
+}
+
+test "a run-down toy comes to rest, under commands that change on every tick" {
+  var rig = Rig((_, _) => 0)
+  rig.walker.fit_spring(500_000)
+  while not rig.is_run_down() { _ = rig.run(forward, 1) }
+  expect rig.latest().footprints.has(none)
+
+  frame = tick_until_it_rests(edit rig.walker, [forward, Command { turn: 100 }])
+  expect frame.halt is some(halt) and halt.is_run_down and frame.center == rig.latest().center
 }

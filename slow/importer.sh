@@ -1,7 +1,8 @@
 #!/bin/sh
-# Adds the package to a new project, and proves there that making a floor, placing a walker and
-# ticking never panic, as README.md says a user can. An importer's proof reads the helpers afresh,
-# so it can fail while the package's own proofs pass. Run this from the package's folder.
+# Adds the package to a new project, and proves there that making a floor, placing a walker,
+# winding it and ticking never panic, as README.md says a user can. An importer's proof reads the
+# helpers afresh, so it can fail while the package's own proofs pass. Run this from the package's
+# folder.
 set -eu
 
 package=$PWD
@@ -20,6 +21,14 @@ fn place_walker(columns: Int, heights: [Int], place: Vector, heading: Int) -> Wa
   Walker(Floor(columns, heights), place, heading)
 }
 
+fn rewind(edit walker: Walker, size: Int, amount: Int) -> Int {
+  claim never panics
+
+  walker.remove_spring()
+  walker.fit_spring(size)
+  walker.wind(amount)
+}
+
 fn drive(edit walker: Walker, command: Command) -> Frame {
   claim never panics
 
@@ -28,6 +37,7 @@ fn drive(edit walker: Walker, command: Command) -> Frame {
 
 fn main() {
   var walker = place_walker(7, List.filled(49, 0), Vector { x: 140_000, y: 140_000 }, 0)
+  _ = rewind(edit walker, 500_000, 1)
   Console.print(drive(edit walker, Command { speed: 100 }).gait.name)
 }
 END
