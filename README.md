@@ -1,9 +1,9 @@
 # windup
 
 A Stet package that simulates a six-legged toy as it walks across a floor of blocks. You supply the
-blocks' heights and a steering command for each tick, and get back joint positions, footprints and
-the reasons for any halt. Its state is all integers, so a walk repeats exactly. A tick allocates
-nothing, and takes less than a microsecond.
+blocks' heights and a steering command for each tick, and get back joint positions, footprints, the
+energy used and the reasons for any halt. Its state is all integers, so a walk repeats exactly. A
+tick allocates nothing, and takes less than a microsecond.
 
 ## Using it
 Add this folder to your project with `stet add DIR toys/windup`. This program, examples/basic.stet,
@@ -51,6 +51,10 @@ Lengths are in micrometers and angles in thousandths of a degree, so write `25 *
 | `Walker(floor, place, heading)` | Stands the toy on six feet, which span 190 by 210 mm, or fails with the reason why it can't. Copies of a walker share its floor, so they're cheap. |
 | `walker.tick(Command { speed, turn })` | Runs one tick, and returns a `Frame`. Both numbers are from -100 to 100, and positive is forward or left. |
 | `walker.strength = 25` | Sets how much of the toy's weight one leg can carry, in percent. It starts at 35. If you lower it in midstride, the body waits until enough legs are down to carry it. |
+| `walker.fit_spring(size)` | Fits a fully wound spring in place of any other, or fails unless its size is from 500,000 to 1,000,000,000,000. A new walker has none, and never runs down. Each copy of a walker has its own. |
+| `walker.wind(amount)` | Winds the spring, and returns how much went in. What doesn't fit is lost. It fails if there's no spring, or the amount is negative. |
+| `walker.remove_spring()` | Takes the spring out. |
+| `walker.spring` | None, or the spring's `size` and what's `left`. |
 
 | In a `Frame` | What it holds. Index the arrays by `Int(leg)` |
 |-|-|
@@ -58,7 +62,58 @@ Lengths are in micrometers and angles in thousandths of a degree, so write `25 *
 | `joints` | Each leg's hip, knee and foot |
 | `footprints` | Where each foot is planted, or none if it's in the air |
 | `activities` | What each leg did: `planted`, `swinging`, `lifting_higher`, `feeling_lower`, or `touching_down`, which marks a new footprint |
-| `halt` | None, or the reasons: `is_told_to_stop`, `is_too_weak`, `is_body_blocked`, and `has_no_foothold` for each leg |
+| `halt` | None, or the reasons: `is_told_to_stop`, `is_too_weak`, `is_run_down`, `is_body_blocked`, and `has_no_foothold` for each leg |
+| `strength` | The tick's strength, which is the one that you set until the spring fades |
+| `cost` | The energy that the tick used, with or without a spring: `travel`, `climbing`, `steps` and `reflexes`, or `total()` |
+| `energy_left` | What's left in the spring after the tick, or none if there's no spring |
+
+## How far one winding goes
+Fit a spring, and tick until the toy halts. This is examples/one_winding.stet:
+
+```stet
+import toys/windup { Command, Floor, Vector, Walker, mm }
+
+fn main() {
+  start = Vector { x: 120 * mm, y: 140 * mm }
+  var walker = Walker(Floor(200, List.filled(7 * 200, 0)), start)
+  walker.fit_spring(10_000_000)
+
+  var travel = 0, climbing = 0, steps = 0, reflexes = 0
+  loop {
+    frame = walker.tick(Command { speed: 100 })
+    travel += frame.cost.travel
+    climbing += frame.cost.climbing
+    steps += frame.cost.steps
+    reflexes += frame.cost.reflexes
+
+    // Look at the reason, since the floor may stop the toy before the spring does.
+    if frame.halt is some(halt) {
+      Console.print("{frame.center.flat().minus(start).length() / mm} mm: {halt}")
+      Console.print("travel {travel}, climbing {climbing}, steps {steps}, reflexes {reflexes}")
+      return
+    }
+  }
+}
+```
+```text
+4802 mm: the spring has run down
+travel 4802504, climbing 0, steps 4850000, reflexes 0
+```
+
+| Cost | In whole units |
+|-|-|
+| `travel` | 1 for each whole micrometer that the center moves, seen from above, and 2 for each thousandth of a degree that the body turns |
+| `climbing` | 10 for each micrometer that the body rises. Sinking is free, and gives nothing back |
+| `steps` | 10,000 for each leg that lifts |
+| `reflexes` | 1,000 for each leg that's lifting higher or feeling lower, for the first 30 such ticks of each step |
+
+- **Fading.** A tick that begins with less than a quarter of the spring has a strength of
+  set strength × (size + 4 × left) ÷ (2 × size), rounded down. So the toy slows to a ripple and a
+  wave.
+- **Running down.** The toy is run down in a tick that begins with less than 250,000 left, or whose
+  strength has faded below 20 from a set strength of 20 or more. It goes no farther, lifts no leg
+  and doesn't rise. It finishes its steps, sinks if it needs to and can, and then halts, with some
+  energy unused. Wind it, and it goes on from where it stands.
 
 ## How it walks
 - **Rhythm.** Each leg has a counter that nudges its neighbors' counters. A counter waits for a late
@@ -80,9 +135,9 @@ to 105 mm below the body. The body stays level and has no momentum. Feet are poi
 and the body meet blocks, so a thigh or a shin can pass through one.
 
 ## What's proved
-These hold for every tick, on any floor, after any commands and changes of strength. They're claims
-on `Walker.tick`. Their measurements are in src/rules.stet and src/support.stet, and repeat the
-code's on purpose.
+These hold for every tick, on any floor, after any commands and changes of strength or spring.
+They're claims on `Walker.tick` and in proved.stet. Their measurements are spec functions in
+src/rules.stet, src/support.stet and src/costs.stet, and repeat the code's on purpose.
 - **Balance.** The center of weight is at least 5 mm inside the planted feet's outline: whichever
   way the toy might tip, a planted foot is 5 mm or more farther that way. So no leg lifts unless the
   others keep that margin. A newly placed walker has it too.
@@ -92,21 +147,30 @@ code's on purpose.
 - **Reach.** By the frame's own center and heading, each hip is in its place and each foot is within
   reach. A foot is from 15 to 151 mm from its hip, which the bones can span.
 - **Steering.** The body either keeps its place and heading, or goes exactly as far as the command
-  and the last frame's gait say. If it's on six feet, strong enough and told to go, it does go,
-  unless that would overstretch a leg or meet a block.
+  and the last frame's gait say. If it's on six feet, strong enough, not run down and told to go,
+  it does go, unless that would overstretch a leg or meet a block.
 - **Motors.** A leg lifts, or the body moves, only if the legs that stay down can carry it at that
   tick's strength. It rises only if those that were down before any lifted can carry 120% of it.
   The feet and the body keep to the speeds above, though rounding can add under 0.001 mm to a pace.
 - **Halts.** It halts exactly when it's at rest on six feet and has a reason to, and a halt changes
-  nothing in the walker. If it's told to stop or is too weak, it goes no farther, lifts no leg, and
-  says just that. Otherwise it says whether a block is in the body's way, and names exactly the legs
-  that hold the body back and have taken seven steps at full stretch since it last advanced.
+  nothing in the walker. If it's told to stop, too weak or run down, it goes no farther, lifts no
+  leg, and says just that. Otherwise it says whether a block is in the body's way, and names exactly
+  the legs that hold the body back and have taken seven steps at full stretch since it last
+  advanced.
 - **Progress.** It never marks time for ever: sooner or later it advances or halts.
+- **Costs.** Each part of a frame's cost is exactly as in the table above, and a halt costs nothing.
+- **The spring.** It's never overdrawn. After a tick, what's left is exactly what was there before,
+  less the frame's cost, and is never below 0. The frame's strength follows the rule for fading.
+- **Running down.** A run-down toy doesn't rise. If its spring and its set strength are left alone,
+  it comes to a halt on six feet and says that it has run down, whatever its commands.
 
-Making a floor, placing a walker and ticking never panic. A tick also never allocates, and always
-ends. The guards stay in the code, so `stet add` still counts them, and `must not panic` in your
-module rejects these calls. Write `claim never panics` on your own function instead, which can be
-proved.
+A new walker has no spring. Fitting, winding and taking one out do what the table of calls says,
+and change nothing else in the walker. A refusal changes nothing at all.
+
+Making a floor, placing a walker, fitting or winding a spring and ticking never panic. A tick also
+never allocates, and always ends. The guards stay in the code, so `stet add` still counts them, and
+`must not panic` in your module rejects these calls. Write `claim never panics` on your own function
+instead, which can be proved.
 
 A `Vector`'s `length` and `is_within` are exact. `is_within` never panics, and `length` only does
 for a vector that's longer than the largest Int.
@@ -125,11 +189,15 @@ Where the proofs stop:
   that meet at an edge.
 - The reflexes, the changes of gait, the body's ride height, and that the counters settle into each
   gait.
+- That until it's run down, a toy moves exactly like one with no spring whose strength is set to each
+  tick's, and that a run-down toy's body sinks.
 - The knees, which bend upward and keep each thigh and shin within 0.02 mm of its length.
 - That a `Vector`'s `dot`, `cross` and `scaled` only overflow if the answer doesn't fit in an Int.
-- Which places a walker can be put in, and the reasons why a floor or a place is refused.
+- Which places a walker can be put in, and the reasons why a floor, a place, a spring or a winding
+  is refused.
 
 The tests in tests/ also check each frame of their walks, including those on random floors, with
-geometry of their own: the 5 mm margin of balance, footing, hips, reach, knees, steering, the motors
-and a halt's reasons. bench/main.stet times ticks. slow/importer.sh proves `never panics` from an
-importer's side. It takes about a minute and isn't in the gate, so run it after you change the code.
+geometry of their own: the 5 mm margin of balance, footing, hips, reach, knees, steering, the motors,
+a halt's reasons, the cost and the spring's books. bench/main.stet times ticks. slow/importer.sh
+proves `never panics` from an importer's side. It takes about a minute and isn't in the gate, so run
+it after you change the code.
