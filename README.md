@@ -189,15 +189,15 @@ Where the proofs stop:
   that meet at an edge.
 - The reflexes, the changes of gait, the body's ride height, and that the counters settle into each
   gait.
-- That until it's run down, a toy moves exactly like one with no spring whose strength is set to each
-  tick's, and that a run-down toy's body sinks.
+- That until it's run down, a toy moves exactly like one with no spring whose strength is set to
+  each tick's, and that a run-down toy's body sinks.
 - The knees, which bend upward and keep each thigh and shin within 0.02 mm of its length.
 - That a `Vector`'s `dot`, `cross` and `scaled` only overflow if the answer doesn't fit in an Int.
 - Which places a walker can be put in, and the reasons why a floor, a place, a spring or a winding
   is refused.
 
 The tests in tests/ also check each frame of their walks, including those on random floors, with
-geometry of their own: the 5 mm margin of balance, footing, hips, reach, knees, steering, the motors,
-a halt's reasons, the cost and the spring's books. bench/main.stet times ticks. slow/importer.sh
-proves `never panics` from an importer's side. It takes about a minute and isn't in the gate, so run
-it after you change the code.
+geometry of their own: the 5 mm margin of balance, footing, hips, reach, knees, steering, the
+motors, a halt's reasons, the cost and the spring's books. bench/main.stet times ticks.
+slow/importer.sh proves `never panics` from an importer's side. It takes about a minute and isn't in
+the gate, so run it after you change the code.

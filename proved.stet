@@ -41,7 +41,8 @@ pub fn tick_until_it_rests(edit walker: Walker, commands: [Command]) -> Frame {
 
   var next = 0
   loop {
-    invariant walker.is_spent() and 0 <= next < commands.size
+    // It stays run down, so it never advances, and each tick that isn't a halt counts down.
+    invariant walker.is_spent()
     decreases (
       walker.countdown().0,
       walker.countdown().1,
