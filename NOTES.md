@@ -1,7 +1,16 @@
 # Notes
 
 ## Open questions
-None.
+- What should happen if a block is changed where the toy is? The ticket only refuses a block that
+  isn't on the floor and a height that doesn't fit, but some other changes would break rules 2, 3, 5
+  or 9. For now those are refused too, each with its reason, and the caller can try again once the
+  toy has moved:
+  - A new height for a block that a foot is planted on.
+  - A height that would put a lifted foot, or the body, inside the block. Touching is allowed.
+  - A height that would leave a lifted foot nowhere to come down, from where it is back to where it
+    lifted. Ground farther along its step doesn't count, since it may never get there.
+- Should a toy that has waited 5,000 ticks really ignore new ground? The ticket says so, and that
+  keeps rule 5. So it can say "no foothold" in front of a trench that has been filled.
 
 ## Rules that must always hold
 1. The toy never tips over. In every frame, and in a newly placed walker, the center of weight is at
@@ -20,6 +29,9 @@ None.
 8. The spring is never overdrawn, and its books balance. After every tick, what's left is exactly
    what was there before, less the frame's cost, and is never below 0.
 9. A toy that runs down always ends at rest on six feet, and says why.
+10. A change to a block alters just that block, and just for that walker. Copies made earlier, and
+    the floor that the walker was placed on, stay as they were.
+11. A refused change leaves the walker exactly as it was.
 
 ## Other rules that a user would notice
 - The 5 mm margin is the same at every strength and in every gait. The toy may be up to 2.5 mm more
@@ -43,7 +55,17 @@ None.
 - If the legs that are down can't carry the body, it doesn't fall or sink. It stays where it is,
   while the lifted feet finish their steps.
 - There's nothing to stand on beyond the floor's edges.
-- A height has to fit in 32 bits, which is about 2 km either way. A floor never changes.
+- A height has to fit in 32 bits, which is about 2 km either way.
+- Between any two ticks, the caller can set the height of one block of a walker's floor, and is told
+  the height that it had. That costs no energy. Setting the height that a block already has does
+  nothing, even under a foot.
+- If a change is refused for several reasons, it gives the first of these: the block isn't on the
+  floor, the height doesn't fit, the body is in the way, and then each leg's, in the legs' order.
+- A new height gives every leg its seven tries back, if the middle of the block's top is at most
+  200 mm from the toy's center, seen from above. The count of ticks that the body has waited goes on
+  as it was. Once that's 5,000, no change gives tries back until the body has advanced.
+- The toy doesn't see a change, and only finds it by touch. But its body waits, if need be, so that
+  a lifted foot can still get back to ground that's within its reach.
 - If speed and turn add up to more than 100, ignoring their signs, both are scaled down.
 - The body moves by whole micrometers, so at the very slowest speeds it strays from its heading by
   up to about 8 degrees. It turns by whole thousandths of a degree, rounded toward 0, so the very
@@ -53,8 +75,9 @@ None.
 - A leg has no foothold when it's at full stretch, and seven steps along different lines haven't
   freed the body. That can take a few thousand ticks, and can miss a foothold between the lines,
   or one that came within reach as the body rose or sank after its line was tried.
-- Neither a new command nor a change to the spring starts a new search. Only advancing does, so a
-  leg that has given up is named at once under any command that it holds back.
+- Neither a new command nor a change to the spring starts a new search. Only advancing does, or a
+  new height for a block nearby. Until then, a leg that has given up is named at once under any
+  command that it holds back.
 - Steep stairs can stop the toy, though it could take any one of their steps. It manages steps of
   25 mm that are three blocks deep, and steps of 45 mm that are four blocks deep.
 - A leg that's as high as it can go may skim the top of a block. It has no footprint there.
