@@ -1,11 +1,13 @@
 // The floor is a grid of square blocks, each with its own height. Beyond its edges there's nothing
 // to stand on.
+part changes
+
 import ./geometry { Point, Vector, mm }
 import ./rules { body_at, is_in_range }
 
 pub const block_size = 40 * mm
 
-// Copies of a floor share its heights.
+// Copies of a floor share its heights, until one of them is changed.
 pub type Floor { pub readonly columns: Size, pub readonly rows: Size, heights: Frozen<List<i32>> }
   claim @heights.size == @columns * @rows
 

@@ -32,3 +32,31 @@ test "a disk meets a block's sides and corners at its radius" {
     expect is_disk_clear(floor, Point { x, y, z: 5 }, 50 * mm)
   }
 }
+
+test "a change alters one block of one floor, as it said that it would" {
+  original = Floor(3, [1, 2, 3, 4, 5, 6])
+  change = Change { column: each(0..3), row: each(0..2), height: 9 }
+  var floor = copy original
+  change.apply(edit floor)
+  for index in 0..6 {
+    (column, row) = (index % 3, index / 3)
+    is_changed = (column, row) == (change.column, change.row)
+    expect floor.block_height(column, row) == if is_changed { 9 } else { index + 1 }
+    expect original.block_height(column, row) == index + 1
+  }
+
+  edges = [-1, 0, 40 * mm - 1, 40 * mm, 80 * mm - 1, 80 * mm, 120 * mm - 1, 120 * mm]
+  for x in edges {
+    for y in edges {
+      expect change.height_at(original, Vector { x, y }) == floor.height_at(Vector { x, y })
+    }
+  }
+}
+
+test "a changed block meets a disk at its radius, if it's higher" {
+  change = Change { column: 0, row: 1, height: 5 }
+  (x, y) = each((-50 * mm, 50 * mm), (9, 130 * mm - 1), (-30 * mm, 0))
+  expect change.meets_disk(Point { x, y, z: 4 }, 50 * mm)
+  expect not change.meets_disk(Point { x, y, z: 4 }, 50 * mm - 1)
+  expect not change.meets_disk(Point { x, y, z: 5 }, 50 * mm)
+}
