@@ -761,9 +761,9 @@ fn footprints(limbs: [Limb; leg_count]) -> Footprints {
 }
 
 fn riding_level(limbs: [Limb; leg_count]) -> Int {
-  proved require every limb in limbs { limb.foothold.z.abs() <= 1 << 31 }
+  proved require every limb in limbs { limb.level.abs() <= 1 << 31 }
   claim result == level_of(limbs)
   claim never panics
 
-  limbs.sum(limb => limb.foothold.z).floor_div(leg_count) + ride_height
+  limbs.sum(limb => limb.level).floor_div(leg_count) + ride_height
 }

@@ -6,9 +6,10 @@
 // - If the sole switch stays open, the foot feels lower. If it can't, it backs along its line.
 //
 // A leg keeps its old foothold within reach until it has a new one, so every step ends on a block.
+// If the floor changes in midstride, other ground on its way back can take that foothold's place.
 part proofs/stepping
 
-import ./blocks { Floor, is_clear, is_on_block, is_open, is_outside_blocks }
+import ./blocks { Change, ChangeError, Floor, is_clear, is_on_block, is_open, is_outside_blocks }
 import ./body { Leg, Pose, max_drop, min_drop }
 import ./geometry { Point, Vector, mm, short_length }
 import ./rules {
@@ -27,15 +28,25 @@ const step_height = 12 * mm
 // the tick in which a foot makes a new footprint.
 pub type Activity = planted | swinging | lifting_higher | feeling_lower | touching_down
 
-// foothold is where the foot is planted, or else where it lifted from.
-pub type Limb { pub readonly foot: Point, pub readonly foothold: Point, swing: Swing? }
+pub type Limb {
+  pub readonly foot: Point,
+  // Where the foot is planted, or else the ground that it can go back to. That's where it lifted
+  // from, unless the floor has changed since.
+  pub readonly foothold: Point,
+  // The height at which the foot last stood, which is all that the toy knows of the ground.
+  pub readonly level: Int,
+  swing: Swing?,
+}
   claim if @swing is none { @foot == @foothold }
   claim if @swing is some(swing) { squared(swing.pace.x, swing.pace.y) < 4001 * 4001 }
 
 // A foot moves by whole paces, so that it comes back through exactly the places that it has passed.
-type Swing { pace: Vector, paces_taken: Int, paces_wanted: Int, peak: Int }
+// It can get back at its peak, or at crest if a block behind it has been raised higher than that.
+type Swing { pace: Vector, paces_taken: Int, paces_wanted: Int, peak: Int, crest: Int }
 
-pub fn Limb.new(foothold: Point) -> Limb { Limb { foot: foothold, foothold, swing: none } }
+pub fn Limb.new(foothold: Point) -> Limb {
+  Limb { foot: foothold, foothold, level: foothold.z, swing: none }
+}
 
 pub fn Limb.is_planted(self) -> Bool { @swing is none }
 
@@ -51,13 +62,13 @@ pub fn Limb.allows(self, pose: Pose, leg: Leg) -> Bool {
 
   if not pose.reaches(leg, @foot) { return false }
   swing = @swing else return true
-  pose.reaches(leg, @foothold) and swing.peak <= highest_reach(pose)
+  pose.reaches(leg, @foothold) and max(swing.peak, swing.crest) <= highest_reach(pose)
 }
 
 pub spec fn Limb.fits(self, body: Body, leg: Leg) -> Bool {
   can_reach(body, leg, @foot)
     and can_reach(body, leg, @foothold)
-    and not (@swing is some(swing) and swing.peak > body.z - 15_000)
+    and not (@swing is some(swing) and max(swing.peak, swing.crest) > body.z - 15_000)
 }
 
 // The foothold is on top of a block, and the foot is within reach, inside no block, and has a clear
@@ -97,7 +108,45 @@ pub fn Limb.lift(edit self, pose: Pose, target: Vector) {
     paces_taken: 0,
     paces_wanted: paces,
     peak: peak_above(@foot, pose),
+    crest: @foot.z,
   }
+}
+
+// The leg as it would be after a block has been given a new height. It fails if the leg can't allow
+// that.
+pub fn Limb.after(self, change: Change, floor: Floor, pose: Pose, leg: Leg) -> Limb
+    fails ChangeError {
+  ground = change.height_at(floor, @foot.flat())
+  swing = @swing else {
+    if ground != @foot.z { fail :under_a_foot }
+    return self
+  }
+
+  if ground is some(top) and top > @foot.z { fail :foot_in_the_way }
+
+  // The foothold is the farthest ground along the way back that the foot could get to and stand on.
+  var found: Limb? = none
+  var place = @foot.flat(), paces = 0, crest = @foot.z
+  while crest <= highest_reach(pose) {
+    if change.height_at(floor, place) is some(top) and top >= lowest_reach(pose) {
+      paces_wanted = max(swing.paces_wanted - swing.paces_taken + paces, 0)
+      found = Limb {
+        ..self,
+        foothold: place.at_height(top),
+        swing: Swing { ..swing, paces_taken: paces, paces_wanted, crest },
+      }
+    }
+
+    if paces == swing.paces_taken { break }
+    next = place.minus(swing.pace)
+    for corner in [next, Vector { ..next, x: place.x }, Vector { ..next, y: place.y }] {
+      if change.height_at(floor, corner) is some(top) { crest = max(crest, top) }
+    }
+
+    (place, paces) = (next, paces + 1)
+  }
+
+  found else fail :strands_a_foot
 }
 
 // Moves the foot for one tick, if it's in the air.
@@ -127,7 +176,7 @@ pub fn Limb.tick(edit self, floor: Floor, pose: Pose, leg: Leg) -> Activity {
 
   @foot.z = lower
   if lower == lowest_reach(pose) { swing.paces_wanted -= 1 }
-  if lower < @foothold.z { :feeling_lower } else { :swinging }
+  if lower < @level { :feeling_lower } else { :swinging }
 }
 
 // Raises the foot toward its peak, and moves it one pace, unless a block or its reach stops it.

@@ -29,7 +29,7 @@ spec fn Walker.height_to_settle(self) -> Int { (level_of(@limbs) - @pose.center.
 spec fn level_of(limbs: [Limb; leg_count]) -> Int {
   opaque
 
-  limbs.sum(limb => limb.foothold.z).floor_div(6) + ride_height
+  limbs.sum(limb => limb.level).floor_div(6) + ride_height
 }
 
 spec fn Walker.work_left(self) -> Int {
