@@ -7,7 +7,7 @@ pub module
 
 part src/proofs/walker
 
-import ./src/blocks { floor_is_in_range, is_disk_clear, is_on_block, is_outside_blocks }
+import ./src/blocks { Change, floor_is_in_range, is_disk_clear, is_on_block, is_outside_blocks }
 import ./src/body { Pose, for_each_leg, knee, leg_count, max_drop, min_drop }
 import ./src/costs { Meter, is_lift }
 import ./src/gait { Strain, next_gait, next_strain }
@@ -47,6 +47,7 @@ pub type Vector = geometry.Vector
 pub type Point = geometry.Point
 pub type Floor = blocks.Floor
 pub type FloorError = blocks.FloorError
+pub type ChangeError = blocks.ChangeError
 pub type Command = steering.Command
 pub type Percent = steering.Percent
 pub type Strength = motors.Strength
@@ -197,6 +198,25 @@ pub fn Walker.remove_spring(edit self) {
   claim identical(self, Walker { ..old self, spring: none })
 
   @spring = none
+}
+
+// Sets the height of one block of this walker's floor, and returns the height that it had. It
+// refuses a change that would take the ground from a foot, or put the toy inside the block.
+pub fn Walker.set_block_height(edit self, column: Int, row: Int, height: Int) -> Int
+    fails ChangeError {
+  was = @floor.block_height(column, row) else fail :no_such_block
+  change = Change { column, row, height: i32.of(height) else fail :height_out_of_range }
+  if height == was { return was }
+  if change.meets_disk(@pose.center, body_radius) { fail :body_in_the_way }
+
+  var limbs = @limbs
+  for index, leg in Leg.all {
+    limbs[index] = @limbs[index].after(change, @floor, @pose, leg)
+  }
+
+  @limbs = limbs
+  change.apply(edit @floor)
+  was
 }
 
 // Runs the toy for one tick. Before it halts, it puts down any lifted feet and settles its body. A

@@ -104,6 +104,21 @@ pub fn Rig.run_to_halt(edit self, command: Command) -> Halt {
   }
 }
 
+// Changes a block, in micrometers, and checks the height that it's said to have had. The toy has to
+// be as safe on the new floor as it was on the old.
+pub fn Rig.set_block(edit self, column: Int, row: Int, height: Int) -> Int {
+  left = @walker.spring?.left
+  was = @walker.set_block_height(column, row, height)
+  expect was == replace(edit @heights[row * @columns + column], height)
+  expect @walker.spring?.left == left
+  @check_body(@latest())
+  for leg in Leg.all { @check_footing(@latest(), Int(leg)) }
+  was
+}
+
+// The number of the latest tick. The first frame is from before the walk.
+pub fn Rig.ticks(self) -> Int { @frames.size - 1 }
+
 pub fn Rig.has_shown(self, activity: Activity) -> Bool {
   @frames.any(frame => frame.activities.has(activity))
 }
@@ -294,15 +309,20 @@ fn Rig.check_books(self, left_before: Int?, frame: Frame) {
   expect not (frame.energy_left is some(left) and left < 0)
 }
 
+fn Rig.check_footing(self, frame: Frame, index: Int) {
+  foot = frame.joints[index].foot
+  ground = @top_at(foot.x, foot.y)
+  expect frame.footprints[index] is none or (frame.footprints[index] == foot and ground == foot.z)
+  expect not (ground is some(top) and top > foot.z)
+}
+
 fn Rig.check_leg(self, before: Frame, after: Frame, index: Int) {
   joints = after.joints[index]
   foot = joints.foot
   was = before.joints[index].foot
-  ground = @top_at(foot.x, foot.y)
 
   expect before.footprints[index] is none or foot == was
-  expect after.footprints[index] is none or (after.footprints[index] == foot and ground == foot.z)
-  expect not (ground is some(top) and top > foot.z)
+  @check_footing(after, index)
 
   has_landed = before.footprints[index] is none and after.footprints[index] is not none
   expect has_landed == (after.activities[index] == :touching_down)

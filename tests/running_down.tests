@@ -4,14 +4,11 @@ import ./rig { Rig, forward, step_up_rig, table_rig }
 
 const run_down = Halt { is_run_down: true }
 
-// The number of the latest tick. The rig's first frame is from before the walk.
-fn ticks(rig: Rig) -> Int { rig.frames.size - 1 }
-
 test "a large spring pays for the whole way to the table's edge" {
   var rig = step_up_rig()
   rig.walker.fit_spring(100_000_000)
   expect "{rig.run_to_halt(forward)}" == "no foothold for left_front"
-  expect ticks(rig) == 2298 and rig.latest().center.x == 904_827
+  expect rig.ticks() == 2298 and rig.latest().center.x == 904_827
   expect rig.total_cost()
     == Cost { travel: 784_827, climbing: 250_000, steps: 1_000_000, reflexes: 510_000 }
   expect rig.latest().energy_left == 97_455_173
@@ -32,7 +29,7 @@ test "with less than 250,000 left, it finishes its steps, and halts without risi
 
   expect rig.run_to_halt(forward) == run_down
   halted = rig.latest()
-  expect ticks(rig) == 242 and halted.strength == 98 and halted.energy_left == 244_590
+  expect rig.ticks() == 242 and halted.strength == 98 and halted.energy_left == 244_590
   expect rig.run(forward, 100) == halted
   expect rig.frames[228..].all(frame => frame.center == last.center)
   expect halted.center.z < halted.joints.sum(joints => joints.foot.z).floor_div(6) + 60 * mm
@@ -112,7 +109,7 @@ test "as the spring fades, the toy slows to a ripple and a wave, and then halts"
   expect rig.frames.find_where(frame => frame.strength == 19) == 4704
 
   halted = rig.latest()
-  expect ticks(rig) == 4723 and halted.center.x == 4_922_504 and halted.energy_left == 347_496
+  expect rig.ticks() == 4723 and halted.center.x == 4_922_504 and halted.energy_left == 347_496
   expect halted.cost.total() == 0 and rig.run(forward, 100) == halted
   expect rig.walker.strength == 35
 }

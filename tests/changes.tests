@@ -1,0 +1,115 @@
+// The rig keeps its own list of heights, and checks each change and every later frame against it.
+import windup { ChangeError, Command, Floor, Halt, Vector, Walker, mm }
+import ./rig { Rig, forward, step_up_rig, table_rig }
+
+fn trench_depth(column: Int) -> Int {
+  if 12 <= column <= 16 { -500 } else { 0 }
+}
+
+fn trench_rig() -> Rig { table_rig(40, (column, _) => trench_depth(column)) }
+
+test "a step that's built ahead of the toy is walked like one that was always there" {
+  var rig = table_rig(24, (_, _) => 0), twin = step_up_rig()
+  rig.walker.fit_spring(100_000_000)
+  twin.walker.fit_spring(100_000_000)
+  _ = rig.run(forward, 10)
+  for column in 8..24 {
+    for row in 0..7 { expect rig.set_block(column, row, 25 * mm) == 0 }
+  }
+
+  expect "{rig.run_to_halt(forward)}" == "no foothold for left_front"
+  expect rig.ticks() == 2298 and rig.latest().center.x == 904_827
+  expect rig.latest().energy_left == 97_455_173
+
+  _ = twin.run(forward, 2298)
+  expect rig.frames == twin.frames
+}
+
+test "a box that's dropped in its path stops the toy, until it's taken away" {
+  var rig = table_rig(24, (_, _) => 0)
+  _ = rig.run(forward, 100)
+  _ = rig.set_block(12, 3, 200 * mm)
+  expect rig.run_to_halt(forward) == Halt { is_body_blocked: true }
+  expect rig.ticks() == 263 and rig.latest().center.x == 418_750
+
+  expect rig.set_block(12, 3, 0) == 200 * mm
+  next = rig.run(forward, 1)
+  expect next.halt is none and next.center.x == 420_000
+}
+
+test "a block has to be on the floor, and its height has to fit in 32 bits" {
+  var rig = trench_rig()
+  (most, least) = (Int.max_value(), Int.min_value())
+  for (column, row) in [(-1, 0), (40, 0), (0, 7), (0, -1), (most, most), (least, least)] {
+    for height in [0, 1 << 31] {
+      expect rig.set_block(column, row, height) fails :no_such_block
+    }
+  }
+
+  for height in [2_147_483_648, -2_147_483_649, most, least] {
+    expect rig.set_block(39, 6, height) fails :height_out_of_range
+  }
+
+  expect rig.set_block(39, 6, 2_147_483_647) == 0
+  expect rig.set_block(39, 6, -2_147_483_648) == 2_147_483_647
+  _ = rig.run_to_halt(forward)
+  expect rig.ticks() == 3030
+}
+
+test "a block that a foot is planted on can only be set to the height that it has" {
+  var rig = trench_rig()
+  for joints in rig.latest().joints {
+    (column, row) = (joints.foot.x / (40 * mm), joints.foot.y / (40 * mm))
+    for height in [-500 * mm, -1, 1, 500 * mm] {
+      expect rig.set_block(column, row, height) fails :under_a_foot
+    }
+
+    expect rig.set_block(column, row, 0) == 0
+  }
+}
+
+test "a block can rise to touch the body, and no higher" {
+  var rig = trench_rig()
+  (column, row) = each((3, 3), (4, 3), (1, 3))
+  expect rig.set_block(column, row, 60 * mm + 1) fails :body_in_the_way
+  expect rig.set_block(column, row, 60 * mm) == 0
+  expect rig.run(forward, 200).center.x > 300 * mm
+}
+
+test "a lifted foot's block can sink by a little, but not leave it with nowhere to come down" {
+  var rig = trench_rig()
+  while not rig.run(forward, 1).footprints.has(none) {}
+  index = rig.latest().footprints.find(none) else panic("a foot has lifted")
+  foot = rig.latest().joints[index].foot
+  (column, row) = (foot.x / (40 * mm), foot.y / (40 * mm))
+
+  expect rig.set_block(column, row, 1) fails :foot_in_the_way
+  expect rig.set_block(column, row, -45 * mm - 1) fails :strands_a_foot
+  expect rig.set_block(column, row, -45 * mm) == 0
+  expect rig.run_to_halt(Command {}) == Halt { is_told_to_stop: true }
+}
+
+test "a walker, its copies and the floor that it was placed on each keep their own blocks" {
+  floor = Floor(7, List.filled(49, 0))
+  var walker = Walker(floor, Vector { x: 140 * mm, y: 140 * mm })
+  var earlier = copy walker
+  expect walker.set_block_height(6, 0, 1) == 0
+
+  var later = copy walker
+  expect walker.set_block_height(6, 0, 2) == 1
+  expect later.set_block_height(6, 0, 3) == 1
+  expect earlier.set_block_height(6, 0, 4) == 0
+  expect walker.set_block_height(6, 0, 5) == 2
+  expect floor.block_height(6, 0) == 0
+}
+
+test "a refused change says why" {
+  expect ChangeError.all.map(error => "{error}") == [
+    "that block isn't on the floor",
+    "that height doesn't fit in 32 bits",
+    "the body would be inside the block",
+    "a lifted foot would be inside the block",
+    "a foot is planted on the block",
+    "a lifted foot could be left with nowhere to come down",
+  ]
+}
