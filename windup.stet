@@ -43,6 +43,9 @@ const ride_height = 60 * mm
 // How far the body can rise or sink in one tick.
 const climb_speed = mm / 4
 
+// The legs get their tries back if the middle of a changed block is this near the body's center.
+const retry_radius = 200 * mm
+
 pub type Vector = geometry.Vector
 pub type Point = geometry.Point
 pub type Floor = blocks.Floor
@@ -201,7 +204,8 @@ pub fn Walker.remove_spring(edit self) {
 }
 
 // Sets the height of one block of this walker's floor, and returns the height that it had. It
-// refuses a change that would take the ground from a foot, or put the toy inside the block.
+// refuses a change that would take the ground from a foot, or put the toy inside the block. A
+// new height nearby gives the legs their tries back, unless the body has waited for 5,000 ticks.
 pub fn Walker.set_block_height(edit self, column: Int, row: Int, height: Int) -> Int
     fails ChangeError {
   was = @floor.block_height(column, row) else fail :no_such_block
@@ -216,6 +220,10 @@ pub fn Walker.set_block_height(edit self, column: Int, row: Int, height: Int) ->
 
   @limbs = limbs
   change.apply(edit @floor)
+  if change.middle().minus(@pose.center.flat()).is_within(retry_radius) {
+    @search.give_tries_back()
+  }
+
   was
 }
 

@@ -1,4 +1,5 @@
-// No walk has been found in which the body waits too long, so these tests put it in that state.
+// No walk has been found in which the body waits too long on a floor that's left alone, so these
+// tests put it in that state.
 import random
 import ./tests/rig { Rig, forward }
 
@@ -24,4 +25,16 @@ test "the rules hold when every wait is too long" (seed: Int, command: Command, 
   rig.walker.strength = 20 + strength % 30
   for _ in 0..300 { _ = run_overdue(edit rig, forward) }
   for _ in 0..300 { _ = run_overdue(edit rig, command) }
+}
+
+// A walk can't be made to halt at so exact a place, so this uses up a try by hand.
+test "a block gives tries back from up to exactly 200 mm away, in any direction" {
+  (x, y) = each((5, 0), (0, -5), (-3, 4), (-4, -3))
+  gap = each(0, 1)
+  place = Vector { x: 260 * mm - gap * x.sign(), y: 260 * mm - gap * y.sign() }
+  var walker = Walker(Floor(13, List.filled(13 * 13, 0)), place)
+  _ = walker.search.next_target(:left_rear, place, place)
+
+  _ = walker.set_block_height(6 + x, 6 + y, 500 * mm)
+  expect (walker.search == Search()) == (gap == 0)
 }

@@ -43,3 +43,8 @@ pub fn Change.meets_disk(self, center: Point, radius: Size) -> Bool {
   gap = Vector { x: gap_to_block(center.x, @column), y: gap_to_block(center.y, @row) }
   @height > center.z and gap.is_within(radius)
 }
+
+// The middle of the block's top, as it's seen from above.
+pub fn Change.middle(self) -> Vector {
+  Vector { x: @column * block_size + block_size / 2, y: @row * block_size + block_size / 2 }
+}

@@ -10,11 +10,12 @@ import ./rules { Body, is_close, is_in_range }
 const bearings = [0, 40, -40, 80, -80, 120, -120]
 
 // In the rhythm, nothing limits how long the legs can keep the body waiting by taking turns to be
-// in its way. This is the limit. It's longer than any wait that has been seen on random floors.
+// in its way, or the caller can by changing blocks. This is the limit. It's longer than any wait
+// that has been seen on a random floor that's left alone.
 const patience = 5000
 
 // How many lines each leg has tried, and how many ticks the body has waited, since it last went
-// anywhere.
+// anywhere. The tries also start again if the ground nearby changes.
 pub type Search { tries: [Size; leg_count], ticks_waited: Size = 0 }
   claim @ticks_waited <= patience and every count in @tries { count <= 7 }
 
@@ -36,6 +37,11 @@ pub fn Search.wait(edit self) {
   claim if (old self).is_overdue() { self == old self } else { @budget() < (old self).budget() }
 
   if not @is_overdue() { @ticks_waited += 1 }
+}
+
+// Once the wait is overdue, tries stay used up, so that it still ends.
+pub fn Search.give_tries_back(edit self) {
+  if not @is_overdue() { @tries = [0; leg_count] }
 }
 
 pub fn Search.is_overdue(self) -> Bool { @ticks_waited >= patience }

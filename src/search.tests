@@ -22,3 +22,18 @@ test "the rhythm can keep the body waiting for 5,000 ticks" {
 
   expect search.is_overdue()
 }
+
+test "tries come back until the body has waited for 5,000 ticks, and the wait goes on" {
+  var search = Search()
+  waited = each(0, 4999, 5000)
+  for _ in 0..waited { search.wait() }
+  for leg in Leg.all {
+    for _ in 0..7 {
+      _ = search.next_target(leg, Vector { x: -40_000, y: 0 }, Vector { x: 0, y: 0 })
+    }
+  }
+
+  search.give_tries_back()
+  expect search.tries == [if waited < 5000 { 0 } else { 7 }; leg_count]
+  expect search.ticks_waited == waited
+}

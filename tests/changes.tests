@@ -1,12 +1,31 @@
 // The rig keeps its own list of heights, and checks each change and every later frame against it.
 import windup { ChangeError, Command, Floor, Halt, Vector, Walker, mm }
-import ./rig { Rig, forward, step_up_rig, table_rig }
+import ./rig { Rig, backward, forward, step_up_rig, table_rig }
 
 fn trench_depth(column: Int) -> Int {
   if 12 <= column <= 16 { -500 } else { 0 }
 }
 
 fn trench_rig() -> Rig { table_rig(40, (column, _) => trench_depth(column)) }
+
+fn halted_at_trench() -> Rig {
+  var rig = trench_rig()
+  expect "{rig.run_to_halt(forward)}" == "no foothold for left_front"
+  expect rig.ticks() == 3030 and rig.latest().center.x == 423_684
+  rig
+}
+
+fn fill_trench(edit rig: Rig) {
+  for column in 12..=16 {
+    for row in 0..7 { _ = rig.set_block(column, row, 0) }
+  }
+}
+
+fn ticks_to_halt(edit rig: Rig) -> Int {
+  before = rig.ticks()
+  _ = rig.run_to_halt(forward)
+  rig.ticks() - before
+}
 
 test "a step that's built ahead of the toy is walked like one that was always there" {
   var rig = table_rig(24, (_, _) => 0), twin = step_up_rig()
@@ -35,6 +54,56 @@ test "a box that's dropped in its path stops the toy, until it's taken away" {
   expect rig.set_block(12, 3, 0) == 200 * mm
   next = rig.run(forward, 1)
   expect next.halt is none and next.center.x == 420_000
+}
+
+test "the toy crosses a trench once it's filled, and a copy from before doesn't" {
+  var rig = halted_at_trench()
+  var earlier = copy rig
+  halted = rig.latest()
+  fill_trench(edit rig)
+  expect ticks_to_halt(edit rig) == 2843 and rig.latest().center.x == 1_544_173
+  expect earlier.run(forward, 1) == halted
+}
+
+test "the floor that a walker was placed on still has its trench" {
+  floor = Floor(40, List.filled_by(7 * 40, index => trench_depth(index % 40) * mm))
+  for _ in 0..2 {
+    var walker = Walker(floor, Vector { x: 120 * mm, y: 140 * mm }), ticks = 1
+    while walker.tick(forward).halt is none { ticks += 1 }
+    expect ticks == 3030
+    for column in 12..=16 {
+      for row in 0..7 { expect walker.set_block_height(column, row, 0) == -500 * mm }
+    }
+  }
+}
+
+test "only a new height for a block nearby starts a new search" {
+  var rig = halted_at_trench()
+  halted = rig.latest()
+  expect rig.set_block(12, 3, -500 * mm) == -500 * mm
+  expect rig.run(forward, 1) == halted
+  _ = rig.set_block(16, 3, -400 * mm)
+  expect rig.run(forward, 1) == halted
+  expect rig.set_block(10, 3, 500 * mm) fails :body_in_the_way
+  expect rig.set_block(12, 3, 1 << 31) fails :height_out_of_range
+  expect rig.run(forward, 1) == halted
+
+  _ = rig.set_block(15, 3, -400 * mm)
+  expect ticks_to_halt(edit rig) == 1618 and rig.latest().center == halted.center
+}
+
+test "once the body has waited for 5,000 ticks, no change helps until it has advanced" {
+  var rig = halted_at_trench()
+  for index, ticks in [1618, 1615, 888, 1] {
+    _ = rig.set_block(12, 3, (-501 - index) * mm)
+    expect ticks_to_halt(edit rig) == ticks
+  }
+
+  fill_trench(edit rig)
+  expect ticks_to_halt(edit rig) == 1
+  expect rig.run(backward, 1).center.x < 423_684
+  _ = rig.run_to_halt(forward)
+  expect rig.latest().center.x > 1500 * mm
 }
 
 test "a block has to be on the floor, and its height has to fit in 32 bits" {

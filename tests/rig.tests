@@ -25,12 +25,15 @@ pub type Rig {
   columns: Int,
   heights: List<Int>,
   searches: [Searches; 6] = [Searches {}; 6],
+  // The body has waited for no more ticks than this since it last advanced.
+  longest_wait: Int = 0,
   // How many ticks of reflexes each leg has shown since it was last on the floor.
   reflex_ticks: [Int; 6] = [0; 6],
 }
 
-// How many times a leg has lifted at full stretch since the body last advanced. A foot that's
-// within rounding of the edge of its reach may or may not have been at full stretch.
+// How many times a leg has lifted at full stretch since the body last advanced, or the leg got its
+// tries back. A foot that's within rounding of the edge of its reach may or may not have been at
+// full stretch.
 data Searches { at_least: Int = 0, at_most: Int = 0 }
 
 // height_of takes a column and a row, and returns millimeters.
@@ -113,7 +116,19 @@ pub fn Rig.set_block(edit self, column: Int, row: Int, height: Int) -> Int {
   expect @walker.spring?.left == left
   @check_body(@latest())
   for leg in Leg.all { @check_footing(@latest(), Int(leg)) }
+
+  center = @latest().center
+  middle = Point { ..center, x: (40 * column + 20) * mm, y: (40 * row + 20) * mm }
+  if height != was and distance(center, middle) <= 200_000.0 { @give_tries_back() }
   was
+}
+
+// Frames don't show exactly which ticks were spent waiting, so after many it may be too late.
+fn Rig.give_tries_back(edit self) {
+  for edit searches in @searches {
+    searches.at_least = 0
+    if @longest_wait < 5000 { searches.at_most = 0 }
+  }
 }
 
 // The number of the latest tick. The first frame is from before the walk.
@@ -269,9 +284,11 @@ fn Rig.check_halt(self, before: Frame, after: Frame, command: Command, is_run_do
 fn Rig.count_searches(edit self, before: Frame, after: Frame, command: Command) {
   if has_advanced(before, after) {
     @searches = [Searches {}; 6]
+    @longest_wait = 0
     return
   }
 
+  @longest_wait += Int(after.halt is none)
   for leg in Leg.all {
     if not has_lifted(before, after, leg) { continue }
     excess = overreach(outline_ahead(before, command), before, leg)
