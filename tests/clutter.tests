@@ -1,5 +1,5 @@
 import random
-import windup { Command, Frame, Strength, Walker }
+import windup { Command, Frame, Point, Strength, Walker, mm }
 import ./rig { Rig, forward, has_advanced, legs_down }
 
 // Blocks of any height up to the roughness in millimeters, with pits and posts among them. Only the
@@ -153,4 +153,84 @@ test "until it's run down, it moves like a toy with no spring and each tick's st
     springless.strength = frame.strength
     expect springless.tick(command) == Frame { ..frame, energy_left: none }
   }
+}
+
+// Tries a new height for a block at or beside the body or a foot, and returns whether it was taken.
+// The rig checks that a change is safe, and this checks that a refusal has its reason.
+fn tamper_with_floor(edit rig: Rig, edit rng: random.Rng) -> Bool {
+  frame = rig.latest()
+  near = if rng.below(8) == 0 { frame.center } else { frame.joints[rng.below(6)].foot }
+  (column, row) = block_of(Point {
+    ..near,
+    x: near.x + rng.below(80 * mm) - 40 * mm,
+    y: near.y + rng.below(80 * mm) - 40 * mm,
+  })
+
+  height = match rng.below(8) {
+    0 => -500 * mm
+    1 => 500 * mm
+    2 => near.z + rng.below(3) - 1
+    else => frame.center.z - rng.below(120 * mm)
+  }
+
+  _ = rig.set_block(column, row, height) catch reason {
+    feet = frame.joints.map(joints => joints.foot)
+    lifted = feet.filter(foot => not frame.footprints.has(foot))
+    expect match reason {
+      :no_such_block => not (0 <= column < 40 and 0 <= row < 40)
+      :height_out_of_range => false
+      :body_in_the_way => height > frame.center.z and gap_to(frame.center, column, row) <= 60 * mm
+      :foot_in_the_way => lifted.any(foot => block_of(foot) == (column, row) and foot.z < height)
+      :under_a_foot => feet.any(foot => block_of(foot) == (column, row) and not lifted.has(foot))
+      // A foot is only stranded by a block near it that it couldn't stand on.
+      :strands_a_foot => lifted.any(foot => gap_to(foot, column, row) <= 85 * mm)
+        and not (15 * mm <= frame.center.z - height <= 105 * mm)
+    }
+
+    return false
+  }
+
+  true
+}
+
+fn block_of(point: Point) -> (Int, Int) { (point.x.floor_div(40 * mm), point.y.floor_div(40 * mm)) }
+
+// How far a point is from the nearest part of a block, seen from above.
+fn gap_to(point: Point, column: Int, row: Int) -> Int {
+  x = point.x.clamp(column * 40 * mm, (column + 1) * 40 * mm - 1)
+  y = point.y.clamp(row * 40 * mm, (row + 1) * 40 * mm - 1)
+  point.flat().minus(Point { ..point, x, y }.flat()).length()
+}
+
+test "the rules hold as blocks change around the toy, and a refusal leaves no trace" (seed: Int) {
+  var rig = cluttered_rig(seed, 60, 5, heading: seed *% 7919), rng = random.new(seed)
+  var command = forward
+  rig.walker.fit_spring(100_000_000)
+  for _ in 0..800 {
+    if rng.below(100) == 0 { command = any_command(edit rng) }
+
+    var untouched = copy rig.walker
+    is_changed = rng.below(4) == 0 and tamper_with_floor(edit rig, edit rng)
+    frame = rig.run(command, 1)
+    expect is_changed or untouched.tick(command) == frame
+  }
+}
+
+test "a run-down toy gets its feet down, though blocks change before every tick" (seed: Int) {
+  var rig = cluttered_rig(seed, 60, 20, heading: seed *% 7919), rng = random.new(seed)
+  rig.walker.strength = 100
+  _ = rig.run(forward, rng.below(200))
+  rig.walker.fit_spring(500_000)
+  for _ in 0..3000 {
+    if rig.is_run_down() { break }
+    if rig.run(forward, 1).halt is not none { return }
+  }
+
+  deadline = rig.frames.size + 2000
+  while rig.run(forward, 1).halt is none {
+    for _ in 0..5 { _ = tamper_with_floor(edit rig, edit rng) }
+    expect rig.frames.size < deadline
+  }
+
+  expect rig.latest().halt?.is_run_down == true and legs_down(rig.latest()) == 6
 }
