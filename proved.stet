@@ -3,7 +3,14 @@ import ./src/rules { stays_run_down }
 import ./windup { Command, Frame, Strength, Walker }
 
 pub type SpringChange = fit(Int) | wind(Int) | remove
-pub data Order { command: Command, strength: Strength, change: SpringChange? = none }
+pub data Block { column: Int, row: Int, height: Int }
+
+pub data Order {
+  command: Command,
+  strength: Strength,
+  change: SpringChange? = none,
+  block: Block? = none,
+}
 
 // The walker never marks time for ever. Whatever state it's in, and whatever orders it's given over
 // and over, it comes to halt, or to be somewhere else than in the first frame.
@@ -32,9 +39,9 @@ pub fn tick_until_it_advances_or_halts(edit walker: Walker, orders: [Order]) -> 
 }
 
 // A toy that's run down, and is left unwound, comes to rest on six feet and says why, whatever
-// commands it's given over and over.
-pub fn tick_until_it_rests(edit walker: Walker, commands: [Command]) -> Frame {
-  require not commands.is_empty()
+// commands it's given and whatever blocks are set, over and over.
+pub fn tick_until_it_rests(edit walker: Walker, turns: [(Command, Block?)]) -> Frame {
+  require not turns.is_empty()
   proved require walker.is_spent()
   claim terminates
   claim result.halt is some(halt) and halt.is_run_down and not result.footprints.has(none)
@@ -51,10 +58,12 @@ pub fn tick_until_it_rests(edit walker: Walker, commands: [Command]) -> Frame {
     )
 
     spec spring = walker.spring
-    frame = walker.tick(commands[next])
+    (command, block) = turns[next]
+    set_block(edit walker, block)
+    frame = walker.tick(command)
     proof stays_run_down(walker.strength, spring, walker.spring)
     if frame.halt is not none { return frame }
-    next = (next + 1) % commands.size
+    next = (next + 1) % turns.size
   }
 }
 
@@ -64,7 +73,13 @@ inline fn obey(edit walker: Walker, order: Order) -> Frame {
     change_spring(edit walker, change) catch _ {}
   }
 
+  set_block(edit walker, order.block)
   walker.tick(order.command)
+}
+
+inline fn set_block(edit walker: Walker, wanted: Block?) {
+  block = wanted else return
+  _ = walker.set_block_height(block.column, block.row, block.height) catch _ { return }
 }
 
 inline fn change_spring(edit walker: Walker, change: SpringChange) {

@@ -16,12 +16,26 @@ test "at a cliff, orders that change on every tick still end in a halt" {
   expect frame.halt is not none and frame.center == waiting.center
 }
 
+test "at a cliff, a block that changes before every tick still lets the toy halt" {
+  var rig = Rig((column, _) => if column >= 16 { -500 } else { 0 })
+  waiting = rig.run(forward, 500)
+  orders = [-400_000, -500_000].map(height => Order {
+    command: forward,
+    strength: 35,
+    block: Block { column: 16, row: 20, height },
+  })
+
+  frame = tick_until_it_advances_or_halts(edit rig.walker, orders)
+  expect frame.halt is some(halt) and halt.has_no_foothold.has(true)
+  expect frame.center == waiting.center
+}
+
 test "a run-down toy comes to rest, under commands that change on every tick" {
   var rig = Rig((_, _) => 0)
   rig.walker.fit_spring(500_000)
   while not rig.is_run_down() { _ = rig.run(forward, 1) }
   expect rig.latest().footprints.has(none)
 
-  frame = tick_until_it_rests(edit rig.walker, [forward, Command { turn: 100 }])
+  frame = tick_until_it_rests(edit rig.walker, [(forward, none), (Command { turn: 100 }, none)])
   expect frame.halt is some(halt) and halt.is_run_down and frame.center == rig.latest().center
 }

@@ -7,7 +7,9 @@ pub module
 
 part src/proofs/walker
 
-import ./src/blocks { Change, floor_is_in_range, is_disk_clear, is_on_block, is_outside_blocks }
+import ./src/blocks {
+  Change, Disk, only_meets_change, floor_is_in_range, is_disk_clear, is_on_block, is_outside_blocks,
+}
 import ./src/body { Pose, for_each_leg, knee, leg_count, max_drop, min_drop }
 import ./src/costs { Meter, is_lift }
 import ./src/gait { Strain, next_gait, next_strain }
@@ -18,7 +20,7 @@ import ./src/rhythm { Rhythm }
 import ./src/rules {
   Body, Place, body_at, can_reach, can_span, home_of, is_body_clear, is_close, is_hip, is_in_range,
   is_near_home, is_one_move, is_run_down_with, is_stop, is_travel_cost, is_within_a_pace,
-  reach_is_within_span, steered, steering_is_gentle, steering_moves, strength_with,
+  reach_is_within_span, squared, steered, steering_is_gentle, steering_moves, strength_with,
 }
 import ./src/search { Search }
 import ./src/spring
@@ -208,13 +210,79 @@ pub fn Walker.remove_spring(edit self) {
 // new height nearby gives the legs their tries back, unless the body has waited for 5,000 ticks.
 pub fn Walker.set_block_height(edit self, column: Int, row: Int, height: Int) -> Int
     fails ChangeError {
+  spec had = (old @floor).block_height(column, row)
+  spec is_valid = had is not none and -(1 << 31) <= height < 1 << 31
+  spec center = (old @pose).center
+  spec is_near = squared(column * 40_000 + 20_000 - center.x, row * 40_000 + 20_000 - center.y)
+    <= 200_000 * 200_000
+
+  // It alters just that block, and says what was there.
+  claim if succeeds { had == result and @floor.block_height(column, row) == height }
+  claim every other_column: Int {
+    every other_row: Int {
+      (other_column == column and other_row == row)
+        or @floor.block_height(other_column, other_row)
+          == (old @floor).block_height(other_column, other_row)
+    }
+  }
+
+  claim if fails or had == height { identical(self, old self) }
+
+  // The toy doesn't move, or use any energy. The claims on Walker say that it's still safe.
+  claim identical(self, Walker { ..old self, floor: @floor, limbs: @limbs, search: @search })
+  claim every leg: Leg {
+    (before, after) = ((old @limbs)[Int(leg)], @limbs[Int(leg)])
+    after.foot == before.foot and after.is_planted() == before.is_planted()
+  }
+
+  // Apart from a bad block or height, nothing is refused that the toy could ignore.
+  claim (fails :no_such_block) == (had is none)
+  claim (fails :height_out_of_range) == (had is not none and not is_valid)
+  claim if is_valid
+      and (had == height or (old self).can_ignore(Change { column, row, height: i32(height) })) {
+    succeeds
+  }
+
+  // A new height nearby gives the tries back, until the body has waited for 5,000 ticks.
+  claim @search.waited() == (old @search).waited()
+  claim every leg: Leg {
+    @search.tries_by(leg)
+      == if succeeds and had != height and is_near and @search.waited() < 5000 {
+        0
+      } else {
+        (old @search).tries_by(leg)
+      }
+  }
+
+  // No change puts off a halt for ever.
+  claim @search.budget() == (old @search).budget() and @legs_down() == (old self).legs_down()
+  claim @height_to_settle() == (old self).height_to_settle()
+    and @work_left() <= (old self).work_left()
+
+  claim never panics
+  claim terminates
+
   was = @floor.block_height(column, row) else fail :no_such_block
   change = Change { column, row, height: i32.of(height) else fail :height_out_of_range }
   if height == was { return was }
+
+  proof only_meets_change(@floor, change, Disk {
+    x: center.x,
+    y: center.y,
+    z: center.z,
+    radius: 60_000,
+  })
+
   if change.meets_disk(@pose.center, body_radius) { fail :body_in_the_way }
 
   var limbs = @limbs
   for index, leg in Leg.all {
+    invariant every other: Leg {
+      (before, after) = (@limbs[Int(other)], limbs[Int(other)])
+      Int(other) >= index
+        or (after.is_sound(change.made_to(@floor), @pose, other) and after.is_like(before, @pose))
+    }
+
     limbs[index] = @limbs[index].after(change, @floor, @pose, leg)
   }
 
@@ -318,7 +386,8 @@ pub fn Walker.tick(edit self, command: Command) -> Frame {
     not result.footprints.has(none) and identical(self, old self)
   }
 
-  // A leg's tries are the steps that it has begun at full stretch since the body last advanced.
+  // A leg's tries are the steps that it has begun at full stretch since the body last advanced, or
+  // a changed block gave them back.
   claim every leg: Leg {
     is_trying = prints_before[Int(leg)] is some(place)
       and result.footprints[Int(leg)] is none
@@ -358,6 +427,14 @@ pub fn Walker.tick(edit self, command: Command) -> Frame {
   cost = @pay(start, activities)
   halt = if was_standing and not is_settling { reasons } else { none }
   @frame(activities, halt, strength, cost)
+}
+
+// On the changed floor, the body would be clear, each foot would be on or above the ground, and
+// each lifted foot could go back to its foothold.
+spec fn Walker.can_ignore(self, change: Change) -> Bool {
+  change.is_on(@floor) and is_body_clear(change.made_to(@floor), @pose.body()) and every leg: Leg {
+    @limbs[Int(leg)].is_sound(change.made_to(@floor), @pose, leg)
+  }
 }
 
 spec fn is_bearing(activity: Activity) -> Bool { activity is :planted | :touching_down }
@@ -616,7 +693,7 @@ fn Walker.start_steps(edit self, motion: Motion, ahead: Pose, activities: [Activ
           == start.search.tries_by(other) + Int(is_new_try(was, now, other, ahead.body()))
     }
 
-    invariant @search.budget() <= start.search.budget()
+    invariant @search.budget() <= start.search.budget() and @search.is_overdue() != is_in_rhythm
     invariant is_in_rhythm or @search.budget() < start.search.budget() or @limbs == start.limbs
     invariant if not is_in_rhythm
         and is_standing(activities)
@@ -660,7 +737,8 @@ fn Walker.start_step(edit self, leg: Leg, motion: Motion, ahead: Pose) {
     @search.tries_by(other) == (old @search).tries_by(other) + Int(other == leg and is_search)
   }
 
-  claim @search.budget() == (old @search).budget() - Int(is_search)
+  claim @search.is_overdue() == (old @search).is_overdue()
+  claim @search.budget() == (old @search).budget() - Int(is_search and @search.is_overdue())
   claim never panics
 
   target = if @holds_back(leg, ahead) {

@@ -1,8 +1,8 @@
 #!/bin/sh
 # Adds the package to a new project, and proves there that making a floor, placing a walker,
-# winding it and ticking never panic, as README.md says a user can. An importer's proof reads the
-# helpers afresh, so it can fail while the package's own proofs pass. Run this from the package's
-# folder.
+# winding it, changing a block and ticking never panic, as README.md says a user can. An importer's
+# proof reads the helpers afresh, so it can fail while the package's own proofs pass. Run this from
+# the package's folder.
 set -eu
 
 package=$PWD
@@ -29,6 +29,12 @@ fn rewind(edit walker: Walker, size: Int, amount: Int) -> Int {
   walker.wind(amount)
 }
 
+fn reshape(edit walker: Walker, column: Int, row: Int, height: Int) -> Int {
+  claim never panics
+
+  walker.set_block_height(column, row, height)
+}
+
 fn drive(edit walker: Walker, command: Command) -> Frame {
   claim never panics
 
@@ -38,6 +44,7 @@ fn drive(edit walker: Walker, command: Command) -> Frame {
 fn main() {
   var walker = place_walker(7, List.filled(49, 0), Vector { x: 140_000, y: 140_000 }, 0)
   _ = rewind(edit walker, 500_000, 1)
+  _ = reshape(edit walker, 0, 0, 1)
   Console.print(drive(edit walker, Command { speed: 100 }).gait.name)
 }
 END

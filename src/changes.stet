@@ -26,25 +26,94 @@ ChangeError is Shown {
   }
 }
 
+pub spec fn Change.is_on(self, floor: Floor) -> Bool {
+  0 <= @column < floor.columns and 0 <= @row < floor.rows
+}
+
+// The floor as it would be after the change.
+pub spec fn Change.made_to(self, floor: Floor) -> Floor {
+  opaque
+
+  require @is_on(floor)
+  claim result.columns == floor.columns and result.rows == floor.rows
+  claim every column: Int {
+    every row: Int {
+      result.block_height(column, row)
+        == if column == @column and row == @row {
+          Int(@height)
+        } else {
+          floor.block_height(column, row)
+        }
+    }
+  }
+
+  var heights = copy floor.heights.value
+  heights[@row * floor.columns + @column] = @height
+  Floor { ..floor, heights: Frozen.of(heights) }
+}
+
 // This copies the heights first if another floor shares them.
 pub fn Change.apply(self, edit floor: Floor) {
+  proved require @is_on(floor)
+  claim identical(floor, @made_to(old floor))
+  claim never panics
+
   index = @row * floor.columns + @column
   floor.heights.edit_value(heights => { heights[index] = @height })
 }
 
 // What a floor's `height_at` would be after the change.
 pub fn Change.height_at(self, floor: Floor, place: Vector) -> Int? {
+  proved require @is_on(floor)
+  claim every z: Int {
+    is_on_block(@made_to(floor), place.at_height(z)) == (result == z)
+  }
+
+  claim every z: Int {
+    is_open(@made_to(floor), place.x, place.y, z) == not (result is some(top) and top > z)
+  }
+
+  claim never panics
+
+  prove every z: Int {
+    is_open(@made_to(floor), place.x, place.y, z) == is_clear(@made_to(floor), place.at_height(z))
+  }
+
+  spec after = @made_to(floor).height_at(place)
   is_changed = place.x.floor_div(block_size) == @column and place.y.floor_div(block_size) == @row
   if is_changed { Int(@height) } else { floor.height_at(place) }
 }
 
 // Whether a level disk would be inside the block.
 pub fn Change.meets_disk(self, center: Point, radius: Size) -> Bool {
+  spec disk = Disk { x: center.x, y: center.y, z: center.z, radius }
+
+  proved require is_in_range(body_at(center, 0), 300_000) and @is_in_range()
+  claim every floor: Floor {
+    if @is_on(floor) {
+      result == not misses_block(@made_to(floor), disk, @column, @row)
+    }
+  }
+
+  claim never panics
+
   gap = Vector { x: gap_to_block(center.x, @column), y: gap_to_block(center.y, @row) }
   @height > center.z and gap.is_within(radius)
 }
 
+// A disk that was clear can only meet the block that has changed.
+pub proof fn only_meets_change(floor: Floor, change: Change, disk: Disk) {
+  require change.is_on(floor), misses_blocks(floor, disk)
+
+  spec changed = change.made_to(floor)
+  claim misses_blocks(changed, disk) == misses_block(changed, disk, change.column, change.row)
+}
+
 // The middle of the block's top, as it's seen from above.
 pub fn Change.middle(self) -> Vector {
+  proved require @is_in_range()
+
   Vector { x: @column * block_size + block_size / 2, y: @row * block_size + block_size / 2 }
 }
+
+spec fn Change.is_in_range(self) -> Bool { 0 <= @column < 1 << 47 and 0 <= @row < 1 << 47 }

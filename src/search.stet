@@ -19,18 +19,20 @@ const patience = 5000
 pub type Search { tries: [Size; leg_count], ticks_waited: Size = 0 }
   claim @ticks_waited <= patience and every count in @tries { count <= 7 }
 
-// The tries and the ticks that are left.
+// The ticks that are left, and then the tries. Until the ticks are gone, any tries can come back.
 pub spec fn Search.budget(self) -> Int {
   opaque
 
   claim result >= 0
 
-  patience - @ticks_waited + 6 * 7 - @tries.sum()
+  patience - @ticks_waited + 6 * 7 - if @is_overdue() { @tries.sum() } else { 0 }
 }
 
 pub fn Search.new() -> Search { Search { tries: [0; leg_count] } }
 
 pub spec fn Search.tries_by(self, leg: Leg) -> Int { @tries[Int(leg)] }
+
+pub spec fn Search.waited(self) -> Int { @ticks_waited }
 
 pub fn Search.wait(edit self) {
   claim @tries == old @tries
@@ -41,6 +43,8 @@ pub fn Search.wait(edit self) {
 
 // Once the wait is overdue, tries stay used up, so that it still ends.
 pub fn Search.give_tries_back(edit self) {
+  claim @budget() == (old self).budget()
+
   if not @is_overdue() { @tries = [0; leg_count] }
 }
 
@@ -59,7 +63,8 @@ pub fn Search.next_target(edit self, leg: Leg, foothold: Vector, home: Vector) -
     @tries_by(other) == (old self).tries_by(other) + Int(other == leg)
   }
 
-  claim @ticks_waited == old @ticks_waited and @budget() == (old self).budget() - 1
+  claim @ticks_waited == old @ticks_waited
+  claim @budget() == (old self).budget() - Int(@is_overdue())
 
   // The target is more than a pace away, unless the foot is close to its home.
   claim (result.x - foothold.x).abs() > 4000

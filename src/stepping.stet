@@ -78,6 +78,7 @@ pub spec fn Limb.is_sound(self, floor: Floor, pose: Pose, leg: Leg) -> Bool {
     and is_outside_blocks(floor, @foot)
     and @fits(pose.body(), leg)
     and @can_go_back(floor)
+    and @level.abs() <= 1 << 31
 }
 
 // Begins a step toward a target, unless that's less than a pace away.
@@ -86,7 +87,7 @@ pub fn Limb.lift(edit self, pose: Pose, target: Vector) {
     and is_nearby(pose.body(), @foot)
     and is_close(pose.body(), target.x, target.y, 1_000_000)
   claim never panics
-  claim @foot == old @foot and @foothold == old @foothold
+  claim @foot == old @foot and @foothold == old @foothold and @level == old @level
   claim if (target.x - @foothold.x).abs() > 4000 or (target.y - @foothold.y).abs() > 4000 {
     not @is_planted()
   }
@@ -116,6 +117,18 @@ pub fn Limb.lift(edit self, pose: Pose, target: Vector) {
 // that.
 pub fn Limb.after(self, change: Change, floor: Floor, pose: Pose, leg: Leg) -> Limb
     fails ChangeError {
+  spec changed = change.made_to(floor)
+
+  proved require @is_sound(floor, pose, leg) and floor.is_in_range() and change.is_on(floor)
+  claim if succeeds {
+    result.is_sound(changed, pose, leg) and result.is_like(self, pose)
+  }
+
+  claim if @is_sound(changed, pose, leg) { succeeds }
+  claim not (fails :no_such_block) and not (fails :height_out_of_range)
+  claim never panics
+  claim terminates
+
   ground = change.height_at(floor, @foot.flat())
   swing = @swing else {
     if ground != @foot.z { fail :under_a_foot }
@@ -128,6 +141,23 @@ pub fn Limb.after(self, change: Change, floor: Floor, pose: Pose, leg: Leg) -> L
   var found: Limb? = none
   var place = @foot.flat(), paces = 0, crest = @foot.z
   while crest <= highest_reach(pose) {
+    // The foot can go back so many paces, to this place, at this height.
+    invariant 0 <= paces <= swing.paces_taken and crest >= @foot.z
+    invariant place.x == @foot.x - paces * swing.pace.x
+      and place.y == @foot.y - paces * swing.pace.y
+    invariant can_reach(pose.body(), leg, place.at_height(@foot.z))
+    invariant is_open(changed, place.x, place.y, crest)
+    invariant every count in 0..paces {
+      is_pace_open(changed, place.at_height(0), swing.pace, count, crest)
+    }
+
+    invariant if found is some(limb) {
+      limb.is_sound(changed, pose, leg) and limb.is_like(self, pose)
+    }
+
+    invariant if @is_sound(changed, pose, leg) { crest <= swing.way_back_height() }
+    decreases swing.paces_taken - paces
+
     if change.height_at(floor, place) is some(top) and top >= lowest_reach(pose) {
       paces_wanted = max(swing.paces_wanted - swing.paces_taken + paces, 0)
       found = Limb {
@@ -139,14 +169,54 @@ pub fn Limb.after(self, change: Change, floor: Floor, pose: Pose, leg: Leg) -> L
 
     if paces == swing.paces_taken { break }
     next = place.minus(swing.pace)
-    for corner in [next, Vector { ..next, x: place.x }, Vector { ..next, y: place.y }] {
-      if change.height_at(floor, corner) is some(top) { crest = max(crest, top) }
+    proof reach_is_convex(
+      pose.body(),
+      leg,
+      @foothold,
+      place.at_height(@foot.z),
+      next.at_height(@foot.z),
+      swing.paces_taken - paces,
+    )
+    prove if @is_sound(changed, pose, leg) {
+      is_pace_open(changed, next.at_height(0), swing.pace, 0, swing.way_back_height())
+    } by {
+      prove is_pace_open(
+        changed,
+        @foothold,
+        swing.pace,
+        swing.paces_taken - paces - 1,
+        swing.way_back_height(),
+      )
     }
 
+    spec lower = crest
+    crest = height_to_clear(change, floor, next, swing.pace, crest)
+    proof way_grows_by_a_pace(changed, place, next, swing.pace, paces, lower, crest)
     (place, paces) = (next, paces + 1)
   }
 
   found else fail :strands_a_foot
+}
+
+// The least height, from z up, at which a foot could go back over a pace to its start.
+fn height_to_clear(change: Change, floor: Floor, start: Vector, pace: Vector, z: Int) -> Int {
+  proved require change.is_on(floor)
+    and is_in_range(Body { x: start.x, y: start.y, z: 0, heading: 0 }, 500_000)
+  proved require pace.x.abs() <= 4001 and pace.y.abs() <= 4001
+  claim result >= z and is_pace_open(change.made_to(floor), start.at_height(0), pace, 0, result)
+  claim every other: Int {
+    if other >= z and is_pace_open(change.made_to(floor), start.at_height(0), pace, 0, other) {
+      other >= result
+    }
+  }
+
+  claim never panics
+
+  end = start.plus(pace)
+  top_of_start = change.height_at(floor, start) else z
+  top_along_x = change.height_at(floor, Vector { ..start, x: end.x }) else z
+  top_along_y = change.height_at(floor, Vector { ..start, y: end.y }) else z
+  max(max(z, top_of_start), max(top_along_x, top_along_y))
 }
 
 // Moves the foot for one tick, if it's in the air.
@@ -160,8 +230,7 @@ pub fn Limb.tick(edit self, floor: Floor, pose: Pose, leg: Leg) -> Activity {
 
   // Every step ends.
   claim @is_planted()
-    or (@foothold == old @foothold
-      and @work_left(pose.center.z) < (old self).work_left(pose.center.z))
+    or (@level == old @level and @work_left(pose.center.z) < (old self).work_left(pose.center.z))
 
   edit swing = @swing else return :planted
   if swing.paces_taken != swing.paces_wanted {
@@ -205,7 +274,7 @@ fn Swing.travel(
   }
 
   prove if direction < 0 {
-    is_pace_open(floor, foothold, @pace, @paces_taken - 1, @peak)
+    is_pace_open(floor, foothold, @pace, @paces_taken - 1, @way_back_height())
   }
 
   if not pose.reaches(leg, next) {
@@ -219,7 +288,10 @@ fn Swing.travel(
     return :lifting_higher
   }
 
-  prove if direction > 0 { is_pace_open(floor, foothold, @pace, @paces_taken, @peak) }
+  prove if direction > 0 {
+    is_pace_open(floor, foothold, @pace, @paces_taken, @way_back_height())
+  }
+
   foot = next
   @paces_taken += direction
   :swinging
