@@ -65,6 +65,7 @@ pub fn Change.apply(self, edit floor: Floor) {
 // What a floor's `height_at` would be after the change.
 pub fn Change.height_at(self, floor: Floor, place: Vector) -> Int? {
   proved require @is_on(floor)
+  claim result == @made_to(floor).height_at(place)
   claim every z: Int {
     is_on_block(@made_to(floor), place.at_height(z)) == (result == z)
   }
@@ -75,11 +76,11 @@ pub fn Change.height_at(self, floor: Floor, place: Vector) -> Int? {
 
   claim never panics
 
+  // The floor's own functions have these claims, so it's enough to agree with them.
   prove every z: Int {
     is_open(@made_to(floor), place.x, place.y, z) == is_clear(@made_to(floor), place.at_height(z))
   }
 
-  spec after = @made_to(floor).height_at(place)
   is_changed = place.x.floor_div(block_size) == @column and place.y.floor_div(block_size) == @row
   if is_changed { Int(@height) } else { floor.height_at(place) }
 }

@@ -139,10 +139,10 @@ pub fn Limb.after(self, change: Change, floor: Floor, pose: Pose, leg: Leg) -> L
 
   // The foothold is the farthest ground along the way back that the foot could get to and stand on.
   var found: Limb? = none
-  var place = @foot.flat(), paces = 0, crest = @foot.z
-  while crest <= highest_reach(pose) {
+  var place = @foot.flat(), crest = @foot.z
+  for paces in 0..=swing.paces_taken {
     // The foot can go back so many paces, to this place, at this height.
-    invariant 0 <= paces <= swing.paces_taken and crest >= @foot.z
+    invariant @foot.z <= crest <= highest_reach(pose)
     invariant place.x == @foot.x - paces * swing.pace.x
       and place.y == @foot.y - paces * swing.pace.y
     invariant can_reach(pose.body(), leg, place.at_height(@foot.z))
@@ -151,12 +151,12 @@ pub fn Limb.after(self, change: Change, floor: Floor, pose: Pose, leg: Leg) -> L
       is_pace_open(changed, place.at_height(0), swing.pace, count, crest)
     }
 
+    // What's found is sound, and a way back that's still good is followed to its end.
     invariant if found is some(limb) {
       limb.is_sound(changed, pose, leg) and limb.is_like(self, pose)
     }
 
     invariant if @is_sound(changed, pose, leg) { crest <= swing.way_back_height() }
-    decreases swing.paces_taken - paces
 
     if change.height_at(floor, place) is some(top) and top >= lowest_reach(pose) {
       paces_wanted = max(swing.paces_wanted - swing.paces_taken + paces, 0)
@@ -192,7 +192,8 @@ pub fn Limb.after(self, change: Change, floor: Floor, pose: Pose, leg: Leg) -> L
     spec lower = crest
     crest = height_to_clear(change, floor, next, swing.pace, crest)
     proof way_grows_by_a_pace(changed, place, next, swing.pace, paces, lower, crest)
-    (place, paces) = (next, paces + 1)
+    if crest > highest_reach(pose) { break }
+    place = next
   }
 
   found else fail :strands_a_foot

@@ -73,11 +73,7 @@ proof fn way_grows_by_a_pace(
   require every count in 0..paces { is_pace_open(floor, place.at_height(0), pace, count, z) }
   claim every count in 0..paces + 1 { is_pace_open(floor, next.at_height(0), pace, count, higher) }
 
-  prove every count in 1..paces + 1 {
-    is_pace_open(floor, next.at_height(0), pace, count, higher)
-  } by {
-    prove is_pace_open(floor, place.at_height(0), pace, count - 1, higher)
-  }
+  prove every count in 1..paces + 1 { is_pace_open(floor, next.at_height(0), pace, count, higher) }
 }
 
 // This falls in every tick of a step, while the body stays at one height. Each weight is larger
