@@ -7,8 +7,9 @@
   toy has moved:
   - A new height for a block that a foot is planted on.
   - A height that would put a lifted foot, or the body, inside the block. Touching is allowed.
-  - A height that would leave a lifted foot nowhere to come down, from where it is back to where it
-    lifted. Ground farther along its step doesn't count, since it may never get there.
+  - A height that would leave a lifted foot nowhere to come down, under it or on its way back. That
+    way ends where it lifted, or sooner if an earlier change cut it short. Ground farther along its
+    step doesn't count, since it may never get there.
 - Should a toy that has waited 5,000 ticks really ignore new ground? The ticket says so, and that
   keeps rule 5. So it can say "no foothold" in front of a trench that has been filled.
 

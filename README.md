@@ -55,6 +55,7 @@ Lengths are in micrometers and angles in thousandths of a degree, so write `25 *
 | `walker.wind(amount)` | Winds the spring, and returns how much went in. What doesn't fit is lost. It fails if there's no spring, or the amount is negative. |
 | `walker.remove_spring()` | Takes the spring out. |
 | `walker.spring` | None, or the spring's `size` and what's `left`. |
+| `walker.set_block_height(column, row, height)` | Changes one block of this walker's floor, counted from 0, and returns the height that it had. It fails if the block isn't on the floor, the height doesn't fit in 32 bits, or the toy is in the way. See [Changing a block](#changing-a-block). |
 
 | In a `Frame` | What it holds. Index the arrays by `Int(leg)` |
 |-|-|
@@ -115,6 +116,38 @@ travel 4802504, climbing 0, steps 4850000, reflexes 0
   and doesn't rise. It finishes its steps, sinks if it needs to and can, and then halts, with some
   energy unused. Wind it, and it goes on from where it stands.
 
+## Changing a block
+Between any two ticks, you can drop a box in the toy's path, or fill the trench that has stopped it:
+
+```stet
+was = walker.set_block_height(12, 3, 200 * mm)
+```
+
+The toy keeps its stride, its gait and its spring, and walks on the changed floor from the next
+tick. Its copies, and the floor that it was placed on, stay as they were. Setting the height that a
+block already has does nothing.
+
+A refused change leaves the walker exactly as it was, and fails with a `ChangeError`:
+
+| Reason | When |
+|-|-|
+| `no_such_block` | The column or the row isn't on the floor. This comes before any other reason. |
+| `height_out_of_range` | The height isn't from -2,147,483,648 to 2,147,483,647 micrometers. |
+| `body_in_the_way` | The body would be inside the block. Touching it is allowed. |
+| `foot_in_the_way` | A lifted foot would be inside the block. |
+| `under_a_foot` | A foot is planted on the block. |
+| `strands_a_foot` | A lifted foot would have no ground within reach, under it or on its way back. |
+
+The last four depend on where the toy is, so try again once it has moved.
+
+- **Trying again.** A new height gives every leg its seven tries back, if the middle of the block's
+  top is at most 200 mm from the toy's center, seen from above. That stops once the body has waited
+  for 5,000 ticks, which is about three whole searches. The toy then halts even if you've cleared
+  its way, until it has advanced. One tick backward will do, if it's free to go that way.
+- **Time and memory.** A change usually takes under a microsecond, and never slows later ticks or
+  copies. But while a walker shares its floor with a copy, or with the `Floor` that you kept, its
+  next new height copies all of the heights, at 4 bytes a block. A refusal copies nothing.
+
 ## How it walks
 - **Rhythm.** Each leg has a counter that nudges its neighbors' counters. A counter waits for a late
   leg, and the others slow down with it.
@@ -135,8 +168,8 @@ to 105 mm below the body. The body stays level and has no momentum. Feet are poi
 and the body meet blocks, so a thigh or a shin can pass through one.
 
 ## What's proved
-These hold for every tick, on any floor, after any commands and changes of strength or spring.
-They're claims on `Walker.tick` and in proved.stet. Their measurements are spec functions in
+These hold for every tick, on any floor, after any commands and changes of strength, spring or
+blocks. They're claims on `Walker.tick` and in proved.stet. Their measurements are spec functions in
 src/rules.stet, src/support.stet and src/costs.stet, and repeat the code's on purpose.
 - **Balance.** The center of weight is at least 5 mm inside the planted feet's outline: whichever
   way the toy might tip, a planted foot is 5 mm or more farther that way. So no leg lifts unless the
@@ -156,21 +189,31 @@ src/rules.stet, src/support.stet and src/costs.stet, and repeat the code's on pu
   nothing in the walker. If it's told to stop, too weak or run down, it goes no farther, lifts no
   leg, and says just that. Otherwise it says whether a block is in the body's way, and names exactly
   the legs that hold the body back and have taken seven steps at full stretch since it last
-  advanced.
-- **Progress.** It never marks time for ever: sooner or later it advances or halts.
+  advanced, or a changed block gave their tries back.
+- **Progress.** It never marks time for ever: sooner or later it advances or halts, even if a block
+  is changed before every tick.
 - **Costs.** Each part of a frame's cost is exactly as in the table above, and a halt costs nothing.
 - **The spring.** It's never overdrawn. After a tick, what's left is exactly what was there before,
   less the frame's cost, and is never below 0. The frame's strength follows the rule for fading.
 - **Running down.** A run-down toy doesn't rise. If its spring and its set strength are left alone,
-  it comes to a halt on six feet and says that it has run down, whatever its commands.
+  it comes to a halt on six feet and says that it has run down, whatever its commands, and
+  however blocks are changed.
 
 A new walker has no spring. Fitting, winding and taking one out do what the table of calls says,
 and change nothing else in the walker. A refusal changes nothing at all.
 
-Making a floor, placing a walker, fitting or winding a spring and ticking never panic. A tick also
-never allocates, and always ends. The guards stay in the code, so `stet add` still counts them, and
-`must not panic` in your module rejects these calls. Write `claim never panics` on your own function
-instead, which can be proved.
+Changing a block alters just that block, and returns the height that it had. It moves no part of the
+toy and uses no energy, and afterward each footprint is still on a block, and neither a foot nor the
+body is inside one. A refusal, or the height that the block already has, changes nothing at all. It
+gives `no_such_block` and `height_out_of_range` exactly when the table says. Nothing else is refused
+if the body would be clear, each foot on or above its ground, and each lifted foot's foothold and
+way back as good as before. Tries come back exactly by the 200 mm rule, while the walker's count of
+ticks waited is under 5,000, and a change leaves that count alone.
+
+Making a floor, placing a walker, fitting or winding a spring, changing a block and ticking never
+panic. A tick also never allocates, and always ends. The guards stay in the code, so `stet add`
+still counts them, and `must not panic` in your module rejects these calls. Write
+`claim never panics` on your own function instead, which can be proved.
 
 A `Vector`'s `length` and `is_within` are exact. `is_within` never panics, and `length` only does
 for a vector that's longer than the largest Int.
@@ -184,7 +227,8 @@ Where the proofs stop:
 ## What's only tested
 - That the toy gets anywhere in good time: speed, turning, stairs, trenches, and rubble up to 45 mm.
 - That on three or four feet, the test of balance asks for no more than the 5 mm margin.
-- That under a steady command it advances or halts within 4,000 ticks.
+- That under a steady command, on a floor that's left alone, it advances or halts within 4,000
+  ticks.
 - That a search tries different lines, on both sides, and that a foot doesn't slip between blocks
   that meet at an edge.
 - The reflexes, the changes of gait, the body's ride height, and that the counters settle into each
@@ -193,6 +237,10 @@ Where the proofs stop:
   each tick's, and that a run-down toy's body sinks.
 - The knees, which bend upward and keep each thigh and shin within 0.02 mm of its length.
 - That a `Vector`'s `dot`, `cross` and `scaled` only overflow if the answer doesn't fit in an Int.
+- Which of the last four reasons a refused change gives, and that a lifted foot's way back can be
+  changed as long as it leaves ground to come down on.
+- That a change leaves a walker's copies, and the floor that it was placed on, as they were.
+- Which ticks count toward the body's 5,000 of waiting.
 - Which places a walker can be put in, and the reasons why a floor, a place, a spring or a winding
   is refused.
 
