@@ -231,7 +231,9 @@ pub fn Limb.tick(edit self, floor: Floor, pose: Pose, leg: Leg) -> Activity {
 
   // Every step ends.
   claim @is_planted()
-    or (@level == old @level and @work_left(pose.center.z) < (old self).work_left(pose.center.z))
+    or (@foothold == old @foothold
+      and @level == old @level
+      and @work_left(pose.center.z) < (old self).work_left(pose.center.z))
 
   edit swing = @swing else return :planted
   if swing.paces_taken != swing.paces_wanted {
