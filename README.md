@@ -188,11 +188,16 @@ src/rules.stet, src/support.stet and src/costs.stet, and repeat the code's on pu
 - **Halts.** It halts exactly when it's at rest on six feet and has a reason to, and a halt changes
   nothing in the walker. If it's told to stop, too weak or run down, it goes no farther, lifts no
   leg, and says just that. Otherwise it says whether a block is in the body's way, and names exactly
-  the legs that hold the body back and have taken seven steps at full stretch since it last
-  advanced, or a changed block gave their tries back.
+  the legs that are at full stretch and have used up their seven tries.
+- **Tries.** A leg is at full stretch if the body's next move would leave its foot out of reach, and
+  each step that it then begins is a try. The legs get their tries back when the body advances,
+  which means that it moves along the floor or turns, by any amount. They also get them back by the
+  200 mm rule for a changed block, until the body has waited for 5,000 ticks. Nothing else gives
+  them back.
 - **Progress.** It never marks time for ever: sooner or later it advances or halts, even if a block
   is changed before every tick.
 - **Costs.** Each part of a frame's cost is exactly as in the table above, and a halt costs nothing.
+  Reflexes are charged by the activities that the frames show.
 - **The spring.** It's never overdrawn. After a tick, what's left is exactly what was there before,
   less the frame's cost, and is never below 0. The frame's strength follows the rule for fading.
 - **Running down.** A run-down toy doesn't rise. If its spring and its set strength are left alone,
@@ -202,21 +207,26 @@ src/rules.stet, src/support.stet and src/costs.stet, and repeat the code's on pu
 A new walker has no spring. Fitting, winding and taking one out do what the table of calls says,
 and change nothing else in the walker. A refusal changes nothing at all.
 
-Changing a block alters just that block, and returns the height that it had. It moves no part of the
-toy and uses no energy, and afterward each footprint is still on a block, and neither a foot nor the
-body is inside one. A refusal, or the height that the block already has, changes nothing at all. It
-gives `no_such_block` and `height_out_of_range` exactly when the table says. Nothing else is refused
-if the body would be clear, each foot on or above its ground, and each lifted foot's foothold and
-way back as good as before. Tries come back exactly by the 200 mm rule, while the walker's count of
-ticks waited is under 5,000, and a change leaves that count alone.
+For changing a block:
+- It alters just that block, and returns the height that it had. It moves no part of the toy, uses
+  no energy, and leaves the count of ticks waited alone.
+- Afterward each footprint is still on a block, and neither a foot nor the body is inside one.
+- A refusal changes nothing at all, and nor does setting the height that the block already has.
+- It gives `no_such_block` and `height_out_of_range` exactly when the table says.
+- Any other change is accepted if it leaves the toy undisturbed: no foot is planted on the block,
+  neither the body nor a lifted foot would be inside it, and each lifted foot could still go back
+  to the same foothold, at the same height, without a higher step.
 
 Making a floor, placing a walker, fitting or winding a spring, changing a block and ticking never
-panic. A tick also never allocates, and always ends. The guards stay in the code, so `stet add`
-still counts them, and `must not panic` in your module rejects these calls. Write
-`claim never panics` on your own function instead, which can be proved.
+panic. A tick also never allocates, and always ends. But your own code panics if it sets a strength
+outside 0 to 100, or makes a `Command` with a number outside -100 to 100, so check those first.
 
-A `Vector`'s `length` and `is_within` are exact. `is_within` never panics, and `length` only does
-for a vector that's longer than the largest Int.
+The compiler still keeps its run-time guards in those calls, so `stet add` counts them, and
+`must not panic` in your module rejects the calls. Write `claim never panics` on your own function
+instead, which can be proved.
+
+A `Vector`'s `is_within` is exact, and its `length` is the true one rounded down. `is_within` never
+panics, and `length` only does for a vector that's longer than the largest Int.
 
 Where the proofs stop:
 - They share the table of sines with the code. It's proved to keep lengths to about 0.05%. That
@@ -231,16 +241,18 @@ Where the proofs stop:
   ticks.
 - That a search tries different lines, on both sides, and that a foot doesn't slip between blocks
   that meet at an edge.
-- The reflexes, the changes of gait, the body's ride height, and that the counters settle into each
-  gait.
+- The reflexes, including which ticks a frame shows as `lifting_higher` or `feeling_lower`, and so
+  which ticks are charged for one.
+- The changes of gait, the body's ride height, and that the counters settle into each gait.
 - That until it's run down, a toy moves exactly like one with no spring whose strength is set to
   each tick's, and that a run-down toy's body sinks.
 - The knees, which bend upward and keep each thigh and shin within 0.02 mm of its length.
 - That a `Vector`'s `dot`, `cross` and `scaled` only overflow if the answer doesn't fit in an Int.
-- Which of the last four reasons a refused change gives, and that a lifted foot's way back can be
-  changed as long as it leaves ground to come down on.
+- Which of the last four reasons a refused change gives, and that a change to a lifted foot's way
+  back is accepted if the foot still has ground to come down on.
 - That a change leaves a walker's copies, and the floor that it was placed on, as they were.
-- Which ticks count toward the body's 5,000 of waiting.
+- The count of the body's 5,000 ticks of waiting: which ticks add to it, and that it starts from 0
+  when the toy is placed and whenever it advances.
 - Which places a walker can be put in, and the reasons why a floor, a place, a spring or a winding
   is refused.
 
