@@ -1,6 +1,89 @@
 // The stairs that the toy is said to manage.
-import windup { Vector, degree, mm }
+import random
+import windup { Command, Floor, Vector, Walker, block_size, degree, mm }
 import ./rig { Rig, forward }
+
+// The tallest step, its depth in blocks, and whether the toy has to meet it squarely.
+table Stairs | height: Int | depth: Int | is_square_only: Bool {
+  low        | 25 * mm     | 3          | false
+  steep      | 45 * mm     | 4          | false
+}
+
+data Walk { heading: Int, speed: Int, strength: Int }
+
+// A walk is long enough to take all six feet over three of the deepest steps.
+const walk_length = 1000 * mm
+const side = 64
+const landing = 8
+
+// The steps' heights along the floor. They go down on one side of a landing and up on the other.
+fn profile(depth: Int, next_rise: fn() -> Int) -> List<Int> {
+  var heights = List<Int>(), height = 0
+  for index in 0..side {
+    from_landing = max((side - landing) / 2 - index, index - (side + landing) / 2)
+    if from_landing >= 0 and from_landing % depth == 0 { height += next_rise() }
+    heights.push(height)
+  }
+
+  heights
+}
+
+// Starts anywhere on the landing, so the heading and the speed decide whether it goes up or down.
+// The rig's checks would make the slowest walks take too long.
+fn expect_no_halt(heights: [Int], walk: Walk, edit rng: random.Rng) {
+  // A heading that's square to the blocks meets the steps head on. Any other meets them either way.
+  is_along_x = if walk.heading % (90 * degree) == 0 {
+    walk.heading % (180 * degree) == 0
+  } else {
+    rng.below(2) == 0
+  }
+
+  floor = Floor(side, List.filled_by(side * side, at => {
+    heights[if is_along_x { at % side } else { at / side }]
+  }))
+
+  corner = side * block_size / 2 - 30 * mm
+  start = Vector { x: corner + rng.below(60 * mm), y: corner + rng.below(60 * mm) }
+  var walker = Walker(floor, start, walk.heading)
+  walker.strength = walk.strength
+  loop {
+    frame = walker.tick(Command { speed: walk.speed })
+    expect frame.halt is none
+    if not frame.center.flat().minus(start).is_within(walk_length) { return }
+  }
+}
+
+// Any walk that the stairs are promised for. Strengths above 40 all walk alike.
+fn any_walk(stairs: Stairs, edit rng: random.Rng) -> Walk {
+  Walk {
+    heading: if stairs.is_square_only {
+      rng.below(4) * 90 * degree
+    } else {
+      rng.below(360 * degree)
+    },
+    speed: (1 + rng.below(100)) * if rng.below(2) == 0 { 1 } else { -1 },
+    strength: 20 + rng.below(if rng.below(4) == 0 { 81 } else { 21 }),
+  }
+}
+
+test "it takes the tallest of each kind of stairs, at every speed" {
+  set_time_limit(120s)
+  (stairs, speed) = (each(Stairs.all), each(1..=100))
+  var rng = random.new(speed)
+  for direction in [1, -1] {
+    walk = Walk { ..any_walk(stairs, edit rng), speed: direction * speed }
+    expect_no_halt(profile(stairs.depth, () => stairs.height), walk, edit rng)
+  }
+}
+
+test "it takes each kind of stairs, with steps of any height up to the tallest" (seed: Int) {
+  set_time_limit(120s)
+  var rng = random.new(seed)
+  for stairs in Stairs.all {
+    heights = profile(stairs.depth, () => stairs.height - rng.below(2) * rng.below(stairs.height))
+    expect_no_halt(heights, any_walk(stairs, edit rng), edit rng)
+  }
+}
 
 // Walks at four steps that begin at column 8, until the first halt. The rise is in millimeters.
 fn halted_on_stairs(rise: Int, depth: Int, heading: Int) -> Rig {
