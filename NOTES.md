@@ -33,6 +33,8 @@
 10. A change to a block alters just that block, and just for that walker. Copies made earlier, and
     the floor that the walker was placed on, stay as they were.
 11. A refused change leaves the walker exactly as it was.
+12. The limits that README.md gives for stairs hold across all the headings, speeds and strengths
+    that they cover.
 
 ## Other rules that a user would notice
 - The 5 mm margin is the same at every strength and in every gait. The toy may be up to 2.5 mm more
@@ -79,8 +81,6 @@
 - Neither a new command nor a change to the spring starts a new search. Only advancing does, or a
   new height for a block nearby. Until then, a leg that has given up is named at once under any
   command that it holds back.
-- Steep stairs can stop the toy, though it could take any one of their steps. It manages steps of
-  25 mm that are three blocks deep, and steps of 45 mm that are four blocks deep.
 - A leg that's as high as it can go may skim the top of a block. It has no footprint there.
 - If the body has waited for 5,000 ticks, the rhythm pauses until it moves, and only the legs that
   are at full stretch step.

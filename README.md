@@ -68,6 +68,18 @@ Lengths are in micrometers and angles in thousandths of a degree, so write `25 *
 | `cost` | The energy that the tick used, with or without a spring: `travel`, `climbing`, `steps` and `reflexes`, or `total()` |
 | `energy_left` | What's left in the spring after the tick, or none if there's no spring |
 
+## Limits to plan by
+These are tested, and not proved.
+
+**Stairs.** Walking straight, up or down, forward or backward, at any speed and any strength from
+20, the toy manages:
+- At any heading, steps of up to 25 mm that are three blocks deep, and of up to 45 mm that are six
+  deep.
+- Steps of up to 45 mm that are four deep, only when it meets them squarely. At 5 degrees, some
+  speeds already halt it partway.
+
+Steeper stairs can stop it, though it could take any one of their steps.
+
 ## How far one winding goes
 Fit a spring, and tick until the toy halts. This is examples/one_winding.stet:
 
@@ -235,7 +247,8 @@ Where the proofs stop:
 - They don't say how soon it advances or halts, or that a search finds a foothold that's there.
 
 ## What's only tested
-- That the toy gets anywhere in good time: speed, turning, stairs, trenches, and rubble up to 45 mm.
+- That the toy gets anywhere in good time: speed, turning, trenches, and rubble up to 45 mm.
+- The limits for stairs, at every speed, with headings, strengths and places drawn at random.
 - That on three or four feet, the test of balance asks for no more than the 5 mm margin.
 - That under a steady command, on a floor that's left alone, it advances or halts within 4,000
   ticks.

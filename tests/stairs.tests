@@ -1,4 +1,4 @@
-// The stairs that the toy is said to manage.
+// The stairs that README.md says the toy manages.
 import random
 import windup { Command, Floor, Vector, Walker, block_size, degree, mm }
 import ./rig { Rig, forward }
@@ -6,7 +6,8 @@ import ./rig { Rig, forward }
 // The tallest step, its depth in blocks, and whether the toy has to meet it squarely.
 table Stairs | height: Int | depth: Int | is_square_only: Bool {
   low        | 25 * mm     | 3          | false
-  steep      | 45 * mm     | 4          | false
+  deep       | 45 * mm     | 6          | false
+  steep      | 45 * mm     | 4          | true
 }
 
 data Walk { heading: Int, speed: Int, strength: Int }
@@ -85,17 +86,25 @@ test "it takes each kind of stairs, with steps of any height up to the tallest" 
   }
 }
 
-// Walks at four steps that begin at column 8, until the first halt. The rise is in millimeters.
-fn halted_on_stairs(rise: Int, depth: Int, heading: Int) -> Rig {
+// Walks at four steps that begin at column 8. The rise is in millimeters, and the heading in
+// degrees. Returns the tick of the first halt, the center's x, and the reasons.
+fn first_halt(rise: Int, depth: Int, heading: Int) -> (Int, Int, Text) {
   var rig = Rig.on_floor(40, 40, Vector { x: 120 * mm, y: 140 * mm }, (column, _) => {
     rise * ((column - 8).floor_div(depth) + 1).clamp(0, 4)
-  }, heading)
+  }, heading * degree)
 
-  _ = rig.run_to_halt(forward)
-  rig
+  halt = rig.run_to_halt(forward)
+  (rig.ticks(), rig.latest().center.x, "{halt}")
 }
 
-test "it takes steps of 45 mm that are four blocks deep" {
-  rig = halted_on_stairs(each(45, -45), 4, each(0, 20) * degree)
-  expect rig.latest().center.x > 1500 * mm
+// The far edge stops it beyond x = 1,500 mm. Only the steep stairs stop it sooner, at an angle.
+test first_halt {
+  45, 4, 0   => (4632, 1_542_922, "no foothold for left_front")
+  -45, 4, 0  => (6156, 1_542_899, "no foothold for right_front")
+  45, 4, 20  => (1857, 400_740, "no foothold for right_front")
+  -45, 4, 20 => (1691, 400_718, "no foothold for right_front")
+  45, 6, 20  => (5126, 1_520_997, "no foothold for right_front")
+  -45, 6, 20 => (4270, 1_520_156, "no foothold for right_front")
+  25, 3, 20  => (2998, 1_520_275, "no foothold for right_front")
+  -25, 3, 20 => (4254, 1_521_298, "no foothold for right_front")
 }
