@@ -1,5 +1,5 @@
 // The rig keeps its own list of heights, and checks each change and every later frame against it.
-import windup { ChangeError, Command, Floor, Halt, Vector, Walker, mm }
+import windup { ChangeError, Command, Floor, Frame, Halt, Vector, Walker, mm }
 import ./rig { Rig, backward, forward, step_up_rig, table_rig }
 
 fn trench_depth(column: Int) -> Int {
@@ -26,6 +26,8 @@ fn ticks_to_halt(edit rig: Rig) -> Int {
   _ = rig.run_to_halt(forward)
   rig.ticks() - before
 }
+
+fn reasons(frame: Frame) -> Text { "{frame.halt else Halt {}}" }
 
 test "a step that's built ahead of the toy is walked like one that was always there" {
   var rig = table_rig(24, (_, _) => 0), twin = step_up_rig()
@@ -104,6 +106,42 @@ test "once the body has waited for 5,000 ticks, no change helps until it has adv
   expect rig.run(backward, 1).center.x < 423_684
   _ = rig.run_to_halt(forward)
   expect rig.latest().center.x > 1500 * mm
+}
+
+test "a halt says when the toy has stopped trying, and one tick backward gets it going" {
+  var rig = halted_at_trench()
+  for index, ticks in [1618, 1615] {
+    _ = rig.set_block(12, 3, (-501 - index) * mm)
+    expect ticks_to_halt(edit rig) == ticks
+      and reasons(rig.latest()) == "no foothold for left_front"
+  }
+
+  stopped = "no foothold for left_front, it has stopped trying"
+  _ = rig.set_block(12, 3, -503 * mm)
+  expect ticks_to_halt(edit rig) == 888 and reasons(rig.latest()) == stopped
+  fill_trench(edit rig)
+  expect reasons(rig.run(forward, 1)) == stopped
+
+  // It's only said when a leg is named.
+  expect reasons(rig.run(Command {}, 1)) == "told to stop"
+  rig.walker.strength = 19
+  expect reasons(rig.run(forward, 1)) == "the motors are too weak"
+  rig.walker.strength = 35
+  expect reasons(rig.run(forward, 1)) == stopped
+
+  expect rig.run(backward, 1).halt is none and rig.latest().center.x == 423_268
+  expect ticks_to_halt(edit rig) == 2799 and rig.latest().center.x == 1_544_173
+  expect reasons(rig.latest()) == "no foothold for left_front"
+}
+
+test "ticks spent halted don't make the toy stop trying" {
+  var rig = halted_at_trench()
+  for _ in 0..6000 {
+    expect reasons(rig.run(forward, 1)) == "no foothold for left_front"
+  }
+
+  fill_trench(edit rig)
+  expect ticks_to_halt(edit rig) == 2843 and rig.latest().center.x == 1_544_173
 }
 
 test "a block has to be on the floor, and its height has to fit in 32 bits" {
