@@ -1,6 +1,6 @@
 // Rules that take more than one tick to state.
-import ./src/rules { stays_run_down }
-import ./windup { Command, Frame, Strength, Walker }
+import ./src/rules { squared, stays_run_down }
+import ./windup { Command, Frame, Leg, Strength, Walker }
 
 pub type SpringChange = fit(Int) | wind(Int) | remove
 pub data Block { column: Int, row: Int, height: Int }
@@ -65,6 +65,29 @@ pub fn tick_until_it_rests(edit walker: Walker, turns: [(Command, Block?)]) -> F
     if frame.halt is not none { return frame }
     next = (next + 1) % turns.size
   }
+}
+
+// A halt that names a leg tells the caller whether it's worth mending the floor. After a tick, this
+// sets a block, and returns the frame and whether the block got a new height.
+pub fn tick_and_mend(edit walker: Walker, command: Command, block: Block) -> (Frame, Bool) {
+  spec center = result.0.center
+  spec is_new_ground_nearby = result.1
+    and squared(block.column * 40_000 + 20_000 - center.x, block.row * 40_000 + 20_000 - center.y)
+      <= 200_000 * 200_000
+
+  claim every leg: Leg {
+    if result.0.halt is some(halt) and halt.has_no_foothold[Int(leg)] {
+      if halt.has_stopped_trying {
+        walker.tries_by(leg) == 7
+      } else {
+        not is_new_ground_nearby or walker.tries_by(leg) == 0
+      }
+    }
+  }
+
+  frame = walker.tick(command)
+  was = walker.set_block_height(block.column, block.row, block.height) catch _ { block.height }
+  (frame, was != block.height)
 }
 
 inline fn obey(edit walker: Walker, order: Order) -> Frame {

@@ -464,6 +464,7 @@ spec fn Walker.is_explained_by(self, halt: Halt, command: Command, ahead: Body) 
     and every leg: Leg {
       halt.has_no_foothold[Int(leg)] == (is_willing and @has_given_up(leg, ahead))
     }
+    and halt.has_stopped_trying == (halt.has_no_foothold.has(true) and @search.waited() >= 5000)
 }
 
 // The leg has tried seven steps, and the body still can't go on without overstretching it.
@@ -594,6 +595,7 @@ fn Walker.obstacles(self, ahead: Pose) -> Halt {
     result.has_no_foothold[Int(leg)] == @has_given_up(leg, ahead.body())
   }
 
+  claim result.has_stopped_trying == (result.has_no_foothold.has(true) and @search.waited() >= 5000)
   claim result.has_reason()
     == (result.is_body_blocked or any leg: Leg { @has_given_up(leg, ahead.body()) })
 

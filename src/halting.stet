@@ -13,6 +13,9 @@ pub data Halt {
   is_body_blocked: Bool = false,
   // These legs are at full stretch, and have searched without finding a way on.
   has_no_foothold: [Bool; leg_count] = [false; leg_count],
+  // A leg has no foothold, and the body has waited so long that changing blocks no longer gives it
+  // its tries back. Only advancing does.
+  has_stopped_trying: Bool = false,
 }
 
 pub fn Halt.has_reason(self) -> Bool { self != Halt {} }

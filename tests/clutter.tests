@@ -81,6 +81,24 @@ test "a halt's reasons are right when the toy is turned from one dead end to the
   }
 }
 
+// Each new height under the body starts another search, so a dead end soon uses up the 5,000 ticks.
+test "a halt's reasons are right as the floor is mended again and again" (seed: Int) {
+  set_time_limit(120s)
+  var rig = cluttered_rig(seed, 120, 60, heading: seed *% 7919), rng = random.new(seed)
+  rig.walker.strength = 20 + rng.below(20)
+  var command = forward
+  for _ in 0..8000 {
+    frame = rig.run(command, 1)
+    halt = frame.halt else continue
+    if halt.has_stopped_trying or not halt.has_no_foothold.has(true) {
+      command = any_command(edit rng)
+    }
+
+    (column, row) = block_of(frame.center)
+    _ = rig.set_block(column, row, frame.center.z - rng.below(120 * mm))
+  }
+}
+
 // Fits, winds or takes out a small spring, and checks what's then left in it.
 fn tamper_with_spring(edit walker: Walker, edit rng: random.Rng) {
   match rng.below(8) {

@@ -279,6 +279,19 @@ fn Rig.check_halt(self, before: Frame, after: Frame, command: Command, is_run_do
       expect excess < rounding or @searches[index].at_least < 7
     }
   }
+
+  expect halt.has_stopped_trying
+    == (halt.has_no_foothold.has(true) and @ignores_changes(after, command))
+}
+
+// Whether a halted toy would halt in just the same way, after the block under its center had been
+// lowered and put back.
+fn Rig.ignores_changes(self, halted: Frame, command: Command) -> Bool {
+  var probe = copy @walker
+  (column, row) = (halted.center.x / 40_000, halted.center.y / 40_000)
+  was = probe.set_block_height(column, row, -(1 << 31))
+  _ = probe.set_block_height(column, row, was)
+  probe.tick(command) == halted
 }
 
 fn Rig.count_searches(edit self, before: Frame, after: Frame, command: Command) {

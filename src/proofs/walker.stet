@@ -3,6 +3,8 @@ part of windup
 
 internal spec fn Walker.body(self) -> Body { @pose.body() }
 
+internal spec fn Walker.tries_by(self, leg: Leg) -> Int { @search.tries_by(leg) }
+
 // The next tick's strength, and whether the toy is run down in it.
 spec fn Walker.power(self) -> Int { strength_with(@strength, @spring) }
 internal spec fn Walker.is_spent(self) -> Bool { is_run_down_with(@strength, @spring) }
