@@ -10,8 +10,6 @@
   - A height that would leave a lifted foot nowhere to come down, under it or on its way back. That
     way ends where it lifted, or sooner if an earlier change cut it short. Ground farther along its
     step doesn't count, since it may never get there.
-- Should a toy that has waited 5,000 ticks really ignore new ground? The ticket says so, and that
-  keeps rule 5. So it can say "no foothold" in front of a trench that has been filled.
 
 ## Rules that must always hold
 1. The toy never tips over. In every frame, and in a newly placed walker, the center of weight is at
@@ -35,6 +33,8 @@
 11. A refused change leaves the walker exactly as it was.
 12. The limits that README.md gives for stairs hold across all the headings, speeds and strengths
     that they cover.
+13. A halt says that the toy has stopped trying exactly when it names a leg, and changes to blocks
+    no longer give tries back.
 
 ## Other rules that a user would notice
 - The 5 mm margin is the same at every strength and in every gait. The toy may be up to 2.5 mm more

@@ -63,7 +63,7 @@ Lengths are in micrometers and angles in thousandths of a degree, so write `25 *
 | `joints` | Each leg's hip, knee and foot |
 | `footprints` | Where each foot is planted, or none if it's in the air |
 | `activities` | What each leg did: `planted`, `swinging`, `lifting_higher`, `feeling_lower`, or `touching_down`, which marks a new footprint |
-| `halt` | None, or the reasons: `is_told_to_stop`, `is_too_weak`, `is_run_down`, `is_body_blocked`, and `has_no_foothold` for each leg |
+| `halt` | None, or the reasons: `is_told_to_stop`, `is_too_weak`, `is_run_down`, `is_body_blocked`, `has_no_foothold` for each leg, and `has_stopped_trying` |
 | `strength` | The tick's strength, which is the one that you set until the spring fades |
 | `cost` | The energy that the tick used, with or without a spring: `travel`, `climbing`, `steps` and `reflexes`, or `total()` |
 | `energy_left` | What's left in the spring after the tick, or none if there's no spring |
@@ -154,8 +154,12 @@ The last four depend on where the toy is, so try again once it has moved.
 
 - **Trying again.** A new height gives every leg its seven tries back, if the middle of the block's
   top is at most 200 mm from the toy's center, seen from above. That stops once the body has waited
-  for 5,000 ticks, which is about three whole searches. The toy then halts even if you've cleared
-  its way, until it has advanced. One tick backward will do, if it's free to go that way.
+  for 5,000 ticks, which is about three whole searches. Ticks spent halted don't add to the count.
+- **"It has stopped trying".** A halt gives this reason, last of all, exactly when it names a leg as
+  having no foothold and the count has reached 5,000. Changing blocks then won't help: the toy names
+  the leg even if you've cleared its way. To get it going, make it advance, which starts the count
+  again. One tick of backing or turning will do, if it's free to go that way. Then send it on. If no
+  command moves it, place a new walker.
 - **Time and memory.** A change usually takes under a microsecond, and never slows later ticks or
   copies. But while a walker shares its floor with a copy, or with the `Floor` that you kept, its
   next new height copies all of the heights, at 4 bytes a block. A refusal copies nothing.
@@ -201,6 +205,9 @@ src/rules.stet, src/support.stet and src/costs.stet, and repeat the code's on pu
   nothing in the walker. If it's told to stop, too weak or run down, it goes no farther, lifts no
   leg, and says just that. Otherwise it says whether a block is in the body's way, and names exactly
   the legs that are at full stretch and have used up their seven tries.
+- **Having stopped trying.** A halt says so exactly when it names a leg, and the count of ticks
+  waited has reached 5,000. If it says so, no change to a block gives that leg its tries back. If it
+  names a leg and doesn't say so, a new height nearby does. Keeping the count is only tested.
 - **Tries.** A leg is at full stretch if the body's next move would leave its foot out of reach, and
   each step that it then begins is a try. The legs get their tries back when the body advances,
   which means that it moves along the floor or turns, by any amount. They also get them back by the
@@ -271,6 +278,7 @@ Where the proofs stop:
 
 The tests in tests/ also check each frame of their walks, including those on random floors, with
 geometry of their own: the 5 mm margin of balance, footing, hips, reach, knees, steering, the
-motors, a halt's reasons, the cost and the spring's books. bench/main.stet times ticks.
+motors, a halt's reasons, the cost and the spring's books. The long walks over stairs only look for
+a halt. bench/main.stet times ticks.
 slow/importer.sh proves `never panics` from an importer's side. It takes about a minute and isn't in
 the gate, so run it after you change the code.

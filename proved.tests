@@ -30,6 +30,22 @@ test "at a cliff, a block that changes before every tick still lets the toy halt
   expect frame.center == waiting.center
 }
 
+test "at a cliff, mending the floor starts a search, unless the toy has stopped trying" {
+  var rig = Rig((column, _) => if column >= 16 { -500 } else { 0 })
+  var block = Block { column: 16, row: 20, height: -500_000 }, searches = 0
+  loop {
+    while rig.walker.tick(forward).halt is none {}
+    searches += 1
+    block.height -= 1
+    (frame, is_changed) = tick_and_mend(edit rig.walker, forward, block)
+    expect is_changed and searches < 10
+    if rig.walker.tick(forward).halt is none { continue }
+
+    expect frame.halt?.has_stopped_trying == true and searches > 1
+    return
+  }
+}
+
 test "a run-down toy comes to rest, under commands that change on every tick" {
   var rig = Rig((_, _) => 0)
   rig.walker.fit_spring(500_000)

@@ -599,9 +599,11 @@ fn Walker.obstacles(self, ahead: Pose) -> Halt {
   claim result.has_reason()
     == (result.is_body_blocked or any leg: Leg { @has_given_up(leg, ahead.body()) })
 
+  has_no_foothold = for_each_leg(leg => @search.is_exhausted(leg) and @holds_back(leg, ahead))
   Halt {
     is_body_blocked: not is_disk_clear(@floor, ahead.center, body_radius),
-    has_no_foothold: for_each_leg(leg => @search.is_exhausted(leg) and @holds_back(leg, ahead)),
+    has_no_foothold,
+    has_stopped_trying: @search.is_overdue() and has_no_foothold.has(true),
   }
 }
 

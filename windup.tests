@@ -19,6 +19,20 @@ test "once the body has waited too long, only a leg that holds it back lifts" {
   for frame in rig.frames[560..] { expect not frame.footprints[1..5].has(none) }
 }
 
+test "it has only stopped trying once the body has waited too long, and if a leg is named" {
+  height = each(-500, 500)
+  var rig = Rig((column, _) => if column >= 16 { height } else { 0 })
+  halt = rig.run_to_halt(forward)
+  expect halt.has_no_foothold.has(true) == (height < 0) and not halt.has_stopped_trying
+
+  while not rig.walker.search.is_overdue() {
+    expect rig.walker.tick(forward).halt == halt
+    rig.walker.search.wait()
+  }
+
+  expect rig.run(forward, 1).halt == Halt { ..halt, has_stopped_trying: height < 0 }
+}
+
 test "the rules hold when every wait is too long" (seed: Int, command: Command, strength: u8) {
   var rng = random.new(seed)
   var rig = Rig((column, _) => if 7 <= column <= 13 { 0 } else { rng.below(120) - 60 })

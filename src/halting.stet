@@ -31,6 +31,7 @@ pub Halt is Shown {
       if @has_no_foothold[Int(leg)] { reasons.push("no foothold for {leg.name}") }
     }
 
+    if @has_stopped_trying { reasons.push("it has stopped trying") }
     reasons.join(", ")
   }
 }

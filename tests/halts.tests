@@ -90,4 +90,7 @@ test "a halt lists all of its reasons" {
   halt = Halt { is_body_blocked: true, has_no_foothold: front_legs }
   expect "{halt}"
     == "a block is in the body's way, no foothold for left_front, no foothold for right_front"
+
+  stopped = Halt { ..halt, has_stopped_trying: true }
+  expect "{stopped}" == "{halt}, it has stopped trying"
 }
