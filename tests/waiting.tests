@@ -1,0 +1,65 @@
+// How long the toy can mark time under a steady command, on a floor that's left alone.
+import windup { Command, Vector, degree, mm }
+import ./rig { Rig, has_advanced }
+
+// README.md promises that it advances or halts within this many ticks.
+const promised_wait = 4000
+
+// A walk on a floor of 9 by 9 blocks, whose heights are in millimeters.
+data Walk { heights: [Int; 81], place: Vector, heading: Int, command: Command, strength: Int = 20 }
+
+// Each group is a height, and the columns and rows of the blocks that have it. The rest are at 0.
+fn heights_of(groups: [(Int, List<(Int, Int)>)]) -> [Int; 81] {
+  var heights = [0; 81]
+  for (height, blocks) in groups {
+    for (column, row) in blocks { heights[row * 9 + column] = height }
+  }
+
+  heights
+}
+
+// These two were found by searching for long waits.
+const straight_walk = Walk {
+  heights: heights_of([
+    (-500, [(5, 1), (6, 1), (7, 1), (8, 1), (5, 2), (5, 6), (8, 6)]),
+    (-40, [(6, 0), (4, 6)]),
+    (20, [(7, 6)]),
+    (30, [(7, 0)]),
+    (40, [(6, 2), (2, 6), (6, 6)]),
+  ]),
+  place: Vector { x: 175 * mm, y: 160 * mm },
+  heading: 0,
+  command: Command { speed: 100 },
+}
+
+const slanting_walk = Walk {
+  heights: heights_of([
+    (-500, [(5, 2), (5, 3), (6, 3), (7, 3), (8, 3), (6, 4), (7, 4), (8, 4)]),
+    (-500, [(2, 5), (8, 5), (3, 6), (8, 6), (3, 7), (4, 8)]),
+    (-40, [(1, 4)]),
+    (40, [(4, 2), (7, 2), (7, 5), (2, 6), (3, 8), (5, 8)]),
+  ]),
+  place: Vector { x: 180 * mm, y: 188 * mm },
+  heading: 47 * degree,
+  command: Command { speed: 99, turn: -2 },
+}
+
+// Returns the last tick in which the toy advanced, the tick of its first halt, and the reasons.
+fn last_wait(walk: Walk) -> (Int, Int, Text) {
+  var rig =
+    Rig.on_floor(9, 9, walk.place, (column, row) => walk.heights[row * 9 + column], walk.heading)
+  rig.walker.strength = walk.strength
+  var advanced_at = 0
+  loop {
+    before = rig.latest()
+    frame = rig.run(walk.command, 1)
+    expect rig.ticks() - advanced_at <= promised_wait
+    if frame.halt is some(halt) { return (advanced_at, rig.ticks(), "{halt}") }
+    if has_advanced(before, frame) { advanced_at = rig.ticks() }
+  }
+}
+
+test last_wait {
+  straight_walk => (4786, 8848, "no foothold for left_front")
+  slanting_walk => (9480, 14_557, "no foothold for right_middle")
+}
