@@ -1,5 +1,6 @@
 // How long the toy can mark time under a steady command, on a floor that's left alone.
-import windup { Command, Vector, degree, mm }
+import random
+import windup { Command, Floor, PlacementError, Vector, Walker, degree, mm }
 import ./rig { Rig, has_advanced }
 
 // README.md promises that it advances or halts within this many ticks.
@@ -62,4 +63,55 @@ fn last_wait(walk: Walk) -> (Int, Int, Text) {
 test last_wait {
   straight_walk => (4786, 8848, "no foothold for left_front")
   slanting_walk => (9480, 14_557, "no foothold for right_middle")
+}
+
+// The most ticks that it takes to advance or halt, until the first halt or the end of a long walk.
+// The rig's checks would make so many walks take too long.
+fn longest_wait(walk: Walk) -> Int {
+  floor = Floor(9, walk.heights.map(height => height * mm))
+  var walker = Walker(floor, walk.place, walk.heading)
+  walker.strength = walk.strength
+  var before = walker.tick(Command {}), advanced_at = 0, longest = 0, tick = 0
+  while advanced_at < 12_000 and longest <= promised_wait {
+    frame = walker.tick(walk.command)
+    tick += 1
+    longest = max(longest, tick - advanced_at)
+    if frame.halt is not none { break }
+    if has_advanced(before, frame) { advanced_at = tick }
+    before = frame
+  }
+
+  longest
+}
+
+test "on the slowest floors, it advances or halts in time at every strength" {
+  walk = Walk { ..each(straight_walk, slanting_walk), strength: each(0..=100) }
+  expect longest_wait(walk) <= promised_wait
+}
+
+// Long waits are too rare on random floors, so these start from the walks that are known to be
+// slow.
+test "on floors like those, it advances or halts in time whatever the command and heading" (
+  seed: Int,
+) {
+  set_time_limit(120s)
+  var rng = random.new(seed)
+  for known in [straight_walk, slanting_walk] {
+    var walk = copy known
+    for _ in 0..=rng.below(4) {
+      match rng.below(6) {
+        0 => walk.command = Command { speed: rng.below(201) - 100, turn: rng.below(201) - 100 }
+        1 => walk.heading = rng.below(360 * degree)
+        2 => walk.strength = 20 + rng.below(21)
+        else => walk.heights[rng.below(81)] = if rng.below(2) == 0 {
+          -500
+        } else {
+          rng.below(121) - 60
+        }
+      }
+    }
+
+    wait = longest_wait(walk) catch PlacementError(_) { continue }
+    expect wait <= promised_wait
+  }
 }
