@@ -31,8 +31,8 @@
 10. A change to a block alters just that block, and just for that walker. Copies made earlier, and
     the floor that the walker was placed on, stay as they were.
 11. A refused change leaves the walker exactly as it was.
-12. The limits that README.md gives for stairs hold across all the headings, speeds and strengths
-    that they cover.
+12. The limits that README.md gives for stairs and for waiting hold across all the headings, speeds
+    and strengths that they cover.
 13. A halt says that the toy has stopped trying exactly when it names a leg, and changes to blocks
     no longer give tries back.
 

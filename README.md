@@ -80,6 +80,10 @@ These are tested, and not proved.
 
 Steeper stairs can stop it, though it could take any one of their steps.
 
+**Waiting.** Under a steady command, on a floor that's left alone, the toy advances or halts within
+10,000 ticks, at every strength. Use that if you need a time limit. Most waits are far shorter, but
+a weak toy among pits can take more than 5,000 ticks.
+
 ## How far one winding goes
 Fit a spring, and tick until the toy halts. This is examples/one_winding.stet:
 
@@ -154,7 +158,8 @@ The last four depend on where the toy is, so try again once it has moved.
 
 - **Trying again.** A new height gives every leg its seven tries back, if the middle of the block's
   top is at most 200 mm from the toy's center, seen from above. That stops once the body has waited
-  for 5,000 ticks, which is about three whole searches. Ticks spent halted don't add to the count.
+  for 5,000 ticks. A search at a trench takes about 1,600, but on a bad floor one search can take
+  the whole 5,000. Ticks spent halted don't add to the count.
 - **"It has stopped trying".** A halt gives this reason, last of all, exactly when it names a leg as
   having no foothold and the count has reached 5,000. Changing blocks then won't help: the toy names
   the leg even if you've cleared its way. To get it going, make it advance, which starts the count
@@ -257,8 +262,9 @@ Where the proofs stop:
 - That the toy gets anywhere in good time: speed, turning, trenches, and rubble up to 45 mm.
 - The limits for stairs, at every speed, with headings, strengths and places drawn at random.
 - That on three or four feet, the test of balance asks for no more than the 5 mm margin.
-- That under a steady command, on a floor that's left alone, it advances or halts within 4,000
-  ticks.
+- The limit of 10,000 ticks for waiting, at every strength, on the slowest floors that are known and
+  on others like them. Ordinary rough floors, drawn at random, are held to 4,000 at the standard
+  strength.
 - That a search tries different lines, on both sides, and that a foot doesn't slip between blocks
   that meet at an edge.
 - The reflexes, including which ticks a frame shows as `lifting_higher` or `feeling_lower`, and so
@@ -278,7 +284,7 @@ Where the proofs stop:
 
 The tests in tests/ also check each frame of their walks, including those on random floors, with
 geometry of their own: the 5 mm margin of balance, footing, hips, reach, knees, steering, the
-motors, a halt's reasons, the cost and the spring's books. The long walks over stairs only look for
-a halt. bench/main.stet times ticks.
+motors, a halt's reasons, the cost and the spring's books. The many long walks that test the limits for
+stairs and waiting leave those checks out. bench/main.stet times ticks.
 slow/importer.sh proves `never panics` from an importer's side. It takes about a minute and isn't in
 the gate, so run it after you change the code.

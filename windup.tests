@@ -1,5 +1,4 @@
-// No walk has been found in which the body waits too long on a floor that's left alone, so these
-// tests put it in that state.
+// The body rarely waits too long on a floor that's left alone, so these tests put it in that state.
 import random
 import ./tests/rig { Rig, forward }
 

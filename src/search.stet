@@ -10,8 +10,8 @@ import ./rules { Body, is_close, is_in_range }
 const bearings = [0, 40, -40, 80, -80, 120, -120]
 
 // In the rhythm, nothing limits how long the legs can keep the body waiting by taking turns to be
-// in its way, or the caller can by changing blocks. This is the limit. It's longer than any wait
-// that has been seen on a random floor that's left alone.
+// in its way, or the caller can by changing blocks. This is the limit. On a floor that's left alone
+// it's rarely reached, though one search by a weak toy can take that long.
 const patience = 5000
 
 // How many lines each leg has tried, and how many ticks the body has waited, since it last went

@@ -3,8 +3,9 @@ import random
 import windup { Command, Floor, PlacementError, Vector, Walker, degree, mm }
 import ./rig { Rig, has_advanced }
 
-// README.md promises that it advances or halts within this many ticks.
-const promised_wait = 4000
+// README.md promises that it advances or halts within this many ticks. clutter.tests holds
+// ordinary floors to 4,000.
+const promised_wait = 10_000
 
 // A walk on a floor of 9 by 9 blocks, whose heights are in millimeters.
 data Walk { heights: [Int; 81], place: Vector, heading: Int, command: Command, strength: Int = 20 }
@@ -63,6 +64,12 @@ fn last_wait(walk: Walk) -> (Int, Int, Text) {
 test last_wait {
   straight_walk => (4786, 8848, "no foothold for left_front")
   slanting_walk => (9480, 14_557, "no foothold for right_middle")
+}
+
+test "one search can take the whole 5,000 ticks, so that the toy stops trying with no change made" {
+  var walk = copy slanting_walk
+  walk.heights[4 * 9 + 2] = 20
+  expect last_wait(walk) == (9888, 15_049, "no foothold for right_middle, it has stopped trying")
 }
 
 // The most ticks that it takes to advance or halt, until the first halt or the end of a long walk.
