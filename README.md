@@ -117,6 +117,15 @@ fn main() {
 travel 4802504, climbing 0, steps 4850000, reflexes 0
 ```
 
+That's at full speed. A short step costs as much as a long one, and a slower walk takes shorter
+steps, so it gets far less from a winding. With the same floor and spring:
+
+| Speed | 100 | 50 | 10 | 7 | 5 |
+|-|-|-|-|-|-|
+| Distance | 4,802 mm | 3,209 mm | 877 mm | 634 mm | 867 mm |
+
+The slowest walks win a little back, because a leg skips a step that would be shorter than 4 mm.
+
 | Cost | In whole units |
 |-|-|
 | `travel` | 1 for each whole micrometer that the center moves, seen from above, and 2 for each thousandth of a degree that the body turns |
@@ -260,6 +269,7 @@ Where the proofs stop:
 
 ## What's only tested
 - That the toy gets anywhere in good time: speed, turning, trenches, and rubble up to 45 mm.
+- How far one winding goes at each speed in the table.
 - The limits for stairs, at every speed, with headings, strengths and places drawn at random.
 - That on three or four feet, the test of balance asks for no more than the 5 mm margin.
 - The limit of 10,000 ticks for waiting, at every strength, on the slowest floors that are known and

@@ -1,5 +1,5 @@
 // The rig checks the spring's books in every frame, and what a toy does once it's run down.
-import windup { Command, Cost, Halt, Point, mm }
+import windup { Command, Cost, Halt, Percent, Point, mm }
 import ./rig { Rig, forward, step_up_rig, table_rig }
 
 const run_down = Halt { is_run_down: true }
@@ -112,6 +112,22 @@ test "as the spring fades, the toy slows to a ripple and a wave, and then halts"
   expect rig.ticks() == 4723 and halted.center.x == 4_922_504 and halted.energy_left == 347_496
   expect halted.cost.total() == 0 and rig.run(forward, 100) == halted
   expect rig.walker.strength == 35
+}
+
+// Returns the whole millimeters that one winding takes the toy.
+fn distance_at(speed: Percent) -> Int {
+  var rig = lane_rig()
+  while rig.run(Command { speed }, 1).halt is none {}
+  expect rig.latest().halt == run_down
+  rig.latest().center.x / mm - 120
+}
+
+test distance_at {
+  100 => 4802
+  50  => 3209
+  10  => 877
+  7   => 634
+  5   => 867
 }
 
 test "wound again, it goes on from where it stands, and a copy doesn't" {
