@@ -138,8 +138,18 @@ The slowest walks win a little back, because a leg skips a step that would be sh
   wave.
 - **Running down.** The toy is run down in a tick that begins with less than 250,000 left, or whose
   strength has faded below 20 from a set strength of 20 or more. It goes no farther, lifts no leg
-  and doesn't rise. It finishes its steps, sinks if it needs to and can, and then halts, with some
-  energy unused. Wind it, and it goes on from where it stands.
+  and doesn't rise. It finishes its steps, sinks if it needs to and can, and then halts. Wind it,
+  and it goes on from where it stands.
+- **Energy left unused.** "The spring has run down" doesn't mean that it's empty. At any set
+  strength, it can come with just under 250,000 left, which is half of the smallest spring. At a set
+  strength from 20 to 39, fading can stop the toy sooner, with just under
+  (40 − set strength) ÷ (4 × set strength) of the spring left. A higher set strength can use more of
+  that.
+
+| Set strength | 20 | 25 | 30 | 35 | 40 |
+|-|-|-|-|-|-|
+| The most that fading leaves | 25% | 15% | 8.4% | 3.6% | Nothing |
+| Left of 10,000,000, on the walk above | 2,499,726 | 1,499,793 | 823,162 | 347,496 | 242,609 |
 
 ## Changing a block
 Between any two ticks, you can drop a box in the toy's path, or fill the trench that has stopped it:
@@ -235,7 +245,8 @@ src/rules.stet, src/support.stet and src/costs.stet, and repeat the code's on pu
   less the frame's cost, and is never below 0. The frame's strength follows the rule for fading.
 - **Running down.** A run-down toy doesn't rise. If its spring and its set strength are left alone,
   it comes to a halt on six feet and says that it has run down, whatever its commands, and
-  however blocks are changed.
+  however blocks are changed. It's run down exactly when what's left is below one of the two bounds
+  under "Energy left unused".
 
 A new walker has no spring. Fitting, winding and taking one out do what the table of calls says,
 and change nothing else in the walker. A refusal changes nothing at all.
@@ -269,7 +280,7 @@ Where the proofs stop:
 
 ## What's only tested
 - That the toy gets anywhere in good time: speed, turning, trenches, and rubble up to 45 mm.
-- How far one winding goes at each speed in the table.
+- The distances, and the amounts left, that are shown for a spring of 10,000,000.
 - The limits for stairs, at every speed, with headings, strengths and places drawn at random.
 - That on three or four feet, the test of balance asks for no more than the 5 mm margin.
 - The limit of 10,000 ticks for waiting, at every strength, on the slowest floors that are known and

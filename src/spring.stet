@@ -56,6 +56,11 @@ pub fn Spring.strength(self, set_strength: Strength) -> Strength {
 
 pub fn Spring.is_run_down(self, set_strength: Strength) -> Bool {
   claim result == is_run_down_with(set_strength, self)
+
+  // What's left unused is under 250,000, or under (40 - set strength) / (4 * set strength) of it.
+  claim result
+    == (@left < 250_000
+      or (set_strength >= 20 and 4 * set_strength * @left < (40 - set_strength) * @size))
   claim never panics
 
   @left < reserve or (can_walk(set_strength) and not can_walk(@strength(set_strength)))

@@ -1,5 +1,5 @@
 // The rig checks the spring's books in every frame, and what a toy does once it's run down.
-import windup { Command, Cost, Halt, Percent, Point, mm }
+import windup { Command, Cost, Halt, Percent, Point, Strength, mm }
 import ./rig { Rig, forward, step_up_rig, table_rig }
 
 const run_down = Halt { is_run_down: true }
@@ -128,6 +128,22 @@ test distance_at {
   10  => 877
   7   => 634
   5   => 867
+}
+
+// Returns the tick in which the toy halts at full speed, and the energy that it leaves unused.
+fn unused_at(strength: Strength) -> (Int, Int?) {
+  var rig = lane_rig()
+  rig.walker.strength = strength
+  expect rig.run_to_halt(forward) == run_down
+  (rig.ticks(), rig.latest().energy_left)
+}
+
+test unused_at {
+  20 => (9032, 2_499_726)
+  25 => (5732, 1_499_793)
+  30 => (6046, 823_162)
+  35 => (4723, 347_496)
+  40 => (4457, 242_609)
 }
 
 test "wound again, it goes on from where it stands, and a copy doesn't" {
