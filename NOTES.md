@@ -1,15 +1,7 @@
 # Notes
 
 ## Open questions
-- What should happen if a block is changed where the toy is? The ticket only refuses a block that
-  isn't on the floor and a height that doesn't fit, but some other changes would break rules 2, 3, 5
-  or 9. For now those are refused too, each with its reason, and the caller can try again once the
-  toy has moved:
-  - A new height for a block that a foot is planted on.
-  - A height that would put a lifted foot, or the body, inside the block. Touching is allowed.
-  - A height that would leave a lifted foot nowhere to come down, under it or on its way back. That
-    way ends where it lifted, or sooner if an earlier change cut it short. Ground farther along its
-    step doesn't count, since it may never get there.
+None.
 
 ## Rules that must always hold
 1. The toy never tips over. In every frame, and in a newly placed walker, the center of weight is at
@@ -62,6 +54,14 @@
 - Between any two ticks, the caller can set the height of one block of a walker's floor, and is told
   the height that it had. That costs no energy. Setting the height that a block already has does
   nothing, even under a foot.
+- Besides a block that isn't on the floor and a height that doesn't fit, these changes are refused,
+  since they would break rules 2, 3, 5 or 9. Each has its reason, and the caller can try again once
+  the toy has moved:
+  - A new height for a block that a foot is planted on.
+  - A height that would put a lifted foot, or the body, inside the block. Touching is allowed.
+  - A height that would leave a lifted foot nowhere to come down, under it or on its way back. That
+    way ends where it lifted, or sooner if an earlier change cut it short. Ground farther along its
+    step doesn't count, since it may never get there.
 - If a change is refused for several reasons, it gives the first of these: the block isn't on the
   floor, the height doesn't fit, the body is in the way, and then each leg's, in the legs' order.
 - A new height gives every leg its seven tries back, if the middle of the block's top is at most

@@ -173,7 +173,9 @@ A refused change leaves the walker exactly as it was, and fails with a `ChangeEr
 | `under_a_foot` | A foot is planted on the block. |
 | `strands_a_foot` | A lifted foot would have no ground within reach, under it or on its way back. |
 
-The last four depend on where the toy is, so try again once it has moved.
+The last four depend on where the toy is, so try again once it has moved. A lifted foot's way back
+ends where it lifted, but an earlier change can cut it short, even if that change is then undone. So
+until the foot lands, `strands_a_foot` can refuse a change that would otherwise have been accepted.
 
 - **Trying again.** A new height gives every leg its seven tries back, if the middle of the block's
   top is at most 200 mm from the toy's center, seen from above. That stops once the body has waited

@@ -196,6 +196,17 @@ test "a lifted foot's block can sink by a little, but not leave it with nowhere 
   expect rig.run_to_halt(Command {}) == Halt { is_told_to_stop: true }
 }
 
+test "a change can cut a lifted foot's way back short, even if it's then undone" {
+  var rig = table_rig(40, (_, _) => 0)
+  _ = rig.run(forward, 5)
+  var untouched = copy rig
+  expect untouched.set_block(1, 5, -500 * mm) == 0
+
+  _ = rig.set_block(0, 5, 200 * mm)
+  _ = rig.set_block(0, 5, 0)
+  expect rig.set_block(1, 5, -500 * mm) fails :strands_a_foot
+}
+
 test "a walker, its copies and the floor that it was placed on each keep their own blocks" {
   floor = Floor(7, List.filled(49, 0))
   var walker = Walker(floor, Vector { x: 140 * mm, y: 140 * mm })
