@@ -838,6 +838,7 @@ fn Walker.frame(
     and result.strength == strength
     and result.cost == cost
     and result.energy_left == @spring?.left
+  claim result.footprints.count(place => place is not none) == @legs_down()
   claim every leg: Leg { @is_shown_by(result.joints[Int(leg)], leg) }
 
   Frame {
