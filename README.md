@@ -78,7 +78,7 @@ These are tested, and not proved.
 - Steps of up to 45 mm that are four deep, only when it meets them squarely. At 5 degrees, some
   speeds already halt it partway.
 
-Steeper stairs can stop it, though it could take any one of their steps.
+Steeper stairs can stop it, even if it could take any one of their steps.
 
 **Waiting.** Under a steady command, on a floor that's left alone, the toy advances or halts within
 10,000 ticks, at every strength. Use that if you need a time limit. Most waits are far shorter, but
@@ -232,8 +232,9 @@ src/rules.stet, src/support.stet and src/costs.stet, and repeat the code's on pu
   leg, and says just that. Otherwise it says whether a block is in the body's way, and names exactly
   the legs that are at full stretch and have used up their seven tries.
 - **Having stopped trying.** A halt says so exactly when it names a leg, and the count of ticks
-  waited has reached 5,000. If it says so, no change to a block gives that leg its tries back. If it
-  names a leg and doesn't say so, a new height nearby does. Keeping the count is only tested.
+  waited has reached 5,000. If it says so, a block that you then change doesn't give that leg its
+  tries back. If it names a leg and doesn't say so, a new height nearby does. Keeping the count is
+  only tested, and so is its starting again when the toy advances.
 - **Tries.** A leg is at full stretch if the body's next move would leave its foot out of reach, and
   each step that it then begins is a try. The legs get their tries back when the body advances,
   which means that it moves along the floor or turns, by any amount. They also get them back by the
@@ -307,7 +308,7 @@ Where the proofs stop:
 
 The tests in tests/ also check each frame of their walks, including those on random floors, with
 geometry of their own: the 5 mm margin of balance, footing, hips, reach, knees, steering, the
-motors, a halt's reasons, the cost and the spring's books. The many long walks that test the limits for
-stairs and waiting leave those checks out. bench/main.stet times ticks.
+motors, a halt's reasons, the cost and the spring's books. The many long walks that test the limits
+for stairs and waiting leave those checks out. bench/main.stet times ticks.
 slow/importer.sh proves `never panics` from an importer's side. It takes about a minute and isn't in
 the gate, so run it after you change the code.
