@@ -6,6 +6,18 @@ test "a floor has to be a rectangle of heights that fit" {
   expect Floor(2, [-(1 << 31), (1 << 31) - 1]) succeeds
 }
 
+fn floor_refusal(columns: Int, heights: [Int]) -> Text {
+  _ = Floor(columns, heights) catch reason { return "{reason}" }
+  "accepted"
+}
+
+// The second floor has a bad height too, but its shape is the first reason.
+test floor_refusal {
+  0, [0]                      => "a floor needs at least one row and one column"
+  2, [0, 0, 2_147_483_648]    => "the heights don't fill a whole number of rows"
+  2, [0, 0, 0, 2_147_483_648] => "height 3 doesn't fit in 32 bits"
+}
+
 test "rows run along x, and there's nothing past the edges" {
   floor = Floor(3, [1, 2, 3, 4, 5, 6])
   expect floor.height_at(Vector { x: 40 * mm - 1, y: 0 }) == 1

@@ -1,6 +1,6 @@
 // The rig keeps its own list of heights, and checks each change and every later frame against it.
-import windup { ChangeError, Command, Floor, Frame, Halt, Vector, Walker, mm }
-import ./rig { Rig, backward, forward, step_up_rig, table_rig }
+import windup { ChangeError, Command, Floor, Frame, Halt, Leg, Vector, Walker, degree, mm }
+import ./rig { Rig, backward, forward, small_square_rig, step_up_rig, table_rig }
 
 fn trench_depth(column: Int) -> Int {
   if 12 <= column <= 16 { -500 } else { 0 }
@@ -134,6 +134,26 @@ test "a halt says when the toy has stopped trying, and one tick backward gets it
   expect reasons(rig.latest()) == "no foothold for left_front"
 }
 
+test "a box in the body's way gives the tries back too, unless the toy has stopped trying" {
+  // From here, the body's next move just meets a box at (12, 2).
+  var rig =
+    Rig.on_floor(40, 7, Vector { x: 120 * mm, y: 141 * mm }, (column, _) => trench_depth(column))
+  expect ticks_to_halt(edit rig) == 3030 and rig.latest().center.x == 423_684
+
+  var unmended = copy rig
+  _ = unmended.set_block(12, 2, 200 * mm)
+  expect reasons(unmended.run(forward, 1)) == "a block is in the body's way"
+
+  for index, ticks in [1618, 1615, 888] {
+    _ = rig.set_block(12, 3, (-501 - index) * mm)
+    expect ticks_to_halt(edit rig) == ticks
+  }
+
+  _ = rig.set_block(12, 2, 200 * mm)
+  expect reasons(rig.run(forward, 1))
+    == "a block is in the body's way, no foothold for left_front, it has stopped trying"
+}
+
 test "ticks spent halted don't make the toy stop trying" {
   var rig = halted_at_trench()
   for _ in 0..6000 {
@@ -181,6 +201,17 @@ test "a block can rise to touch the body, and no higher" {
   expect rig.set_block(column, row, 60 * mm + 1) fails :body_in_the_way
   expect rig.set_block(column, row, 60 * mm) == 0
   expect rig.run(forward, 200).center.x > 300 * mm
+}
+
+test "a block that's under both a foot and the body is refused for the body first" {
+  var rig = small_square_rig(Vector { x: 125 * mm, y: 125 * mm }, -45 * degree)
+  frame = rig.run(Command {}, 1)
+  expect frame.heading == 315 * degree
+  expect frame.joints[Int(Leg.left_middle)].foot.flat() == Vector { x: 199_246, y: 199_246 }
+
+  expect rig.set_block(4, 4, 60 * mm + 1) fails :body_in_the_way
+  expect rig.set_block(4, 4, 60 * mm) fails :under_a_foot
+  expect rig.set_block(4, 4, 0) == 0
 }
 
 test "a lifted foot's block can sink by a little, but not leave it with nowhere to come down" {

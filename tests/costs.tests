@@ -1,6 +1,6 @@
 // The rig checks each frame's cost against what the frames show.
-import windup { Command, Cost, Frame, degree }
-import ./rig { Rig, forward, hall_rig, step_up_rig }
+import windup { Command, Cost, Frame, Leg, degree }
+import ./rig { Rig, forward, hall_rig, small_square_rig, step_up_rig }
 
 test "a straight walk on a level floor only pays for travel and steps" {
   var rig = hall_rig()
@@ -8,6 +8,17 @@ test "a straight walk on a level floor only pays for travel and steps" {
   expect first == Cost { travel: 1250, steps: 30_000 } and first.total() == 31_250
   _ = rig.run(forward, 479)
   expect rig.total_cost() == Cost { travel: 578_750, steps: 600_000 }
+}
+
+test "a step that would be shorter than 4 mm is skipped, and costs nothing" {
+  var slower = small_square_rig(), faster = small_square_rig()
+  skipped = slower.run(Command { speed: 7 }, 1)
+  expect not skipped.footprints.has(none) and skipped.cost.total() == 87
+
+  taken = faster.run(Command { speed: 8 }, 1)
+  expect Leg.all.filter(leg => taken.footprints[Int(leg)] is none)
+    == [:left_front, :left_rear, :right_middle]
+  expect taken.cost == Cost { travel: 100, steps: 30_000 }
 }
 
 test "a turn on the spot pays for its angle" {

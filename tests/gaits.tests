@@ -1,5 +1,5 @@
-import windup { Gait, mm }
-import ./rig { Rig, flat_rig, forward, legs_down }
+import windup { Command, Gait, mm }
+import ./rig { Rig, flat_rig, forward, legs_down, small_square_rig }
 
 fn gaits_used(rig: Rig) -> List<Gait> {
   var gaits = rig.frames.map(frame => frame.gait)
@@ -23,6 +23,17 @@ test "weaker motors keep more legs down, and take longer over a stride" {
   expect after.gait == gait
   expect rig.frames[600..].map(legs_down).min() == legs
   expect (after.center.x - before.center.x - 60 * mm).abs() < mm / 10
+}
+
+test "a halted toy keeps its gait, and its next tick is at that gait's pace" {
+  var rig = small_square_rig()
+  rig.walker.strength = 20
+  halted = rig.run(Command {}, 1)
+  expect halted.halt is some(halt) and "{halt}" == "told to stop" and halted.gait == :tripod
+  for x in [141_250, 141_666] {
+    frame = rig.run(forward, 1)
+    expect frame.gait == :wave and frame.center.x == x
+  }
 }
 
 // The motors are strong, so only the switches can change the gait.

@@ -69,6 +69,14 @@ pub fn hall_rig() -> Rig {
   Rig.on_floor(40, 40, Vector { x: 800 * mm, y: 800 * mm }, (_, _) => 0)
 }
 
+// A level floor of 7 by 7 blocks, with the toy in the middle unless a place is given.
+pub fn small_square_rig(
+  place: Vector = Vector { x: 140 * mm, y: 140 * mm },
+  heading: Int = 0,
+) -> Rig {
+  Rig.on_floor(7, 7, place, (_, _) => 0, heading)
+}
+
 pub fn Rig.latest(self) -> Frame { @frames[@frames.size - 1] }
 
 // Returns the last frame.

@@ -1,5 +1,5 @@
-import windup { Command, Floor, Vector, Walker, degree, mm }
-import ./rig { Rig, flat_rig, forward, start }
+import windup { Command, Cost, Floor, Percent, Vector, Walker, degree, mm }
+import ./rig { Rig, flat_rig, forward, hall_rig, small_square_rig, start }
 
 test "a walker can only be placed where it can stand" {
   floor = Floor(10, List.filled(100, 0))
@@ -14,6 +14,24 @@ test "a walker can only be placed where it can stand" {
   expect Rig((column, _) => if column > 11 { 90 } else { 0 }) succeeds
   expect Rig((column, _) => if column > 11 { 91 } else { 0 }) fails :too_uneven
   expect Rig((_, row) => if row == 20 { 61 } else { 0 }) fails :block_in_the_way
+}
+
+// Places the toy at (x, 140 mm) on 7 by 7 blocks, with a post at (3, 3) and a step at (5, 5). The
+// lengths are in millimeters.
+fn placement_refusal(x: Int, step_height: Int) -> Text {
+  var heights = List.filled(7 * 7, 0)
+  heights[3 * 7 + 3] = 200 * mm
+  heights[5 * 7 + 5] = step_height * mm
+  floor = Floor(7, heights)
+  _ = Walker(floor, Vector { x: x * mm, y: 140 * mm }) catch reason { return "{reason}" }
+  "accepted"
+}
+
+// The post is in the body's way each time, but that's the last of the reasons.
+test placement_refusal {
+  185, 91 => "part of the walker would be off the floor"
+  140, 91 => "the blocks under the feet are too uneven for the legs to reach"
+  140, 90 => "a block is in the way of the body"
 }
 
 test "on a level floor, each cycle covers the share of 60 mm that was asked for" {
@@ -40,6 +58,32 @@ test "it turns on the spot, by about 27 degrees a cycle" {
   after = rig.run(Command { turn }, 96)
   expect (after.heading - before.heading - 540 * turn).abs() < degree / 10
   expect after.center == before.center
+}
+
+test "a speed and a turn that add up to more than 100 are both scaled down" {
+  var rig = small_square_rig()
+  first = rig.run(Command { speed: 100, turn: -50 }, 1)
+  expect first.center.flat() == Vector { x: 140_833, y: 140 * mm } and first.heading == 359_813
+  expect first.cost == Cost { travel: 1207, steps: 30_000 }
+
+  var full = hall_rig(), half = hall_rig()
+  _ = full.run(Command { speed: 100, turn: 100 }, 480)
+  _ = half.run(Command { speed: 50, turn: 50 }, 480)
+  expect full.frames == half.frames
+}
+
+// The headings after each of the weakest toy's first four ticks.
+fn slowest_headings(turn: Percent) -> List<Int> {
+  var rig = small_square_rig()
+  rig.walker.strength = 20
+  _ = rig.run(Command { turn }, 4)
+  rig.frames[1..].map(frame => frame.heading)
+}
+
+// The first tick is at a tripod's pace, and the rest at a wave's. Each is rounded toward 0.
+test slowest_headings {
+  1  => [5, 6, 7, 8]
+  -1 => [359_995, 359_994, 359_993, 359_992]
 }
 
 test "forward and left together make a circle to the left" {
