@@ -1,4 +1,4 @@
-import ./tests/rig { Rig, forward }
+import ./tests/support/rig { Rig, forward }
 
 test "at a cliff, orders that change on every tick still end in a halt" {
   var rig = Rig((column, _) => if column >= 16 { -500 } else { 0 })

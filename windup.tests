@@ -1,6 +1,6 @@
 // The body rarely waits too long on a floor that's left alone, so these tests put it in that state.
 import random
-import ./tests/rig { Rig, forward }
+import ./tests/support/rig { Rig, forward }
 
 fn run_overdue(edit rig: Rig, command: Command) -> Frame {
   while not rig.walker.search.is_overdue() { rig.walker.search.wait() }

@@ -1,6 +1,6 @@
 // The rig keeps its own list of heights, and checks each change and every later frame against it.
 import windup { ChangeError, Command, Floor, Frame, Halt, Leg, Vector, Walker, degree, mm }
-import ./rig { Rig, backward, forward, small_square_rig, step_up_rig, table_rig }
+import ./support/rig { Rig, backward, forward, small_square_rig, step_up_rig, table_rig }
 
 fn trench_depth(column: Int) -> Int {
   if 12 <= column <= 16 { -500 } else { 0 }

@@ -1,6 +1,7 @@
 import random
 import windup { Command, Frame, Point, Strength, Walker, mm }
-import ./rig { Rig, forward, has_advanced, legs_down }
+import ./support/frames { has_advanced, legs_down }
+import ./support/rig { Rig, forward }
 
 // Blocks of any height up to the roughness in millimeters, with pits and posts among them. Only the
 // place where the walker starts is level.

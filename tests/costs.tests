@@ -1,6 +1,6 @@
 // The rig checks each frame's cost against what the frames show.
 import windup { Command, Cost, Frame, Leg, degree }
-import ./rig { Rig, forward, hall_rig, small_square_rig, step_up_rig }
+import ./support/rig { Rig, forward, hall_rig, small_square_rig, step_up_rig }
 
 test "a straight walk on a level floor only pays for travel and steps" {
   var rig = hall_rig()

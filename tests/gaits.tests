@@ -1,5 +1,6 @@
 import windup { Command, Gait, mm }
-import ./rig { Rig, flat_rig, forward, legs_down, small_square_rig }
+import ./support/frames { legs_down }
+import ./support/rig { Rig, flat_rig, forward, small_square_rig }
 
 fn gaits_used(rig: Rig) -> List<Gait> {
   var gaits = rig.frames.map(frame => frame.gait)

@@ -1,5 +1,5 @@
 import windup { Command, Halt, Leg, mm }
-import ./rig { Rig, backward, flat_rig, forward }
+import ./support/rig { Rig, backward, flat_rig, forward }
 
 const front_legs = [true, false, false, false, false, true]
 

@@ -1,7 +1,7 @@
 // Walks that the 5 mm margin has to change, or to leave alone. The rig checks each frame's balance.
 import random
 import windup { Command, Vector, mm }
-import ./rig { Rig, backward, forward, hall_rig, table_rig }
+import ./support/rig { Rig, backward, forward, hall_rig, table_rig }
 
 fn walk_to_the_edge(height_of: fn(Int, Int) -> Int) {
   var rig = table_rig(24, height_of)

@@ -1,6 +1,6 @@
 // The rig checks the spring's books in every frame, and what a toy does once it's run down.
 import windup { Command, Cost, Halt, Percent, Point, Strength, mm }
-import ./rig { Rig, forward, step_up_rig, table_rig }
+import ./support/rig { Rig, forward, step_up_rig, table_rig }
 
 const run_down = Halt { is_run_down: true }
 

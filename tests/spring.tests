@@ -1,5 +1,5 @@
 import windup { SpringError }
-import ./rig { Rig, flat_rig }
+import ./support/rig { Rig, flat_rig }
 
 fn size_and_left(rig: Rig) -> (Int, Int)? {
   rig.walker.spring.map(spring => (spring.size, spring.left))

@@ -1,7 +1,7 @@
 // The stairs that README.md says the toy manages.
 import random
 import windup { Command, Floor, Vector, Walker, block_size, degree, mm }
-import ./rig { Rig, forward }
+import ./support/rig { Rig, forward }
 
 // The tallest step, its depth in blocks, and whether the toy has to meet it squarely.
 table Stairs | height: Int | depth: Int | is_square_only: Bool {

@@ -1,7 +1,8 @@
 // How long the toy can mark time under a steady command, on a floor that's left alone.
 import random
 import windup { Command, Floor, PlacementError, Vector, Walker, degree, mm }
-import ./rig { Rig, has_advanced }
+import ./support/frames { has_advanced }
+import ./support/rig { Rig }
 
 // README.md promises that it advances or halts within this many ticks. clutter.tests holds
 // ordinary floors to 4,000.

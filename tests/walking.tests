@@ -1,5 +1,5 @@
 import windup { Command, Cost, Floor, Percent, Vector, Walker, degree, mm }
-import ./rig { Rig, flat_rig, forward, hall_rig, small_square_rig, start }
+import ./support/rig { Rig, flat_rig, forward, hall_rig, small_square_rig, start }
 
 test "a walker can only be placed where it can stand" {
   floor = Floor(10, List.filled(100, 0))
