@@ -1,7 +1,8 @@
-import ./tests/support/rig { Rig, forward }
+import ./tests/support/floors { cliff_rig, level_square_rig }
+import ./tests/support/rig { forward }
 
 test "at a cliff, orders that change on every tick still end in a halt" {
-  var rig = Rig((column, _) => if column >= 16 { -500 } else { 0 })
+  var rig = cliff_rig()
   waiting = rig.run(forward, 500)
   orders = [
     Order { command: forward, strength: 35 },
@@ -17,7 +18,7 @@ test "at a cliff, orders that change on every tick still end in a halt" {
 }
 
 test "at a cliff, a block that changes before every tick still lets the toy halt" {
-  var rig = Rig((column, _) => if column >= 16 { -500 } else { 0 })
+  var rig = cliff_rig()
   waiting = rig.run(forward, 500)
   orders = [-400_000, -500_000].map(height => Order {
     command: forward,
@@ -31,7 +32,7 @@ test "at a cliff, a block that changes before every tick still lets the toy halt
 }
 
 test "at a cliff, mending the floor starts a search, unless the toy has stopped trying" {
-  var rig = Rig((column, _) => if column >= 16 { -500 } else { 0 })
+  var rig = cliff_rig()
   var block = Block { column: 16, row: 20, height: -500_000 }, searches = 0
   loop {
     while rig.walker.tick(forward).halt is none {}
@@ -47,7 +48,7 @@ test "at a cliff, mending the floor starts a search, unless the toy has stopped 
 }
 
 test "a run-down toy comes to rest, under commands that change on every tick" {
-  var rig = Rig((_, _) => 0)
+  var rig = level_square_rig()
   rig.walker.fit_spring(500_000)
   while not rig.is_run_down() { _ = rig.run(forward, 1) }
   expect rig.latest().footprints.has(none)

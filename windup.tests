@@ -1,5 +1,6 @@
 // The body rarely waits too long on a floor that's left alone, so these tests put it in that state.
 import random
+import ./tests/support/floors { cliff_rig, ledge_rig, square_rig }
 import ./tests/support/rig { Rig, forward }
 
 fn run_overdue(edit rig: Rig, command: Command) -> Frame {
@@ -8,7 +9,7 @@ fn run_overdue(edit rig: Rig, command: Command) -> Frame {
 }
 
 test "once the body has waited too long, only a leg that holds it back lifts" {
-  var rig = Rig((column, _) => if column >= 16 { -500 } else { 0 })
+  var rig = cliff_rig()
   waiting = rig.run(forward, 500)
   while run_overdue(edit rig, forward).halt is none { expect rig.frames.size < 1500 }
   expect rig.latest().center == waiting.center
@@ -20,7 +21,7 @@ test "once the body has waited too long, only a leg that holds it back lifts" {
 
 test "it has only stopped trying once the body has waited too long, and if a leg is named" {
   height = each(-500, 500)
-  var rig = Rig((column, _) => if column >= 16 { height } else { 0 })
+  var rig = ledge_rig(height)
   halt = rig.run_to_halt(forward)
   expect halt.has_no_foothold.has(true) == (height < 0) and not halt.has_stopped_trying
 
@@ -34,7 +35,7 @@ test "it has only stopped trying once the body has waited too long, and if a leg
 
 test "the rules hold when every wait is too long" (seed: Int, command: Command, strength: u8) {
   var rng = random.new(seed)
-  var rig = Rig((column, _) => if 7 <= column <= 13 { 0 } else { rng.below(120) - 60 })
+  var rig = square_rig((column, _) => if 7 <= column <= 13 { 0 } else { rng.below(120) - 60 })
   rig.walker.strength = 20 + strength % 30
   for _ in 0..300 { _ = run_overdue(edit rig, forward) }
   for _ in 0..300 { _ = run_overdue(edit rig, command) }

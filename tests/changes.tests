@@ -1,12 +1,10 @@
 // The rig keeps its own list of heights, and checks each change and every later frame against it.
 import windup { ChangeError, Command, Floor, Frame, Halt, Leg, Vector, Walker, degree, mm }
-import ./support/rig { Rig, backward, forward, small_square_rig, step_up_rig, table_rig }
-
-fn trench_depth(column: Int) -> Int {
-  if 12 <= column <= 16 { -500 } else { 0 }
+import ./support/floors {
+  lane_start, level_lane_rig, small_square_rig, step_up_rig, trench_depth, trench_rig,
 }
-
-fn trench_rig() -> Rig { table_rig(40, (column, _) => trench_depth(column)) }
+import ./support/ground { block_of }
+import ./support/rig { Rig, backward, forward }
 
 fn halted_at_trench() -> Rig {
   var rig = trench_rig()
@@ -30,7 +28,7 @@ fn ticks_to_halt(edit rig: Rig) -> Int {
 fn reasons(frame: Frame) -> Text { "{frame.halt else Halt {}}" }
 
 test "a step that's built ahead of the toy is walked like one that was always there" {
-  var rig = table_rig(24, (_, _) => 0), twin = step_up_rig()
+  var rig = level_lane_rig(24), twin = step_up_rig()
   rig.walker.fit_spring(100_000_000)
   twin.walker.fit_spring(100_000_000)
   _ = rig.run(forward, 10)
@@ -47,7 +45,7 @@ test "a step that's built ahead of the toy is walked like one that was always th
 }
 
 test "a box that's dropped in its path stops the toy, until it's taken away" {
-  var rig = table_rig(24, (_, _) => 0)
+  var rig = level_lane_rig(24)
   _ = rig.run(forward, 100)
   _ = rig.set_block(12, 3, 200 * mm)
   expect rig.run_to_halt(forward) == Halt { is_body_blocked: true }
@@ -70,7 +68,7 @@ test "the toy crosses a trench once it's filled, and a copy from before doesn't"
 test "the floor that a walker was placed on still has its trench" {
   floor = Floor(40, List.filled_by(7 * 40, index => trench_depth(index % 40) * mm))
   for _ in 0..2 {
-    var walker = Walker(floor, Vector { x: 120 * mm, y: 140 * mm }), ticks = 1
+    var walker = Walker(floor, lane_start), ticks = 1
     while walker.tick(forward).halt is none { ticks += 1 }
     expect ticks == 3030
     for column in 12..=16 {
@@ -136,8 +134,7 @@ test "a halt says when the toy has stopped trying, and one tick backward gets it
 
 test "a box in the body's way gives the tries back too, unless the toy has stopped trying" {
   // From here, the body's next move just meets a box at (12, 2).
-  var rig =
-    Rig.on_floor(40, 7, Vector { x: 120 * mm, y: 141 * mm }, (column, _) => trench_depth(column))
+  var rig = trench_rig(Vector { x: 120 * mm, y: 141 * mm })
   expect ticks_to_halt(edit rig) == 3030 and rig.latest().center.x == 423_684
 
   var unmended = copy rig
@@ -186,7 +183,7 @@ test "a block has to be on the floor, and its height has to fit in 32 bits" {
 test "a block that a foot is planted on can only be set to the height that it has" {
   var rig = trench_rig()
   for joints in rig.latest().joints {
-    (column, row) = (joints.foot.x / (40 * mm), joints.foot.y / (40 * mm))
+    (column, row) = block_of(joints.foot)
     for height in [-500 * mm, -1, 1, 500 * mm] {
       expect rig.set_block(column, row, height) fails :under_a_foot
     }
@@ -219,7 +216,7 @@ test "a lifted foot's block can sink by a little, but not leave it with nowhere 
   while not rig.run(forward, 1).footprints.has(none) {}
   index = rig.latest().footprints.find(none) else panic("a foot has lifted")
   foot = rig.latest().joints[index].foot
-  (column, row) = (foot.x / (40 * mm), foot.y / (40 * mm))
+  (column, row) = block_of(foot)
 
   expect rig.set_block(column, row, 1) fails :foot_in_the_way
   expect rig.set_block(column, row, -45 * mm - 1) fails :strands_a_foot
@@ -228,7 +225,7 @@ test "a lifted foot's block can sink by a little, but not leave it with nowhere 
 }
 
 test "a change can cut a lifted foot's way back short, even if it's then undone" {
-  var rig = table_rig(40, (_, _) => 0)
+  var rig = level_lane_rig(40)
   _ = rig.run(forward, 5)
   var untouched = copy rig
   expect untouched.set_block(1, 5, -500 * mm) == 0

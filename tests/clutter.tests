@@ -1,21 +1,9 @@
 import random
 import windup { Command, Frame, Point, Strength, Walker, mm }
+import ./support/floors { cluttered_rig, heading_for }
 import ./support/frames { has_advanced, legs_down }
+import ./support/ground { block_of, gap_to }
 import ./support/rig { Rig, forward }
-
-// Blocks of any height up to the roughness in millimeters, with pits and posts among them. Only the
-// place where the walker starts is level.
-fn cluttered_rig(seed: Int, roughness: Int, hazard_percent: Int, heading: Int = 0) -> Rig {
-  var rng = random.new(seed)
-  Rig((column, row) => {
-    if 7 <= column <= 13 and 17 <= row <= 23 { return 0 }
-    if rng.below(100) < hazard_percent {
-      return if rng.below(4) == 0 { 500 } else { -500 }
-    }
-
-    rng.below(roughness + 1) - roughness / 2
-  }, heading)
-}
 
 data Order { command: Command, strength: Strength, ticks: u8 }
 
@@ -24,7 +12,7 @@ test "the rules hold on any floor, whatever the orders" (
   roughness: u8,
   orders: List<Order>,
 ) {
-  var rig = cluttered_rig(seed, roughness, seed.floor_mod(20), heading: seed *% 7919)
+  var rig = cluttered_rig(seed, roughness, seed.floor_mod(20), heading: heading_for(seed))
   _ = rig.run(forward, 300)
   for order in orders {
     rig.walker.strength = order.strength
@@ -64,12 +52,12 @@ test "under a steady command, it soon either moves or halts" (seed: Int, command
 test "it crosses any floor whose heights are within 45 mm, without halting" (seed: Int) {
   var rig = cluttered_rig(seed, 45, 0)
   _ = rig.run_to_column(22)
-  expect rig.frames[1..].all(frame => frame.halt is none)
+  expect not rig.has_halted()
 }
 
 // Searches are slow, so the walks above seldom last until a leg gives up.
 test "a halt's reasons are right when the toy is turned from one dead end to the next" (seed: Int) {
-  var rig = cluttered_rig(seed, 120, 50, heading: seed *% 7919), rng = random.new(seed)
+  var rig = cluttered_rig(seed, 120, 50, heading: heading_for(seed)), rng = random.new(seed)
   for _ in 0..3 {
     command = Command {
       speed: if rng.below(2) == 0 { 100 } else { -100 },
@@ -85,7 +73,7 @@ test "a halt's reasons are right when the toy is turned from one dead end to the
 // Each new height under the body starts another search, so a dead end soon uses up the 5,000 ticks.
 test "a halt's reasons are right as the floor is mended again and again" (seed: Int) {
   set_time_limit(120s)
-  var rig = cluttered_rig(seed, 120, 60, heading: seed *% 7919), rng = random.new(seed)
+  var rig = cluttered_rig(seed, 120, 60, heading: heading_for(seed)), rng = random.new(seed)
   rig.walker.strength = 20 + rng.below(20)
   var command = forward
   for _ in 0..8000 {
@@ -124,7 +112,7 @@ fn any_command(edit rng: random.Rng) -> Command {
 }
 
 test "the books balance as springs come and go, and a run-down toy halts" (seed: Int) {
-  var rig = cluttered_rig(seed, 80, 15, heading: seed *% 7919), rng = random.new(seed)
+  var rig = cluttered_rig(seed, 80, 15, heading: heading_for(seed)), rng = random.new(seed)
   var command = forward
   rig.walker.fit_spring(500_000)
   for _ in 0..1500 {
@@ -143,7 +131,7 @@ test "the books balance as springs come and go, and a run-down toy halts" (seed:
 
 // Pits make for the longest reflexes, and so for the most to pay after the toy has run down.
 test "the least that lets a toy go on always pays for its steps" (seed: Int) {
-  var rig = cluttered_rig(seed, 90, 50, heading: seed *% 7919), rng = random.new(seed)
+  var rig = cluttered_rig(seed, 90, 50, heading: heading_for(seed)), rng = random.new(seed)
   rig.walker.strength = 100
   _ = rig.run(forward, 100)
   rig.walker.fit_spring(500_000)
@@ -198,11 +186,11 @@ fn tamper_with_floor(edit rig: Rig, edit rng: random.Rng) -> Bool {
     expect match reason {
       :no_such_block => not (0 <= column < 40 and 0 <= row < 40)
       :height_out_of_range => false
-      :body_in_the_way => height > frame.center.z and gap_to(frame.center, column, row) <= 60 * mm
+      :body_in_the_way => height > frame.center.z and gap_to(frame.center, column, row) <= 60_000.0
       :foot_in_the_way => lifted.any(foot => block_of(foot) == (column, row) and foot.z < height)
       :under_a_foot => feet.any(foot => block_of(foot) == (column, row) and not lifted.has(foot))
       // A foot is only stranded by a block near it that it couldn't stand on.
-      :strands_a_foot => lifted.any(foot => gap_to(foot, column, row) <= 85 * mm)
+      :strands_a_foot => lifted.any(foot => gap_to(foot, column, row) <= 85_000.0)
         and not (15 * mm <= frame.center.z - height <= 105 * mm)
     }
 
@@ -212,17 +200,8 @@ fn tamper_with_floor(edit rig: Rig, edit rng: random.Rng) -> Bool {
   true
 }
 
-fn block_of(point: Point) -> (Int, Int) { (point.x.floor_div(40 * mm), point.y.floor_div(40 * mm)) }
-
-// How far a point is from the nearest part of a block, seen from above.
-fn gap_to(point: Point, column: Int, row: Int) -> Int {
-  x = point.x.clamp(column * 40 * mm, (column + 1) * 40 * mm - 1)
-  y = point.y.clamp(row * 40 * mm, (row + 1) * 40 * mm - 1)
-  point.flat().minus(Point { ..point, x, y }.flat()).length()
-}
-
 test "the rules hold as blocks change around the toy, and a refusal leaves no trace" (seed: Int) {
-  var rig = cluttered_rig(seed, 60, 5, heading: seed *% 7919), rng = random.new(seed)
+  var rig = cluttered_rig(seed, 60, 5, heading: heading_for(seed)), rng = random.new(seed)
   var command = forward
   rig.walker.fit_spring(100_000_000)
   for _ in 0..800 {
@@ -236,7 +215,7 @@ test "the rules hold as blocks change around the toy, and a refusal leaves no tr
 }
 
 test "a run-down toy gets its feet down, though blocks change before every tick" (seed: Int) {
-  var rig = cluttered_rig(seed, 60, 20, heading: seed *% 7919), rng = random.new(seed)
+  var rig = cluttered_rig(seed, 60, 20, heading: heading_for(seed)), rng = random.new(seed)
   rig.walker.strength = 100
   _ = rig.run(forward, rng.below(200))
   rig.walker.fit_spring(500_000)

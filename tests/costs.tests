@@ -1,9 +1,12 @@
 // The rig checks each frame's cost against what the frames show.
 import windup { Command, Cost, Frame, Leg, degree }
-import ./support/rig { Rig, forward, hall_rig, small_square_rig, step_up_rig }
+import ./support/floors {
+  centered_square_rig, level_square_rig, small_square_rig, square_rig, step_up_rig,
+}
+import ./support/rig { forward }
 
 test "a straight walk on a level floor only pays for travel and steps" {
-  var rig = hall_rig()
+  var rig = centered_square_rig()
   first = rig.run(forward, 1).cost
   expect first == Cost { travel: 1250, steps: 30_000 } and first.total() == 31_250
   _ = rig.run(forward, 479)
@@ -22,13 +25,13 @@ test "a step that would be shorter than 4 mm is skipped, and costs nothing" {
 }
 
 test "a turn on the spot pays for its angle" {
-  var rig = hall_rig()
+  var rig = centered_square_rig()
   _ = rig.run(Command { turn: 100 }, 480)
   expect rig.total_cost() == Cost { travel: 520_412, steps: 600_000 }
 }
 
 test "a turn costs the same when the heading wraps around" {
-  var rig = Rig((_, _) => 0, heading: each(0, 360 * degree - 1))
+  var rig = level_square_rig(heading: each(0, 360 * degree - 1))
   expect rig.run(Command { turn: each(-100, 100) }, 1).cost.travel == 2 * 562
 }
 
@@ -45,7 +48,7 @@ test "only the first 30 ticks of reflexes in a step are charged" {
 }
 
 test "sinking is free, and gives nothing back" {
-  var rig = Rig((column, _) => if column >= 14 { -25 } else { 0 })
+  var rig = square_rig((column, _) => if column >= 14 { -25 } else { 0 })
   expect rig.run_to_column(20).center.z == 35_000
   expect rig.total_cost().climbing == 0
 }

@@ -1,6 +1,7 @@
 import windup { Command, Gait, mm }
+import ./support/floors { level_square_rig, small_square_rig, square_rig }
 import ./support/frames { legs_down }
-import ./support/rig { Rig, flat_rig, forward, small_square_rig }
+import ./support/rig { Rig, forward }
 
 fn gaits_used(rig: Rig) -> List<Gait> {
   var gaits = rig.frames.map(frame => frame.gait)
@@ -17,7 +18,7 @@ test "weaker motors keep more legs down, and take longer over a stride" {
     (20, Gait.wave, 5, 144),
   )
 
-  var rig = flat_rig()
+  var rig = level_square_rig()
   rig.walker.strength = strength
   before = rig.run(forward, 600)
   after = rig.run(forward, cycle)
@@ -39,14 +40,14 @@ test "a halted toy keeps its gait, and its next tick is at that gait's pace" {
 
 // The motors are strong, so only the switches can change the gait.
 test "reflexes slow the gait over rubble, and it recovers afterward" {
-  var rig = Rig((column, row) => if 14 <= column < 22 { (column + row) % 2 * 35 } else { 0 })
+  var rig = square_rig((column, row) => if 14 <= column < 22 { (column + row) % 2 * 35 } else { 0 })
   rig.walker.strength = 100
   _ = rig.run_to_column(36)
   expect gaits_used(rig) == [:tripod, :ripple, :wave, :ripple, :tripod]
 }
 
 test "weak motors leave the tripod to climb before any reflex fires, and strong ones don't" {
-  var rig = Rig((column, _) => max(column - 11, 0) / 3 * 12)
+  var rig = square_rig((column, _) => max(column - 11, 0) / 3 * 12)
   rig.walker.strength = each(35, 40)
   for _ in 0..500 {
     if rig.run(forward, 1).gait != :tripod { break }
@@ -57,12 +58,12 @@ test "weak motors leave the tripod to climb before any reflex fires, and strong 
 }
 
 test "if the motors weaken in midstride, the body waits until enough feet are down" {
-  var rig = flat_rig()
+  var rig = level_square_rig()
   striding = rig.run(forward, 104)
   expect legs_down(striding) == 3
 
   rig.walker.strength = 20
   while legs_down(rig.run(forward, 1)) < 5 { expect rig.latest().center == striding.center }
   _ = rig.run_to_column(16)
-  expect rig.frames[1..].all(frame => frame.halt is none)
+  expect not rig.has_halted()
 }

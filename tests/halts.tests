@@ -1,10 +1,11 @@
 import windup { Command, Halt, Leg, mm }
-import ./support/rig { Rig, backward, flat_rig, forward }
+import ./support/floors { ledge_rig, level_square_rig, post_rig, square_rig }
+import ./support/rig { backward, forward }
 
 const front_legs = [true, false, false, false, false, true]
 
 test "when it's told to stop, it stops at once, and puts its feet down before it says so" {
-  var rig = flat_rig()
+  var rig = level_square_rig()
   moving = rig.run(forward, 10)
   expect moving.footprints.has(none)
   expect rig.run(Command {}, 1).halt is none
@@ -14,7 +15,7 @@ test "when it's told to stop, it stops at once, and puts its feet down before it
 
 test "it stops at a wall or a cliff, stays there, and can back away" {
   height = each(46, 500, -46, -500)
-  var rig = Rig((column, _) => if column >= 16 { height } else { 0 })
+  var rig = ledge_rig(height)
   halt = rig.run_to_halt(forward)
 
   // The body's rim can get ahead of the front feet, so it's the first to meet a wall that's as
@@ -32,7 +33,7 @@ test "it stops at a wall or a cliff, stays there, and can back away" {
 }
 
 test "it stops at the floor's edge, and names a leg that's at the edge" {
-  var rig = flat_rig()
+  var rig = level_square_rig()
   halt = rig.run_to_halt(backward)
   expect halt.has_no_foothold.has(true) and not halt.is_body_blocked
   for index, joints in rig.latest().joints {
@@ -41,7 +42,7 @@ test "it stops at the floor's edge, and names a leg that's at the edge" {
 }
 
 test "a leg that has finished its search is only named while it holds the body back" {
-  var rig = Rig((column, _) => if column >= 16 { 46 } else { 0 })
+  var rig = ledge_rig(46)
   only_right = [false, false, false, false, false, true]
   expect rig.run_to_halt(Command { speed: 51 }) == Halt { has_no_foothold: only_right }
 
@@ -54,7 +55,7 @@ test "a leg that has finished its search is only named while it holds the body b
 
 test "it steps over a trench that's one block wide, at any speed" {
   trench = each(14..17)
-  var rig = Rig((column, _) => if column == trench { -500 } else { 0 })
+  var rig = square_rig((column, _) => if column == trench { -500 } else { 0 })
   command = Command { speed: each(30, 100) }
   while rig.run(command, 1).center.x < (trench + 5) * 40 * mm {
     expect rig.latest().halt is none and rig.frames.size < 10_000
@@ -62,18 +63,18 @@ test "it steps over a trench that's one block wide, at any speed" {
 }
 
 test "a leg steps aside to get past a trench that runs its way" {
-  var rig = Rig((column, row) => if row == 22 and 15 <= column < 20 { -500 } else { 0 })
+  var rig = square_rig((column, row) => if row == 22 and 15 <= column < 20 { -500 } else { 0 })
   _ = rig.run_to_column(24)
 }
 
 test "a post between the legs stops the body" {
-  var rig = Rig((column, row) => if (column, row) == (15, 20) { 61 } else { 0 })
+  var rig = post_rig()
   expect rig.run_to_halt(forward) == Halt { is_body_blocked: true }
   expect 538 * mm < rig.latest().center.x < 540 * mm
 }
 
 test "it halts when its motors are too weak, and goes on when they're stronger" {
-  var rig = flat_rig()
+  var rig = level_square_rig()
   moving = rig.run(forward, 10)
   rig.walker.strength = each(0, 19)
   expect rig.run_to_halt(forward) == Halt { is_too_weak: true }

@@ -1,10 +1,11 @@
 // The rig checks the spring's books in every frame, and what a toy does once it's run down.
 import windup { Command, Cost, Halt, Percent, Point, Strength, mm }
-import ./support/rig { Rig, forward, step_up_rig, table_rig }
+import ./support/floors { level_lane_rig, post_rig, square_rig, step_up_rig }
+import ./support/rig { Rig, forward }
 
 const run_down = Halt { is_run_down: true }
 
-test "a large spring pays for the whole way to the table's edge" {
+test "a large spring pays for the whole way to the lane's end" {
   var rig = step_up_rig()
   rig.walker.fit_spring(100_000_000)
   expect "{rig.run_to_halt(forward)}" == "no foothold for left_front"
@@ -58,7 +59,7 @@ test "a toy with exactly 250,000 left isn't run down" {
 }
 
 test "a run-down toy sinks to its ride height before it halts" {
-  var rig = Rig((column, _) => if column >= 15 { -40 } else { 0 })
+  var rig = square_rig((column, _) => if column >= 15 { -40 } else { 0 })
   rig.walker.strength = 100
   rig.walker.fit_spring(500_000)
   while not rig.is_run_down() { _ = rig.run(forward, 1) }
@@ -82,7 +83,7 @@ test "changing the spring doesn't start a new search" {
 }
 
 test "a run-down toy doesn't report what's in its way" {
-  var rig = Rig((column, row) => if (column, row) == (15, 20) { 61 } else { 0 })
+  var rig = post_rig()
   rig.walker.strength = 100
   var trial = copy rig
   expect trial.run_to_halt(forward) == Halt { is_body_blocked: true }
@@ -94,14 +95,14 @@ test "a run-down toy doesn't report what's in its way" {
   expect rig.run(forward, 1).halt == Halt { is_body_blocked: true }
 }
 
-fn lane_rig() -> Rig {
-  var rig = table_rig(200, (_, _) => 0)
+fn wound_lane_rig() -> Rig {
+  var rig = level_lane_rig(200)
   rig.walker.fit_spring(10_000_000)
   rig
 }
 
 test "as the spring fades, the toy slows to a ripple and a wave, and then halts" {
-  var rig = lane_rig()
+  var rig = wound_lane_rig()
   expect rig.run_to_halt(forward) == run_down
   expect rig.frames.find_where(frame => frame.strength == 34) == 3003
   expect rig.frames.find_where(frame => frame.gait == :ripple) == 3061
@@ -116,7 +117,7 @@ test "as the spring fades, the toy slows to a ripple and a wave, and then halts"
 
 // Returns the whole millimeters that one winding takes the toy.
 fn distance_at(speed: Percent) -> Int {
-  var rig = lane_rig()
+  var rig = wound_lane_rig()
   while rig.run(Command { speed }, 1).halt is none {}
   expect rig.latest().halt == run_down
   rig.latest().center.x / mm - 120
@@ -132,7 +133,7 @@ test distance_at {
 
 // Returns the tick in which the toy halts at full speed, and the energy that it leaves unused.
 fn unused_at(strength: Strength) -> (Int, Int?) {
-  var rig = lane_rig()
+  var rig = wound_lane_rig()
   rig.walker.strength = strength
   expect rig.run_to_halt(forward) == run_down
   (rig.ticks(), rig.latest().energy_left)
@@ -147,7 +148,7 @@ test unused_at {
 }
 
 test "wound again, it goes on from where it stands, and a copy doesn't" {
-  var rig = lane_rig()
+  var rig = wound_lane_rig()
   _ = rig.run_to_halt(forward)
   var unwound = copy rig.walker
 
@@ -162,7 +163,7 @@ test "wound again, it goes on from where it stands, and a copy doesn't" {
 }
 
 test "whether a faded toy is run down depends on its set strength" {
-  var rig = lane_rig()
+  var rig = wound_lane_rig()
   _ = rig.run_to_halt(forward)
   rig.walker.strength = 20
   expect rig.run(forward, 1).halt == run_down

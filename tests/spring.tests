@@ -1,12 +1,13 @@
 import windup { SpringError }
-import ./support/rig { Rig, flat_rig }
+import ./support/floors { level_square_rig }
+import ./support/rig { Rig }
 
 fn size_and_left(rig: Rig) -> (Int, Int)? {
   rig.walker.spring.map(spring => (spring.size, spring.left))
 }
 
 test "a spring comes fully wound, replaces any other, and can be taken out" {
-  var rig = flat_rig()
+  var rig = level_square_rig()
   expect rig.walker.spring is none
   for size in [1_000_000_000_000, 500_000] {
     rig.walker.fit_spring(size)
@@ -20,7 +21,7 @@ test "a spring comes fully wound, replaces any other, and can be taken out" {
 }
 
 test "a spring of the wrong size is refused, and any other stays as it was" {
-  var rig = flat_rig()
+  var rig = level_square_rig()
   if each(false, true) { rig.walker.fit_spring(700_000) }
   before = size_and_left(rig)
   expect rig.walker.fit_spring(each(Int.min_value(), 0, 499_999)) fails :too_small
@@ -29,7 +30,7 @@ test "a spring of the wrong size is refused, and any other stays as it was" {
 }
 
 test "winding is refused if there's no spring, or the amount is negative" {
-  var rig = flat_rig()
+  var rig = level_square_rig()
   expect rig.walker.wind(each(0, 1, -1)) fails :no_spring
   expect rig.walker.spring is none
 
@@ -39,7 +40,7 @@ test "winding is refused if there's no spring, or the amount is negative" {
 }
 
 test "nothing goes into a full spring" {
-  var rig = flat_rig()
+  var rig = level_square_rig()
   size = each(500_000, 1_000_000_000_000)
   rig.walker.fit_spring(size)
   expect rig.walker.wind(each(0, 1, Int.max_value())) == 0

@@ -89,7 +89,7 @@ test "it takes each kind of stairs, with steps of any height up to the tallest" 
 // Walks at four steps that begin at column 8. The rise is in millimeters, and the heading in
 // degrees. Returns the tick of the first halt, the center's x, and the reasons.
 fn first_halt(rise: Int, depth: Int, heading: Int) -> (Int, Int, Text) {
-  var rig = Rig.on_floor(40, 40, Vector { x: 120 * mm, y: 140 * mm }, (column, _) => {
+  var rig = Rig(40, 40, Vector { x: 120 * mm, y: 140 * mm }, (column, _) => {
     rise * ((column - 8).floor_div(depth) + 1).clamp(0, 4)
   }, heading * degree)
 

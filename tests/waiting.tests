@@ -49,8 +49,7 @@ const slanting_walk = Walk {
 
 // Returns the last tick in which the toy advanced, the tick of its first halt, and the reasons.
 fn last_wait(walk: Walk) -> (Int, Int, Text) {
-  var rig =
-    Rig.on_floor(9, 9, walk.place, (column, row) => walk.heights[row * 9 + column], walk.heading)
+  var rig = Rig(9, 9, walk.place, (column, row) => walk.heights[row * 9 + column], walk.heading)
   rig.walker.strength = walk.strength
   var advanced_at = 0
   loop {

@@ -1,5 +1,8 @@
 import windup { Command, Cost, Floor, Percent, Vector, Walker, degree, mm }
-import ./support/rig { Rig, flat_rig, forward, hall_rig, small_square_rig, start }
+import ./support/floors {
+  centered_square_rig, level_square_rig, small_square_rig, square_rig, square_start,
+}
+import ./support/rig { forward }
 
 test "a walker can only be placed where it can stand" {
   floor = Floor(10, List.filled(100, 0))
@@ -11,9 +14,9 @@ test "a walker can only be placed where it can stand" {
   }) fails :off_the_floor
 
   expect Walker(floor, Vector { x: 95 * mm, y: 200 * mm }) succeeds
-  expect Rig((column, _) => if column > 11 { 90 } else { 0 }) succeeds
-  expect Rig((column, _) => if column > 11 { 91 } else { 0 }) fails :too_uneven
-  expect Rig((_, row) => if row == 20 { 61 } else { 0 }) fails :block_in_the_way
+  expect square_rig((column, _) => if column > 11 { 90 } else { 0 }) succeeds
+  expect square_rig((column, _) => if column > 11 { 91 } else { 0 }) fails :too_uneven
+  expect square_rig((_, row) => if row == 20 { 61 } else { 0 }) fails :block_in_the_way
 }
 
 // Places the toy at (x, 140 mm) on 7 by 7 blocks, with a post at (3, 3) and a step at (5, 5). The
@@ -36,16 +39,16 @@ test placement_refusal {
 
 test "on a level floor, each cycle covers the share of 60 mm that was asked for" {
   speed = each(-100, 10, 50, 100)
-  var rig = Rig((_, _) => 0, heading: 90 * degree)
+  var rig = level_square_rig(heading: 90 * degree)
   before = rig.run(Command { speed }, 96).center
   after = rig.run(Command { speed }, 4 * 48).center
   expect after.y - before.y == 4 * 600 * speed
-  expect after.x == start.x and after.z == 60 * mm
+  expect after.x == square_start.x and after.z == 60 * mm
 }
 
 test "the slowest walk keeps its speed at any heading" {
-  var rig = Rig((_, _) => 0, heading: each(0..24) * 15 * degree)
-  travel = rig.run(Command { speed: 1 }, 100).center.flat().minus(start)
+  var rig = level_square_rig(heading: each(0..24) * 15 * degree)
+  travel = rig.run(Command { speed: 1 }, 100).center.flat().minus(square_start)
 
   // A tick covers 12 micrometers, and each coordinate is rounded by half of one at most.
   expect (travel.length() - 1200).abs() <= 71
@@ -53,7 +56,7 @@ test "the slowest walk keeps its speed at any heading" {
 
 test "it turns on the spot, by about 27 degrees a cycle" {
   turn = each(-100, 100)
-  var rig = Rig((_, _) => 0, heading: 180 * degree)
+  var rig = level_square_rig(heading: 180 * degree)
   before = rig.run(Command { turn }, 96)
   after = rig.run(Command { turn }, 96)
   expect (after.heading - before.heading - 540 * turn).abs() < degree / 10
@@ -66,7 +69,7 @@ test "a speed and a turn that add up to more than 100 are both scaled down" {
   expect first.center.flat() == Vector { x: 140_833, y: 140 * mm } and first.heading == 359_813
   expect first.cost == Cost { travel: 1207, steps: 30_000 }
 
-  var full = hall_rig(), half = hall_rig()
+  var full = centered_square_rig(), half = centered_square_rig()
   _ = full.run(Command { speed: 100, turn: 100 }, 480)
   _ = half.run(Command { speed: 50, turn: 50 }, 480)
   expect full.frames == half.frames
@@ -87,19 +90,19 @@ test slowest_headings {
 }
 
 test "forward and left together make a circle to the left" {
-  var rig = flat_rig()
+  var rig = level_square_rig()
   _ = rig.run(Command { speed: 100, turn: 100 }, 360)
   expect rig.latest().heading > 90 * degree
 
   // Its radius is 60 mm over 27 degrees.
-  middle = Vector { ..start, y: start.y + 127 * mm }
+  middle = Vector { ..square_start, y: square_start.y + 127 * mm }
   for frame in rig.frames {
     expect (frame.center.flat().minus(middle).length() - 127 * mm).abs() < mm
   }
 }
 
 test "on a level floor, two tripods take turns" {
-  var rig = flat_rig()
+  var rig = level_square_rig()
   _ = rig.run(forward, 400)
 
   // The legs of one tripod can lift a tick apart, but never while the other is up.
@@ -116,7 +119,7 @@ test "on a level floor, two tripods take turns" {
 
 test "it climbs stairs by lifting higher, and descends them by feeling lower" {
   rise = each(-25, 25)
-  var rig = Rig((column, _) => ((column - 12) / 3).clamp(0, 4) * rise)
+  var rig = square_rig((column, _) => ((column - 12) / 3).clamp(0, 4) * rise)
   center = rig.run_to_column(29).center
   expect center.z == (4 * rise + 60) * mm
   expect rig.has_shown(:lifting_higher) == (rise > 0)
@@ -124,10 +127,10 @@ test "it climbs stairs by lifting higher, and descends them by feeling lower" {
 }
 
 test "a toy that's strong enough to walk can also climb" {
-  var rig = Rig((column, _) => ((column - 12) / 3).clamp(0, 4) * 25)
+  var rig = square_rig((column, _) => ((column - 12) / 3).clamp(0, 4) * 25)
   rig.walker.strength = each(20, 24, 25, 30, 34)
   _ = rig.run_to_column(29)
-  expect rig.frames[1..].all(frame => frame.halt is none)
+  expect not rig.has_halted()
 
   // The weakest only rise while all six feet are down, so they lag until they stop.
   _ = rig.run_to_halt(Command {})

@@ -1,7 +1,7 @@
 // Checks that the toy halts when it should, and for the right reasons.
 import windup { Command, Frame, Halt, Leg, Walker }
 import ./frames { has_advanced, has_lifted, legs_down, outline_ahead, overreach, rounding }
-import ./ground { Ground }
+import ./ground { Ground, block_of }
 
 pub data HaltChecker {
   tries: [Tries; 6] = [Tries {}; 6],
@@ -70,7 +70,7 @@ pub fn HaltChecker.check(
 // lowered and put back.
 fn ignores_changes(walker: Walker, halted: Frame, command: Command) -> Bool {
   var probe = copy walker
-  (column, row) = (halted.center.x / 40_000, halted.center.y / 40_000)
+  (column, row) = block_of(halted.center)
   was = probe.set_block_height(column, row, -(1 << 31))
   _ = probe.set_block_height(column, row, was)
   probe.tick(command) == halted

@@ -5,7 +5,7 @@ import ./frames {
   asked_of, has_advanced, has_lifted, is_down, legs_down, outline, outline_ahead, overreach,
   rounding,
 }
-import ./ground { Ground }
+import ./ground { Ground, block_of }
 
 // Each leg's hip, in millimeters ahead of the center and to its left.
 const hips = [(45, 35), (0, 40), (-45, 35), (-45, -35), (0, -40), (45, -35)]
@@ -30,7 +30,8 @@ fn check_body(ground: Ground, frame: Frame) {
 
 fn check_footing(ground: Ground, frame: Frame, index: Int) {
   foot = frame.joints[index].foot
-  under = ground.top_at(foot.x, foot.y)
+  (column, row) = block_of(foot)
+  under = ground.top_of(column, row)
   expect frame.footprints[index] is none or (frame.footprints[index] == foot and under == foot.z)
   expect not (under is some(top) and top > foot.z)
 }

@@ -9,10 +9,6 @@ import ./motion_checks { check_motion, check_stance }
 pub const forward = Command { speed: 100 }
 pub const backward = Command { speed: -100 }
 
-// The usual floor is this many blocks each way, and its walks start in column 10 and row 20.
-const side = 40
-pub const start = Vector { x: 420 * mm, y: 820 * mm }
-
 pub type Rig {
   pub walker: Walker,
   pub frames: List<Frame>,
@@ -22,11 +18,7 @@ pub type Rig {
 }
 
 // height_of takes a column and a row, and returns millimeters.
-pub fn Rig.new(height_of: fn(Int, Int) -> Int, heading: Int = 0) -> Rig {
-  Rig.on_floor(side, side, start, height_of, heading)
-}
-
-pub fn Rig.on_floor(
+pub fn Rig.new(
   columns: Int,
   rows: Int,
   place: Vector,
@@ -38,28 +30,6 @@ pub fn Rig.on_floor(
   first = walker.tick(Command {})
   expect first.center.flat() == place and first.heading == heading.floor_mod(360_000)
   Rig { walker, frames: [first], ground: Ground(columns, heights) }
-}
-
-pub fn flat_rig() -> Rig { Rig((_, _) => 0) }
-
-pub fn table_rig(columns: Int, height_of: fn(Int, Int) -> Int) -> Rig {
-  Rig.on_floor(columns, 7, Vector { x: 120 * mm, y: 140 * mm }, height_of)
-}
-
-pub fn step_up_rig() -> Rig {
-  table_rig(24, (column, _) => if column >= 8 { 25 } else { 0 })
-}
-
-pub fn hall_rig() -> Rig {
-  Rig.on_floor(40, 40, Vector { x: 800 * mm, y: 800 * mm }, (_, _) => 0)
-}
-
-// A level floor of 7 by 7 blocks, with the toy in the middle unless a place is given.
-pub fn small_square_rig(
-  place: Vector = Vector { x: 140 * mm, y: 140 * mm },
-  heading: Int = 0,
-) -> Rig {
-  Rig.on_floor(7, 7, place, (_, _) => 0, heading)
 }
 
 pub fn Rig.latest(self) -> Frame { @frames[@frames.size - 1] }
@@ -114,6 +84,9 @@ pub fn Rig.set_block(edit self, column: Int, row: Int, height: Int) -> Int {
 
 // The number of the latest tick. The first frame is from before the walk.
 pub fn Rig.ticks(self) -> Int { @frames.size - 1 }
+
+// The first frame is left out, since the rig tells a new toy to stop.
+pub fn Rig.has_halted(self) -> Bool { @frames[1..].any(frame => frame.halt is not none) }
 
 pub fn Rig.has_shown(self, activity: Activity) -> Bool {
   @frames.any(frame => frame.activities.has(activity))
