@@ -1,31 +1,14 @@
 // The rig keeps its own list of heights, and checks each change and every later frame against it.
-import windup { ChangeError, Command, Floor, Frame, Halt, Leg, Vector, Walker, degree, mm }
+import random
+import windup { ChangeError, Command, Floor, Halt, Leg, Vector, Walker, degree, mm }
+import ./support/chance { any_command, tamper_with_floor }
 import ./support/floors {
-  lane_start, level_lane_rig, small_square_rig, step_up_rig, trench_depth, trench_rig,
+  cluttered_rig, heading_for, lane_start, level_lane_rig, small_square_rig, step_up_rig,
+  trench_depth, trench_rig,
 }
 import ./support/ground { block_of }
-import ./support/rig { Rig, backward, forward }
-
-fn halted_at_trench() -> Rig {
-  var rig = trench_rig()
-  expect "{rig.run_to_halt(forward)}" == "no foothold for left_front"
-  expect rig.ticks() == 3030 and rig.latest().center.x == 423_684
-  rig
-}
-
-fn fill_trench(edit rig: Rig) {
-  for column in 12..=16 {
-    for row in 0..7 { _ = rig.set_block(column, row, 0) }
-  }
-}
-
-fn ticks_to_halt(edit rig: Rig) -> Int {
-  before = rig.ticks()
-  _ = rig.run_to_halt(forward)
-  rig.ticks() - before
-}
-
-fn reasons(frame: Frame) -> Text { "{frame.halt else Halt {}}" }
+import ./support/rig { forward }
+import ./support/trench { fill_trench, halted_at_trench }
 
 test "a step that's built ahead of the toy is walked like one that was always there" {
   var rig = level_lane_rig(24), twin = step_up_rig()
@@ -61,7 +44,7 @@ test "the toy crosses a trench once it's filled, and a copy from before doesn't"
   var earlier = copy rig
   halted = rig.latest()
   fill_trench(edit rig)
-  expect ticks_to_halt(edit rig) == 2843 and rig.latest().center.x == 1_544_173
+  expect rig.ticks_to_halt() == 2843 and rig.latest().center.x == 1_544_173
   expect earlier.run(forward, 1) == halted
 }
 
@@ -75,90 +58,6 @@ test "the floor that a walker was placed on still has its trench" {
       for row in 0..7 { expect walker.set_block_height(column, row, 0) == -500 * mm }
     }
   }
-}
-
-test "only a new height for a block nearby starts a new search" {
-  var rig = halted_at_trench()
-  halted = rig.latest()
-  expect rig.set_block(12, 3, -500 * mm) == -500 * mm
-  expect rig.run(forward, 1) == halted
-  _ = rig.set_block(16, 3, -400 * mm)
-  expect rig.run(forward, 1) == halted
-  expect rig.set_block(10, 3, 500 * mm) fails :body_in_the_way
-  expect rig.set_block(12, 3, 1 << 31) fails :height_out_of_range
-  expect rig.run(forward, 1) == halted
-
-  _ = rig.set_block(15, 3, -400 * mm)
-  expect ticks_to_halt(edit rig) == 1618 and rig.latest().center == halted.center
-}
-
-test "once the body has waited for 5,000 ticks, no change helps until it has advanced" {
-  var rig = halted_at_trench()
-  for index, ticks in [1618, 1615, 888, 1] {
-    _ = rig.set_block(12, 3, (-501 - index) * mm)
-    expect ticks_to_halt(edit rig) == ticks
-  }
-
-  fill_trench(edit rig)
-  expect ticks_to_halt(edit rig) == 1
-  expect rig.run(backward, 1).center.x < 423_684
-  _ = rig.run_to_halt(forward)
-  expect rig.latest().center.x > 1500 * mm
-}
-
-test "a halt says when the toy has stopped trying, and one tick backward gets it going" {
-  var rig = halted_at_trench()
-  for index, ticks in [1618, 1615] {
-    _ = rig.set_block(12, 3, (-501 - index) * mm)
-    expect ticks_to_halt(edit rig) == ticks
-      and reasons(rig.latest()) == "no foothold for left_front"
-  }
-
-  stopped = "no foothold for left_front, it has stopped trying"
-  _ = rig.set_block(12, 3, -503 * mm)
-  expect ticks_to_halt(edit rig) == 888 and reasons(rig.latest()) == stopped
-  fill_trench(edit rig)
-  expect reasons(rig.run(forward, 1)) == stopped
-
-  // It's only said when a leg is named.
-  expect reasons(rig.run(Command {}, 1)) == "told to stop"
-  rig.walker.strength = 19
-  expect reasons(rig.run(forward, 1)) == "the motors are too weak"
-  rig.walker.strength = 35
-  expect reasons(rig.run(forward, 1)) == stopped
-
-  expect rig.run(backward, 1).halt is none and rig.latest().center.x == 423_268
-  expect ticks_to_halt(edit rig) == 2799 and rig.latest().center.x == 1_544_173
-  expect reasons(rig.latest()) == "no foothold for left_front"
-}
-
-test "a box in the body's way gives the tries back too, unless the toy has stopped trying" {
-  // From here, the body's next move just meets a box at (12, 2).
-  var rig = trench_rig(Vector { x: 120 * mm, y: 141 * mm })
-  expect ticks_to_halt(edit rig) == 3030 and rig.latest().center.x == 423_684
-
-  var unmended = copy rig
-  _ = unmended.set_block(12, 2, 200 * mm)
-  expect reasons(unmended.run(forward, 1)) == "a block is in the body's way"
-
-  for index, ticks in [1618, 1615, 888] {
-    _ = rig.set_block(12, 3, (-501 - index) * mm)
-    expect ticks_to_halt(edit rig) == ticks
-  }
-
-  _ = rig.set_block(12, 2, 200 * mm)
-  expect reasons(rig.run(forward, 1))
-    == "a block is in the body's way, no foothold for left_front, it has stopped trying"
-}
-
-test "ticks spent halted don't make the toy stop trying" {
-  var rig = halted_at_trench()
-  for _ in 0..6000 {
-    expect reasons(rig.run(forward, 1)) == "no foothold for left_front"
-  }
-
-  fill_trench(edit rig)
-  expect ticks_to_halt(edit rig) == 2843 and rig.latest().center.x == 1_544_173
 }
 
 test "a block has to be on the floor, and its height has to fit in 32 bits" {
@@ -247,6 +146,20 @@ test "a walker, its copies and the floor that it was placed on each keep their o
   expect earlier.set_block_height(6, 0, 4) == 0
   expect walker.set_block_height(6, 0, 5) == 2
   expect floor.block_height(6, 0) == 0
+}
+
+test "the rules hold as blocks change around the toy, and a refusal leaves no trace" (seed: Int) {
+  var rig = cluttered_rig(seed, 60, 5, heading: heading_for(seed)), rng = random.new(seed)
+  var command = forward
+  rig.walker.fit_spring(100_000_000)
+  for _ in 0..800 {
+    if rng.below(100) == 0 { command = any_command(edit rng) }
+
+    var untouched = copy rig.walker
+    is_changed = rng.below(4) == 0 and tamper_with_floor(edit rig, edit rng)
+    frame = rig.run(command, 1)
+    expect is_changed or untouched.tick(command) == frame
+  }
 }
 
 test "a refused change says why" {

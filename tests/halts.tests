@@ -1,5 +1,8 @@
+import random
 import windup { Command, Halt, Leg, mm }
-import ./support/floors { ledge_rig, level_square_rig, post_rig, square_rig }
+import ./support/floors {
+  cluttered_rig, heading_for, ledge_rig, level_square_rig, post_rig, square_rig,
+}
 import ./support/rig { backward, forward }
 
 const front_legs = [true, false, false, false, false, true]
@@ -82,6 +85,21 @@ test "it halts when its motors are too weak, and goes on when they're stronger" 
   expect rig.latest().center == moving.center
   rig.walker.strength = 20
   _ = rig.run_to_column(14)
+}
+
+// Searches are slow, so other random walks seldom last until a leg gives up.
+test "a halt's reasons are right when the toy is turned from one dead end to the next" (seed: Int) {
+  var rig = cluttered_rig(seed, 120, 50, heading: heading_for(seed)), rng = random.new(seed)
+  for _ in 0..3 {
+    command = Command {
+      speed: if rng.below(2) == 0 { 100 } else { -100 },
+      turn: rng.below(81) - 40,
+    }
+
+    for _ in 0..2500 {
+      if rig.run(command, 1).halt is not none { break }
+    }
+  }
 }
 
 test "a halt lists all of its reasons" {

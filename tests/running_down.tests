@@ -1,6 +1,11 @@
 // The rig checks the spring's books in every frame, and what a toy does once it's run down.
+import random
 import windup { Command, Cost, Halt, Percent, Point, Strength, mm }
-import ./support/floors { level_lane_rig, post_rig, square_rig, step_up_rig }
+import ./support/chance { tamper_with_floor }
+import ./support/floors {
+  cluttered_rig, heading_for, level_lane_rig, post_rig, square_rig, step_up_rig,
+}
+import ./support/frames { legs_down }
 import ./support/rig { Rig, forward }
 
 const run_down = Halt { is_run_down: true }
@@ -69,17 +74,6 @@ test "a run-down toy sinks to its ride height before it halts" {
   halted = rig.latest()
   expect halted.center.z < last.center.z
   expect halted.center.z == halted.joints.sum(joints => joints.foot.z).floor_div(6) + 60 * mm
-}
-
-test "changing the spring doesn't start a new search" {
-  var rig = step_up_rig()
-  halt = rig.run_to_halt(forward)
-  rig.walker.fit_spring(500_000)
-  expect rig.run(forward, 1).halt == halt
-  _ = rig.walker.wind(1)
-  expect rig.run(forward, 1).halt == halt
-  rig.walker.remove_spring()
-  expect rig.run(forward, 1).halt == halt
 }
 
 test "a run-down toy doesn't report what's in its way" {
@@ -171,4 +165,39 @@ test "whether a faded toy is run down depends on its set strength" {
   expect rig.run(forward, 1).halt == Halt { is_too_weak: true }
   rig.walker.strength = 36
   expect rig.run(forward, 1).halt is none
+}
+
+// Pits make for the longest reflexes, and so for the most to pay after the toy has run down.
+test "the least that lets a toy go on always pays for its steps" (seed: Int) {
+  var rig = cluttered_rig(seed, 90, 50, heading: heading_for(seed)), rng = random.new(seed)
+  rig.walker.strength = 100
+  _ = rig.run(forward, 100)
+  rig.walker.fit_spring(500_000)
+  for _ in 0..5 {
+    for _ in 0..100 + rng.below(100) {
+      _ = rig.walker.wind(max(250_000 - (rig.walker.spring?.left else panic("it's fitted")), 0))
+      _ = rig.run(forward, 1)
+    }
+
+    expect not rig.is_run_down() or rig.run_to_halt(forward).is_run_down
+  }
+}
+
+test "a run-down toy gets its feet down, though blocks change before every tick" (seed: Int) {
+  var rig = cluttered_rig(seed, 60, 20, heading: heading_for(seed)), rng = random.new(seed)
+  rig.walker.strength = 100
+  _ = rig.run(forward, rng.below(200))
+  rig.walker.fit_spring(500_000)
+  for _ in 0..3000 {
+    if rig.is_run_down() { break }
+    if rig.run(forward, 1).halt is not none { return }
+  }
+
+  deadline = rig.frames.size + 2000
+  while rig.run(forward, 1).halt is none {
+    for _ in 0..5 { _ = tamper_with_floor(edit rig, edit rng) }
+    expect rig.frames.size < deadline
+  }
+
+  expect rig.latest().halt?.is_run_down == true and legs_down(rig.latest()) == 6
 }

@@ -1,6 +1,9 @@
-import windup { SpringError }
-import ./support/floors { level_square_rig }
-import ./support/rig { Rig }
+import random
+import windup { Frame, SpringError }
+import ./support/chance { any_command, tamper_with_spring }
+import ./support/floors { cluttered_rig, heading_for, level_square_rig }
+import ./support/frames { legs_down }
+import ./support/rig { Rig, forward }
 
 fn size_and_left(rig: Rig) -> (Int, Int)? {
   rig.walker.spring.map(spring => (spring.size, spring.left))
@@ -54,4 +57,39 @@ test "a refusal says why" {
     "a spring can't be wound by a negative amount",
     "there's no spring to wind",
   ]
+}
+
+test "the books balance as springs come and go, and a run-down toy halts" (seed: Int) {
+  var rig = cluttered_rig(seed, 80, 15, heading: heading_for(seed)), rng = random.new(seed)
+  var command = forward
+  rig.walker.fit_spring(500_000)
+  for _ in 0..1500 {
+    if rng.below(40) == 0 { tamper_with_spring(edit rig.walker, edit rng) }
+    if rng.below(60) == 0 { rig.walker.strength = 15 + rng.below(86) }
+    if rng.below(60) == 0 { command = any_command(edit rng) }
+
+    was_run_down = rig.is_run_down()
+    _ = rig.run(command, 1)
+    if rig.is_run_down() and not was_run_down {
+      var unwound = copy rig
+      expect unwound.run_to_halt(command).is_run_down and legs_down(unwound.latest()) == 6
+    }
+  }
+}
+
+test "until it's run down, it moves like a toy with no spring and each tick's strength" (
+  seed: Int,
+) {
+  var rig = cluttered_rig(seed, 60, 5), rng = random.new(seed)
+  var springless = copy rig.walker, command = forward
+  rig.walker.strength = 20 + rng.below(40)
+  rig.walker.fit_spring(1_000_000 + rng.below(3_000_000))
+  for _ in 0..3000 {
+    if rig.is_run_down() { break }
+    if rng.below(200) == 0 { command = any_command(edit rng) }
+
+    frame = rig.run(command, 1)
+    springless.strength = frame.strength
+    expect springless.tick(command) == Frame { ..frame, energy_left: none }
+  }
 }

@@ -1,7 +1,28 @@
-// The stairs that README.md says the toy manages.
+// How the toy takes stairs, and which ones README.md says that it manages.
 import random
 import windup { Command, Floor, Vector, Walker, block_size, degree, mm }
+import ./support/floors { square_rig }
 import ./support/rig { Rig, forward }
+
+test "it climbs stairs by lifting higher, and descends them by feeling lower" {
+  rise = each(-25, 25)
+  var rig = square_rig((column, _) => ((column - 12) / 3).clamp(0, 4) * rise)
+  center = rig.run_to_column(29).center
+  expect center.z == (4 * rise + 60) * mm
+  expect rig.has_shown(:lifting_higher) == (rise > 0)
+  expect rig.has_shown(:feeling_lower) == (rise < 0)
+}
+
+test "a toy that's strong enough to walk can also climb" {
+  var rig = square_rig((column, _) => ((column - 12) / 3).clamp(0, 4) * 25)
+  rig.walker.strength = each(20, 24, 25, 30, 34)
+  _ = rig.run_to_column(29)
+  expect not rig.has_halted()
+
+  // The weakest only rise while all six feet are down, so they lag until they stop.
+  _ = rig.run_to_halt(Command {})
+  expect rig.latest().center.z == 160 * mm
+}
 
 // The tallest step, its depth in blocks, and whether the toy has to meet it squarely.
 table Stairs | height: Int | depth: Int | is_square_only: Bool {
@@ -10,7 +31,7 @@ table Stairs | height: Int | depth: Int | is_square_only: Bool {
   steep      | 45 * mm     | 4          | true
 }
 
-data Walk { heading: Int, speed: Int, strength: Int }
+data Approach { heading: Int, speed: Int, strength: Int }
 
 // A walk is long enough to take all six feet over three of the deepest steps.
 const walk_length = 1000 * mm
@@ -31,10 +52,10 @@ fn profile(depth: Int, next_rise: fn() -> Int) -> List<Int> {
 
 // Starts anywhere on the landing, so the heading and the speed decide whether it goes up or down.
 // The rig's checks would make the slowest walks take too long.
-fn expect_no_halt(heights: [Int], walk: Walk, edit rng: random.Rng) {
+fn expect_no_halt(heights: [Int], approach: Approach, edit rng: random.Rng) {
   // A heading that's square to the blocks meets the steps head on. Any other meets them either way.
-  is_along_x = if walk.heading % (90 * degree) == 0 {
-    walk.heading % (180 * degree) == 0
+  is_along_x = if approach.heading % (90 * degree) == 0 {
+    approach.heading % (180 * degree) == 0
   } else {
     rng.below(2) == 0
   }
@@ -45,18 +66,18 @@ fn expect_no_halt(heights: [Int], walk: Walk, edit rng: random.Rng) {
 
   corner = side * block_size / 2 - 30 * mm
   start = Vector { x: corner + rng.below(60 * mm), y: corner + rng.below(60 * mm) }
-  var walker = Walker(floor, start, walk.heading)
-  walker.strength = walk.strength
+  var walker = Walker(floor, start, approach.heading)
+  walker.strength = approach.strength
   loop {
-    frame = walker.tick(Command { speed: walk.speed })
+    frame = walker.tick(Command { speed: approach.speed })
     expect frame.halt is none
     if not frame.center.flat().minus(start).is_within(walk_length) { return }
   }
 }
 
-// Any walk that the stairs are promised for. Strengths above 40 all walk alike.
-fn any_walk(stairs: Stairs, edit rng: random.Rng) -> Walk {
-  Walk {
+// Any approach that the stairs are promised for. Strengths above 40 all walk alike.
+fn any_approach(stairs: Stairs, edit rng: random.Rng) -> Approach {
+  Approach {
     heading: if stairs.is_square_only {
       rng.below(4) * 90 * degree
     } else {
@@ -72,8 +93,8 @@ test "it takes the tallest of each kind of stairs, at every speed" {
   (stairs, speed) = (each(Stairs.all), each(1..=100))
   var rng = random.new(speed)
   for direction in [1, -1] {
-    walk = Walk { ..any_walk(stairs, edit rng), speed: direction * speed }
-    expect_no_halt(profile(stairs.depth, () => stairs.height), walk, edit rng)
+    approach = Approach { ..any_approach(stairs, edit rng), speed: direction * speed }
+    expect_no_halt(profile(stairs.depth, () => stairs.height), approach, edit rng)
   }
 }
 
@@ -82,7 +103,7 @@ test "it takes each kind of stairs, with steps of any height up to the tallest" 
   var rng = random.new(seed)
   for stairs in Stairs.all {
     heights = profile(stairs.depth, () => stairs.height - rng.below(2) * rng.below(stairs.height))
-    expect_no_halt(heights, any_walk(stairs, edit rng), edit rng)
+    expect_no_halt(heights, any_approach(stairs, edit rng), edit rng)
   }
 }
 

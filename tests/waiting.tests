@@ -1,15 +1,36 @@
 // How long the toy can mark time under a steady command, on a floor that's left alone.
 import random
 import windup { Command, Floor, PlacementError, Vector, Walker, degree, mm }
+import ./support/floors { cluttered_rig }
 import ./support/frames { has_advanced }
-import ./support/rig { Rig }
+import ./support/rig { Rig, forward }
 
-// README.md promises that it advances or halts within this many ticks. clutter.tests holds
-// ordinary floors to 4,000.
+// README.md promises that it advances or halts within this many ticks.
 const promised_wait = 10_000
 
+// Ordinary rough floors are held to far less than the promise.
+test "under a steady command, it soon either moves or halts" (seed: Int, command: Command) {
+  var rig = cluttered_rig(seed, 120, 30)
+  _ = rig.run(forward, 600)
+  for _ in 0..200 {
+    before = rig.latest()
+    deadline = rig.frames.size + 4000
+    loop {
+      frame = rig.run(command, 1)
+      if has_advanced(before, frame) or frame.halt is not none { break }
+      expect rig.frames.size < deadline
+    }
+  }
+}
+
 // A walk on a floor of 9 by 9 blocks, whose heights are in millimeters.
-data Walk { heights: [Int; 81], place: Vector, heading: Int, command: Command, strength: Int = 20 }
+data SlowWalk {
+  heights: [Int; 81],
+  place: Vector,
+  heading: Int,
+  command: Command,
+  strength: Int = 20,
+}
 
 // Each group is a height, and the columns and rows of the blocks that have it. The rest are at 0.
 fn heights_of(groups: [(Int, List<(Int, Int)>)]) -> [Int; 81] {
@@ -22,7 +43,7 @@ fn heights_of(groups: [(Int, List<(Int, Int)>)]) -> [Int; 81] {
 }
 
 // These two were found by searching for long waits.
-const straight_walk = Walk {
+const straight_walk = SlowWalk {
   heights: heights_of([
     (-500, [(5, 1), (6, 1), (7, 1), (8, 1), (5, 2), (5, 6), (8, 6)]),
     (-40, [(6, 0), (4, 6)]),
@@ -35,7 +56,7 @@ const straight_walk = Walk {
   command: Command { speed: 100 },
 }
 
-const slanting_walk = Walk {
+const slanting_walk = SlowWalk {
   heights: heights_of([
     (-500, [(5, 2), (5, 3), (6, 3), (7, 3), (8, 3), (6, 4), (7, 4), (8, 4)]),
     (-500, [(2, 5), (8, 5), (3, 6), (8, 6), (3, 7), (4, 8)]),
@@ -48,7 +69,7 @@ const slanting_walk = Walk {
 }
 
 // Returns the last tick in which the toy advanced, the tick of its first halt, and the reasons.
-fn last_wait(walk: Walk) -> (Int, Int, Text) {
+fn last_wait(walk: SlowWalk) -> (Int, Int, Text) {
   var rig = Rig(9, 9, walk.place, (column, row) => walk.heights[row * 9 + column], walk.heading)
   rig.walker.strength = walk.strength
   var advanced_at = 0
@@ -74,7 +95,7 @@ test "one search can take the whole 5,000 ticks, so that the toy stops trying wi
 
 // The most ticks that it takes to advance or halt, until the first halt or the end of a long walk.
 // The rig's checks would make so many walks take too long.
-fn longest_wait(walk: Walk) -> Int {
+fn longest_wait(walk: SlowWalk) -> Int {
   floor = Floor(9, walk.heights.map(height => height * mm))
   var walker = Walker(floor, walk.place, walk.heading)
   walker.strength = walk.strength
@@ -92,7 +113,7 @@ fn longest_wait(walk: Walk) -> Int {
 }
 
 test "on the slowest floors, it advances or halts in time at every strength" {
-  walk = Walk { ..each(straight_walk, slanting_walk), strength: each(0..=100) }
+  walk = SlowWalk { ..each(straight_walk, slanting_walk), strength: each(0..=100) }
   expect longest_wait(walk) <= promised_wait
 }
 

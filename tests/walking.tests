@@ -1,41 +1,6 @@
 import windup { Command, Cost, Floor, Percent, Vector, Walker, degree, mm }
-import ./support/floors {
-  centered_square_rig, level_square_rig, small_square_rig, square_rig, square_start,
-}
+import ./support/floors { centered_square_rig, level_square_rig, small_square_rig, square_start }
 import ./support/rig { forward }
-
-test "a walker can only be placed where it can stand" {
-  floor = Floor(10, List.filled(100, 0))
-  x = each(Int.min_value(), 95 * mm - 1, 305 * mm, Int.max_value())
-  expect Walker(floor, Vector { x, y: 200 * mm }) fails :off_the_floor
-  expect Walker(Floor(each(1, 100), List.filled(100, 0)), Vector {
-    x: 0,
-    y: 0,
-  }) fails :off_the_floor
-
-  expect Walker(floor, Vector { x: 95 * mm, y: 200 * mm }) succeeds
-  expect square_rig((column, _) => if column > 11 { 90 } else { 0 }) succeeds
-  expect square_rig((column, _) => if column > 11 { 91 } else { 0 }) fails :too_uneven
-  expect square_rig((_, row) => if row == 20 { 61 } else { 0 }) fails :block_in_the_way
-}
-
-// Places the toy at (x, 140 mm) on 7 by 7 blocks, with a post at (3, 3) and a step at (5, 5). The
-// lengths are in millimeters.
-fn placement_refusal(x: Int, step_height: Int) -> Text {
-  var heights = List.filled(7 * 7, 0)
-  heights[3 * 7 + 3] = 200 * mm
-  heights[5 * 7 + 5] = step_height * mm
-  floor = Floor(7, heights)
-  _ = Walker(floor, Vector { x: x * mm, y: 140 * mm }) catch reason { return "{reason}" }
-  "accepted"
-}
-
-// The post is in the body's way each time, but that's the last of the reasons.
-test placement_refusal {
-  185, 91 => "part of the walker would be off the floor"
-  140, 91 => "the blocks under the feet are too uneven for the legs to reach"
-  140, 90 => "a block is in the way of the body"
-}
 
 test "on a level floor, each cycle covers the share of 60 mm that was asked for" {
   speed = each(-100, 10, 50, 100)
@@ -117,39 +82,10 @@ test "on a level floor, two tripods take turns" {
   expect lifted.all(((first, second)) => first == 0 or second == 0)
 }
 
-test "it climbs stairs by lifting higher, and descends them by feeling lower" {
-  rise = each(-25, 25)
-  var rig = square_rig((column, _) => ((column - 12) / 3).clamp(0, 4) * rise)
-  center = rig.run_to_column(29).center
-  expect center.z == (4 * rise + 60) * mm
-  expect rig.has_shown(:lifting_higher) == (rise > 0)
-  expect rig.has_shown(:feeling_lower) == (rise < 0)
-}
-
-test "a toy that's strong enough to walk can also climb" {
-  var rig = square_rig((column, _) => ((column - 12) / 3).clamp(0, 4) * 25)
-  rig.walker.strength = each(20, 24, 25, 30, 34)
-  _ = rig.run_to_column(29)
-  expect not rig.has_halted()
-
-  // The weakest only rise while all six feet are down, so they lag until they stop.
-  _ = rig.run_to_halt(Command {})
-  expect rig.latest().center.z == 160 * mm
-}
-
 test "it walks on the highest floor and on the lowest" {
   height = each(-(1 << 31), (1 << 31) - 1)
   var walker = Walker(Floor(20, List.filled(400, height)), Vector { x: 200 * mm, y: 400 * mm })
   for _ in 0..200 { _ = walker.tick(forward) }
   center = walker.tick(forward).center
   expect center.x > 400 * mm and center.z == height + 60 * mm
-}
-
-test "a place can be measured at the far end of a floor that's 4 km long" {
-  floor = Floor(100_000, List.filled(700_000, 0))
-  var walker = Walker(floor, Vector { x: 3_999_000 * mm, y: 140 * mm })
-  travel = walker.tick(Command {}).center.flat().minus(Vector { x: 0, y: 140 * mm })
-  expect travel.length() == 3_999_000 * mm
-  expect travel.is_within(4_000_000 * mm) and not travel.is_within(mm)
-  expect travel.scaled(3_999_000 * mm, travel.length()) == travel
 }

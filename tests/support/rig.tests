@@ -67,6 +67,13 @@ pub fn Rig.run_to_halt(edit self, command: Command) -> Halt {
   }
 }
 
+// Walks forward until the toy halts, and returns how many ticks that took.
+pub fn Rig.ticks_to_halt(edit self) -> Int {
+  before = @ticks()
+  _ = @run_to_halt(forward)
+  @ticks() - before
+}
+
 // Changes a block, in micrometers, and checks the height that it's said to have had. The toy has to
 // be as safe on the new floor as it was on the old.
 pub fn Rig.set_block(edit self, column: Int, row: Int, height: Int) -> Int {
