@@ -4,7 +4,7 @@ import windup { Command, Frame, Halt, Vector, mm }
 import ./support/chance { any_command }
 import ./support/floors { cluttered_rig, heading_for, step_up_rig, trench_rig }
 import ./support/ground { block_of }
-import ./support/rig { backward, forward }
+import ./support/rig { Rig, backward, forward }
 import ./support/trench { fill_trench, halted_at_trench }
 
 fn reasons(frame: Frame) -> Text { "{frame.halt else Halt {}}" }
@@ -24,30 +24,23 @@ test "only a new height for a block nearby starts a new search" {
   expect rig.ticks_to_halt() == 1618 and rig.latest().center == halted.center
 }
 
-test "once the body has waited for 5,000 ticks, no change helps until it has advanced" {
-  var rig = halted_at_trench()
-  for index, ticks in [1618, 1615, 888, 1] {
+// Lowers a block of the trench after each of three halts, which uses up the body's 5,000 ticks.
+fn mend_until_it_stops_trying(edit rig: Rig) {
+  for index, ticks in [1618, 1615, 888] {
+    expect reasons(rig.latest()) == "no foothold for left_front"
     _ = rig.set_block(12, 3, (-501 - index) * mm)
     expect rig.ticks_to_halt() == ticks
   }
-
-  fill_trench(edit rig)
-  expect rig.ticks_to_halt() == 1
-  expect rig.run(backward, 1).center.x < 423_684
-  _ = rig.run_to_halt(forward)
-  expect rig.latest().center.x > 1500 * mm
 }
 
-test "a halt says when the toy has stopped trying, and one tick backward gets it going" {
+test "once it says that it has stopped trying, no change helps until it has advanced" {
   var rig = halted_at_trench()
-  for index, ticks in [1618, 1615] {
-    _ = rig.set_block(12, 3, (-501 - index) * mm)
-    expect rig.ticks_to_halt() == ticks and reasons(rig.latest()) == "no foothold for left_front"
-  }
-
+  mend_until_it_stops_trying(edit rig)
   stopped = "no foothold for left_front, it has stopped trying"
-  _ = rig.set_block(12, 3, -503 * mm)
-  expect rig.ticks_to_halt() == 888 and reasons(rig.latest()) == stopped
+  expect reasons(rig.latest()) == stopped
+
+  _ = rig.set_block(12, 3, -504 * mm)
+  expect reasons(rig.run(forward, 1)) == stopped
   fill_trench(edit rig)
   expect reasons(rig.run(forward, 1)) == stopped
 
@@ -58,6 +51,7 @@ test "a halt says when the toy has stopped trying, and one tick backward gets it
   rig.walker.strength = 35
   expect reasons(rig.run(forward, 1)) == stopped
 
+  // One tick backward gets it going.
   expect rig.run(backward, 1).halt is none and rig.latest().center.x == 423_268
   expect rig.ticks_to_halt() == 2799 and rig.latest().center.x == 1_544_173
   expect reasons(rig.latest()) == "no foothold for left_front"
@@ -72,11 +66,7 @@ test "a box in the body's way gives the tries back too, unless the toy has stopp
   _ = unmended.set_block(12, 2, 200 * mm)
   expect reasons(unmended.run(forward, 1)) == "a block is in the body's way"
 
-  for index, ticks in [1618, 1615, 888] {
-    _ = rig.set_block(12, 3, (-501 - index) * mm)
-    expect rig.ticks_to_halt() == ticks
-  }
-
+  mend_until_it_stops_trying(edit rig)
   _ = rig.set_block(12, 2, 200 * mm)
   expect reasons(rig.run(forward, 1))
     == "a block is in the body's way, no foothold for left_front, it has stopped trying"
