@@ -2,14 +2,16 @@
 import ./src/rules { squared, stays_run_down }
 import ./windup { Command, Frame, Leg, Strength, Walker }
 
-pub type SpringChange = fit(Int) | wind(Int) | remove
-pub data Block { column: Int, row: Int, height: Int }
+pub type SpringAction = fit(Int) | wind(Int) | remove
+
+// A change to a block, as a caller asks for it. It may be one that's refused.
+pub data ChangeRequest { column: Int, row: Int, height: Int }
 
 pub data Order {
   command: Command,
   strength: Strength,
-  change: SpringChange? = none,
-  block: Block? = none,
+  spring_action: SpringAction? = none,
+  change: ChangeRequest? = none,
 }
 
 // The walker never marks time for ever. Whatever state it's in, and whatever orders it's given over
@@ -40,16 +42,16 @@ pub fn tick_until_it_advances_or_halts(edit walker: Walker, orders: [Order]) -> 
 
 // A toy that's run down, and is left unwound, comes to rest on six feet and says why, whatever
 // commands it's given and whatever blocks are set, over and over.
-pub fn tick_until_it_rests(edit walker: Walker, turns: [(Command, Block?)]) -> Frame {
+pub fn tick_until_it_rests(edit walker: Walker, turns: [(Command, ChangeRequest?)]) -> Frame {
   require not turns.is_empty()
-  proved require walker.is_spent()
+  proved require walker.is_run_down_by_rule()
   claim terminates
   claim result.halt is some(halt) and halt.is_run_down and not result.footprints.has(none)
 
   var next = 0
   loop {
     // It stays run down, so it never advances, and each tick that isn't a halt counts down.
-    invariant walker.is_spent()
+    invariant walker.is_run_down_by_rule()
     decreases (
       walker.countdown().0,
       walker.countdown().1,
@@ -58,8 +60,8 @@ pub fn tick_until_it_rests(edit walker: Walker, turns: [(Command, Block?)]) -> F
     )
 
     spec spring = walker.spring
-    (command, block) = turns[next]
-    set_block(edit walker, block)
+    (command, change) = turns[next]
+    try_change(edit walker, change)
     frame = walker.tick(command)
     proof stays_run_down(walker.strength, spring, walker.spring)
     if frame.halt is not none { return frame }
@@ -69,10 +71,14 @@ pub fn tick_until_it_rests(edit walker: Walker, turns: [(Command, Block?)]) -> F
 
 // A halt that names a leg tells the caller whether it's worth mending the floor. After a tick, this
 // sets a block, and returns the frame and whether the block got a new height.
-pub fn tick_and_mend(edit walker: Walker, command: Command, block: Block) -> (Frame, Bool) {
+pub fn tick_and_mend(
+  edit walker: Walker,
+  command: Command,
+  change: ChangeRequest,
+) -> (Frame, Bool) {
   spec center = result.0.center
   spec is_new_ground_nearby = result.1
-    and squared(block.column * 40_000 + 20_000 - center.x, block.row * 40_000 + 20_000 - center.y)
+    and squared(change.column * 40_000 + 20_000 - center.x, change.row * 40_000 + 20_000 - center.y)
       <= 200_000 * 200_000
 
   claim every leg: Leg {
@@ -86,27 +92,27 @@ pub fn tick_and_mend(edit walker: Walker, command: Command, block: Block) -> (Fr
   }
 
   frame = walker.tick(command)
-  was = walker.set_block_height(block.column, block.row, block.height) catch _ { block.height }
-  (frame, was != block.height)
+  was = walker.set_block_height(change.column, change.row, change.height) catch _ { change.height }
+  (frame, was != change.height)
 }
 
 inline fn obey(edit walker: Walker, order: Order) -> Frame {
   walker.strength = order.strength
-  if order.change is some(change) {
-    change_spring(edit walker, change) catch _ {}
+  if order.spring_action is some(action) {
+    act_on_spring(edit walker, action) catch _ {}
   }
 
-  set_block(edit walker, order.block)
+  try_change(edit walker, order.change)
   walker.tick(order.command)
 }
 
-inline fn set_block(edit walker: Walker, wanted: Block?) {
-  block = wanted else return
-  _ = walker.set_block_height(block.column, block.row, block.height) catch _ { return }
+inline fn try_change(edit walker: Walker, wanted: ChangeRequest?) {
+  change = wanted else return
+  _ = walker.set_block_height(change.column, change.row, change.height) catch _ { return }
 }
 
-inline fn change_spring(edit walker: Walker, change: SpringChange) {
-  match change {
+inline fn act_on_spring(edit walker: Walker, action: SpringAction) {
+  match action {
     :fit(size) => walker.fit_spring(size)
     :wind(amount) => _ = walker.wind(amount)
     :remove => walker.remove_spring()

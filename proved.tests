@@ -8,9 +8,9 @@ test "at a cliff, orders that change on every tick still end in a halt" {
     Order { command: forward, strength: 35 },
     Order { command: Command { speed: 80 }, strength: 20 },
     Order { command: forward, strength: 100 },
-    Order { command: forward, strength: 35, change: :fit(500_000) },
-    Order { command: forward, strength: 35, change: :wind(-1) },
-    Order { command: forward, strength: 35, change: :remove },
+    Order { command: forward, strength: 35, spring_action: :fit(500_000) },
+    Order { command: forward, strength: 35, spring_action: :wind(-1) },
+    Order { command: forward, strength: 35, spring_action: :remove },
   ]
 
   frame = tick_until_it_advances_or_halts(edit rig.walker, orders)
@@ -23,7 +23,7 @@ test "at a cliff, a block that changes before every tick still lets the toy halt
   orders = [-400_000, -500_000].map(height => Order {
     command: forward,
     strength: 35,
-    block: Block { column: 16, row: 20, height },
+    change: ChangeRequest { column: 16, row: 20, height },
   })
 
   frame = tick_until_it_advances_or_halts(edit rig.walker, orders)
@@ -33,12 +33,12 @@ test "at a cliff, a block that changes before every tick still lets the toy halt
 
 test "at a cliff, mending the floor starts a search, unless the toy has stopped trying" {
   var rig = cliff_rig()
-  var block = Block { column: 16, row: 20, height: -500_000 }, searches = 0
+  var change = ChangeRequest { column: 16, row: 20, height: -500_000 }, searches = 0
   loop {
     while rig.walker.tick(forward).halt is none {}
     searches += 1
-    block.height -= 1
-    (frame, is_changed) = tick_and_mend(edit rig.walker, forward, block)
+    change.height -= 1
+    (frame, is_changed) = tick_and_mend(edit rig.walker, forward, change)
     expect is_changed and searches < 10
     if rig.walker.tick(forward).halt is none { continue }
 

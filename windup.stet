@@ -20,7 +20,7 @@ import ./src/rhythm { Rhythm }
 import ./src/rules {
   Body, Place, body_at, can_reach, can_span, home_of, is_body_clear, is_close, is_hip, is_in_range,
   is_near_home, is_one_move, is_run_down_with, is_stop, is_travel_cost, is_within_a_pace,
-  reach_is_within_span, squared, steered, steering_is_gentle, steering_moves, strength_with,
+  reach_is_within_span, squared, steered, steering_is_gentle, steering_moves, tick_strength_with,
 }
 import ./src/search { Search }
 import ./src/spring
@@ -352,7 +352,7 @@ pub fn Walker.tick(edit self, command: Command) -> Frame {
   }
 
   // A tick's strength goes by what's left in the spring when it begins.
-  claim result.strength == strength_with(@strength, old @spring)
+  claim result.strength == tick_strength_with(@strength, old @spring)
 
   // The motors have the strength for what they do. Legs lift last, so they can help to raise the
   // body.
@@ -442,33 +442,33 @@ spec fn is_bearing(activity: Activity) -> Bool { activity is :planted | :touchin
 spec fn Walker.has_reason_to_halt(self, command: Command, ahead: Body) -> Bool {
   is_stop(command)
     or @strength < 20
-    or @is_spent()
+    or @is_run_down_by_rule()
     or not is_body_clear(@floor, ahead)
-    or any leg: Leg { @has_given_up(leg, ahead) }
+    or any leg: Leg { @has_no_foothold(leg, ahead) }
 }
 
 spec fn Walker.is_free(self, command: Command, ahead: Body) -> Bool {
   not is_stop(command)
     and @strength >= 20
-    and not @is_spent()
+    and not @is_run_down_by_rule()
     and is_body_clear(@floor, ahead)
     and every leg: Leg { can_reach(ahead, leg, @limbs[Int(leg)].foothold) }
 }
 
 spec fn Walker.is_explained_by(self, halt: Halt, command: Command, ahead: Body) -> Bool {
-  is_willing = not is_stop(command) and @strength >= 20 and not @is_spent()
+  is_willing = not is_stop(command) and @strength >= 20 and not @is_run_down_by_rule()
   halt.is_told_to_stop == is_stop(command)
     and halt.is_too_weak == (@strength < 20)
-    and halt.is_run_down == @is_spent()
+    and halt.is_run_down == @is_run_down_by_rule()
     and halt.is_body_blocked == (is_willing and not is_body_clear(@floor, ahead))
     and every leg: Leg {
-      halt.has_no_foothold[Int(leg)] == (is_willing and @has_given_up(leg, ahead))
+      halt.has_no_foothold[Int(leg)] == (is_willing and @has_no_foothold(leg, ahead))
     }
     and halt.has_stopped_trying == (halt.has_no_foothold.has(true) and @search.waited() >= 5000)
 }
 
 // The leg has tried seven steps, and the body still can't go on without overstretching it.
-spec fn Walker.has_given_up(self, leg: Leg, ahead: Body) -> Bool {
+spec fn Walker.has_no_foothold(self, leg: Leg, ahead: Body) -> Bool {
   @search.tries_by(leg) >= 7 and not can_reach(ahead, leg, @limbs[Int(leg)].foothold)
 }
 
@@ -512,11 +512,12 @@ fn Walker.follow_ground(edit self) -> Bool {
   claim result == (@pose.center.z != (old @pose).center.z)
   claim (@pose.center.z - (old @pose).center.z).abs() <= 250
   claim if result {
-    @legs_down() * @power() >= 100 and @height_to_settle() < (old self).height_to_settle()
+    @legs_down() * @tick_strength_by_rule() >= 100
+      and @height_to_settle() < (old self).height_to_settle()
   }
 
   claim if @pose.center.z > (old @pose).center.z {
-    @legs_down() * @power() >= 120 and not @is_spent()
+    @legs_down() * @tick_strength_by_rule() >= 120 and not @is_run_down_by_rule()
   }
 
   rise = (riding_level(@limbs) - @pose.center.z).clamp(-climb_speed, climb_speed)
@@ -553,7 +554,9 @@ fn Walker.walk(edit self, command: Command, activities: [Activity; leg_count]) -
       and not (result is none and is_standing(activities) and @legs_down() == 6))
   claim only_lifts(old @limbs, @limbs, activities) and identical(@floor, old @floor)
   claim @pose == old @pose or (@pose.body() == goal and goal != (old @pose).body())
-  claim if @pose != old @pose or @limbs != old @limbs { @legs_down() * @power() >= 100 }
+  claim if @pose != old @pose or @limbs != old @limbs {
+    @legs_down() * @tick_strength_by_rule() >= 100
+  }
 
   refusal = Halt {
     is_told_to_stop: command == Command {},
@@ -592,18 +595,18 @@ fn Walker.obstacles(self, ahead: Pose) -> Halt {
   claim not result.is_told_to_stop and not result.is_too_weak and not result.is_run_down
   claim result.is_body_blocked == not is_body_clear(@floor, ahead.body())
   claim every leg: Leg {
-    result.has_no_foothold[Int(leg)] == @has_given_up(leg, ahead.body())
+    result.has_no_foothold[Int(leg)] == @has_no_foothold(leg, ahead.body())
   }
 
   claim result.has_stopped_trying == (result.has_no_foothold.has(true) and @search.waited() >= 5000)
   claim result.has_reason()
-    == (result.is_body_blocked or any leg: Leg { @has_given_up(leg, ahead.body()) })
+    == (result.is_body_blocked or any leg: Leg { @has_no_foothold(leg, ahead.body()) })
 
   has_no_foothold = for_each_leg(leg => @search.is_exhausted(leg) and @holds_back(leg, ahead))
   Halt {
     is_body_blocked: not is_disk_clear(@floor, ahead.center, body_radius),
     has_no_foothold,
-    has_stopped_trying: @search.is_overdue() and has_no_foothold.has(true),
+    has_stopped_trying: @search.is_time_to_stop_trying() and has_no_foothold.has(true),
   }
 }
 
@@ -620,9 +623,9 @@ fn Walker.move_body(edit self, pose: Pose) -> Bool {
   proved require @is_next_to(pose)
   claim never panics
   claim if result { @pose == pose } else { identical(self, old self) }
-  claim if result { @legs_down() * @power() >= 100 }
+  claim if result { @legs_down() * @tick_strength_by_rule() >= 100 }
   claim if @legs_down() == 6
-      and @power() >= 20
+      and @tick_strength_by_rule() >= 20
       and is_body_clear(@floor, pose.body())
       and every leg: Leg { can_reach(pose.body(), leg, @limbs[Int(leg)].foothold) } {
     result
@@ -648,12 +651,12 @@ fn Walker.move_body(edit self, pose: Pose) -> Bool {
   is_safe
 }
 
-// Once the body has waited too long, the rhythm pauses, and only the legs that hold it back step.
+// Once it's time to stop trying, the rhythm pauses, and only the legs that hold it back step.
 // They soon free it or run out of places to try.
 fn Walker.start_steps(edit self, motion: Motion, ahead: Pose, activities: [Activity; leg_count]) {
   proved require @is_next_to(ahead) and motion.is_small()
   proved require every leg: Leg {
-    @is_far_if_holding_back(leg, ahead) and not @has_given_up(leg, ahead.body())
+    @is_far_if_holding_back(leg, ahead) and not @has_no_foothold(leg, ahead.body())
   }
 
   claim never panics
@@ -664,23 +667,23 @@ fn Walker.start_steps(edit self, motion: Motion, ahead: Pose, activities: [Activ
         + Int(is_new_try((old @limbs)[Int(leg)], @limbs[Int(leg)], leg, ahead.body()))
   }
 
-  claim @limbs == old @limbs or @legs_down() * @power() >= 100
+  claim @limbs == old @limbs or @legs_down() * @tick_strength_by_rule() >= 100
   claim @search.budget() <= (old @search).budget()
 
   // Without the rhythm, every step uses up a try, and a leg that holds the body back takes one.
-  claim if (old @search).is_overdue() {
+  claim if (old @search).is_time_to_stop_trying() {
     @search.budget() < (old @search).budget() or @limbs == old @limbs
   }
 
-  claim if (old @search).is_overdue()
+  claim if (old @search).is_time_to_stop_trying()
       and is_standing(activities)
       and (old self).legs_down() == 6
-      and @power() >= 20 {
+      and @tick_strength_by_rule() >= 20 {
     @search.budget() < (old @search).budget()
       or every leg: Leg { can_reach(ahead.body(), leg, @limbs[Int(leg)].foothold) }
   }
 
-  is_in_rhythm = not @search.is_overdue()
+  is_in_rhythm = not @search.is_time_to_stop_trying()
   if is_in_rhythm {
     @rhythm.tick(@gait, leg => not @limbs[Int(leg)].is_planted())
   }
@@ -688,7 +691,7 @@ fn Walker.start_steps(edit self, motion: Motion, ahead: Pose, activities: [Activ
   spec start = self
   for index, leg in Leg.all {
     invariant only_lifts(start.limbs, @limbs, activities)
-    invariant @limbs == start.limbs or @legs_down() * @power() >= 100
+    invariant @limbs == start.limbs or @legs_down() * @tick_strength_by_rule() >= 100
     invariant every other: Leg {
       (was, now) = (start.limbs[Int(other)], @limbs[Int(other)])
       now.foothold == was.foothold
@@ -697,12 +700,13 @@ fn Walker.start_steps(edit self, motion: Motion, ahead: Pose, activities: [Activ
           == start.search.tries_by(other) + Int(is_new_try(was, now, other, ahead.body()))
     }
 
-    invariant @search.budget() <= start.search.budget() and @search.is_overdue() != is_in_rhythm
+    invariant @search.budget() <= start.search.budget()
+      and @search.is_time_to_stop_trying() != is_in_rhythm
     invariant is_in_rhythm or @search.budget() < start.search.budget() or @limbs == start.limbs
     invariant if not is_in_rhythm
         and is_standing(activities)
         and start.legs_down() == 6
-        and @power() >= 20
+        and @tick_strength_by_rule() >= 20
         and @search.budget() == start.search.budget() {
       every other: Leg {
         Int(other) >= index or can_reach(ahead.body(), other, @limbs[Int(other)].foothold)
@@ -725,7 +729,7 @@ fn Walker.start_step(edit self, leg: Leg, motion: Motion, ahead: Pose) {
   spec is_search = not can_reach(ahead.body(), leg, was.foothold)
 
   proved require @is_next_to(ahead) and motion.is_small() and @is_spare(leg)
-  proved require @is_far_if_holding_back(leg, ahead) and not @has_given_up(leg, ahead.body())
+  proved require @is_far_if_holding_back(leg, ahead) and not @has_no_foothold(leg, ahead.body())
   claim every other: Leg {
     other == leg or @limbs[Int(other)] == (old @limbs)[Int(other)]
   }
@@ -741,8 +745,9 @@ fn Walker.start_step(edit self, leg: Leg, motion: Motion, ahead: Pose) {
     @search.tries_by(other) == (old @search).tries_by(other) + Int(other == leg and is_search)
   }
 
-  claim @search.is_overdue() == (old @search).is_overdue()
-  claim @search.budget() == (old @search).budget() - Int(is_search and @search.is_overdue())
+  claim @search.is_time_to_stop_trying() == (old @search).is_time_to_stop_trying()
+  claim @search.budget()
+    == (old @search).budget() - Int(is_search and @search.is_time_to_stop_trying())
   claim never panics
 
   target = if @holds_back(leg, ahead) {
@@ -756,8 +761,11 @@ fn Walker.start_step(edit self, leg: Leg, motion: Motion, ahead: Pose) {
 
 fn Walker.can_lift(self, leg: Leg) -> Bool {
   claim never panics
-  claim if result { @is_spare(leg) and (@legs_down() - 1) * @power() >= 100 }
-  claim if @legs_down() == 6 and @power() >= 20 { result }
+  claim if result {
+    @is_spare(leg) and (@legs_down() - 1) * @tick_strength_by_rule() >= 100
+  }
+
+  claim if @legs_down() == 6 and @tick_strength_by_rule() >= 20 { result }
 
   var remaining = footprints(@limbs)
   remaining[Int(leg)] = none
@@ -784,7 +792,7 @@ fn Walker.pay(edit self, start: Pose, activities: [Activity; leg_count]) -> Cost
     and every leg: Leg { not is_lift(activities[Int(leg)], prints[Int(leg)]) }
 
   proved require is_one_move(start.body(), @pose.body())
-  proved require is_idle or not @is_spent()
+  proved require is_idle or not @is_run_down_by_rule()
   claim never panics
   claim @meter.has_charged(old @meter, result, activities, prints)
   claim is_travel_cost(result.travel, start.body(), @pose.body())
@@ -805,7 +813,7 @@ fn Walker.pay(edit self, start: Pose, activities: [Activity; leg_count]) -> Cost
 
 // The spring is only drawn on at the end of a tick, so these two hold steady until then.
 fn Walker.tick_strength(self) -> Strength {
-  claim result == @power()
+  claim result == @tick_strength_by_rule()
   claim never panics
 
   fitted = @spring else return @strength
@@ -813,7 +821,7 @@ fn Walker.tick_strength(self) -> Strength {
 }
 
 fn Walker.is_run_down(self) -> Bool {
-  claim result == @is_spent()
+  claim result == @is_run_down_by_rule()
   claim never panics
 
   @spring is some(fitted) and fitted.is_run_down(@strength)

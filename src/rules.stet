@@ -140,7 +140,7 @@ pub spec fn is_within_a_pace(from: Point, to: Point) -> Bool {
 }
 
 // A tick's strength, by the set strength and the spring that it begins with.
-pub spec fn strength_with(set_strength: Int, spring: Spring?) -> Int {
+pub spec fn tick_strength_with(set_strength: Int, spring: Spring?) -> Int {
   opaque
 
   fitted = spring else return set_strength
@@ -150,7 +150,7 @@ pub spec fn strength_with(set_strength: Int, spring: Spring?) -> Int {
 
 pub spec fn is_run_down_with(set_strength: Int, spring: Spring?) -> Bool {
   spring is some(fitted)
-    and (fitted.left < 250_000 or strength_with(set_strength, spring) < 20 <= set_strength)
+    and (fitted.left < 250_000 or tick_strength_with(set_strength, spring) < 20 <= set_strength)
 }
 
 pub proof fn stays_run_down(set_strength: Int, was: Spring?, now: Spring?) {

@@ -12,12 +12,12 @@ const bearings = [0, 40, -40, 80, -80, 120, -120]
 // In the rhythm, nothing limits how long the legs can keep the body waiting by taking turns to be
 // in its way, or the caller can by changing blocks. This is the limit. On a floor that's left alone
 // it's rarely reached, though one search by a weak toy can take that long.
-const patience = 5000
+const ticks_to_stop_trying = 5000
 
 // How many lines each leg has tried, and how many ticks the body has waited, since it last went
 // anywhere. The tries also start again if the ground nearby changes.
 pub type Search { tries: [Size; leg_count], ticks_waited: Size = 0 }
-  claim @ticks_waited <= patience and every count in @tries { count <= 7 }
+  claim @ticks_waited <= ticks_to_stop_trying and every count in @tries { count <= 7 }
 
 // The ticks that are left, and then the tries. Until the ticks are gone, any tries can come back.
 pub spec fn Search.budget(self) -> Int {
@@ -25,7 +25,8 @@ pub spec fn Search.budget(self) -> Int {
 
   claim result >= 0
 
-  patience - @ticks_waited + 6 * 7 - if @is_overdue() { @tries.sum() } else { 0 }
+  tries_gone = if @is_time_to_stop_trying() { @tries.sum() } else { 0 }
+  (ticks_to_stop_trying - @ticks_waited) + (6 * 7 - tries_gone)
 }
 
 pub fn Search.new() -> Search { Search { tries: [0; leg_count] } }
@@ -36,19 +37,25 @@ pub spec fn Search.waited(self) -> Int { @ticks_waited }
 
 pub fn Search.wait(edit self) {
   claim @tries == old @tries
-  claim if (old self).is_overdue() { self == old self } else { @budget() < (old self).budget() }
+  claim if (old self).is_time_to_stop_trying() {
+    self == old self
+  } else {
+    @budget() < (old self).budget()
+  }
 
-  if not @is_overdue() { @ticks_waited += 1 }
+  if not @is_time_to_stop_trying() { @ticks_waited += 1 }
 }
 
-// Once the wait is overdue, tries stay used up, so that it still ends.
+// Once it's time to stop trying, tries stay used up, so that the wait still ends.
 pub fn Search.give_tries_back(edit self) {
   claim @budget() == (old self).budget()
 
-  if not @is_overdue() { @tries = [0; leg_count] }
+  if not @is_time_to_stop_trying() { @tries = [0; leg_count] }
 }
 
-pub fn Search.is_overdue(self) -> Bool { @ticks_waited >= patience }
+// The legs can still use the tries that they have left. A halt says that the toy has stopped trying
+// once one of them has none.
+pub fn Search.is_time_to_stop_trying(self) -> Bool { @ticks_waited >= ticks_to_stop_trying }
 
 pub fn Search.is_exhausted(self, leg: Leg) -> Bool { @tries[Int(leg)] >= bearings.size }
 
@@ -64,7 +71,7 @@ pub fn Search.next_target(edit self, leg: Leg, foothold: Vector, home: Vector) -
   }
 
   claim @ticks_waited == old @ticks_waited
-  claim @budget() == (old self).budget() - Int(@is_overdue())
+  claim @budget() == (old self).budget() - Int(@is_time_to_stop_trying())
 
   // The target is more than a pace away, unless the foot is close to its home.
   claim (result.x - foothold.x).abs() > 4000

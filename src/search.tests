@@ -16,11 +16,11 @@ test "a search goes straight across the leg's reach, and then farther and farthe
 test "the rhythm can keep the body waiting for 5,000 ticks" {
   var search = Search()
   for _ in 0..5000 {
-    expect not search.is_overdue()
+    expect not search.is_time_to_stop_trying()
     search.wait()
   }
 
-  expect search.is_overdue()
+  expect search.is_time_to_stop_trying()
 }
 
 test "tries come back until the body has waited for 5,000 ticks, and the wait goes on" {

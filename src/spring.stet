@@ -1,6 +1,6 @@
 // The spring that a walker can be fitted with.
 import ./motors { Strength, can_walk }
-import ./rules { is_run_down_with, strength_with }
+import ./rules { is_run_down_with, tick_strength_with }
 
 const min_size = 500_000
 const max_size = 1_000_000_000_000
@@ -47,7 +47,7 @@ pub fn Spring.wind(edit self, amount: Int) -> Int fails SpringError {
 
 // Over the spring's last quarter, the motors fade to half of the strength that the caller set.
 pub fn Spring.strength(self, set_strength: Strength) -> Strength {
-  claim result == strength_with(set_strength, self)
+  claim result == tick_strength_with(set_strength, self)
   claim never panics
 
   if 4 * @left >= @size { return set_strength }

@@ -87,7 +87,7 @@ test "it halts when its motors are too weak, and goes on when they're stronger" 
   _ = rig.run_to_column(14)
 }
 
-// Searches are slow, so other random walks seldom last until a leg gives up.
+// Searches are slow, so other random walks seldom last until a leg has no foothold.
 test "a halt's reasons are right when the toy is turned from one dead end to the next" (seed: Int) {
   var rig = cluttered_rig(seed, 120, 50, heading: heading_for(seed)), rng = random.new(seed)
   for _ in 0..3 {

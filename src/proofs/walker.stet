@@ -5,11 +5,11 @@ internal spec fn Walker.body(self) -> Body { @pose.body() }
 
 internal spec fn Walker.tries_by(self, leg: Leg) -> Int { @search.tries_by(leg) }
 
-// The next tick's strength, and whether the toy is run down in it.
-spec fn Walker.power(self) -> Int { strength_with(@strength, @spring) }
-internal spec fn Walker.is_spent(self) -> Bool { is_run_down_with(@strength, @spring) }
+// What the rules say that `tick_strength` and `is_run_down` should be, in the next tick.
+spec fn Walker.tick_strength_by_rule(self) -> Int { tick_strength_with(@strength, @spring) }
+internal spec fn Walker.is_run_down_by_rule(self) -> Bool { is_run_down_with(@strength, @spring) }
 
-// What's left to happen before the body must advance, or the walker halt: ticks of patience and
+// What's left to happen before the body must advance, or the walker halt: ticks to wait and
 // lines to try, feet to land, height to settle, and the rest of each step.
 internal spec fn Walker.countdown(self) -> (Int, Int, Int, Int) {
   (@search.budget(), 6 - @legs_down(), @height_to_settle(), @work_left())
