@@ -1,5 +1,5 @@
 // Rules that take more than one tick to state.
-import ./src/rules { squared, stays_run_down }
+import ./src/rules { is_within_retry_radius, stays_run_down }
 import ./windup { Command, Frame, Leg, Strength, Walker }
 
 pub type SpringAction = fit(Int) | wind(Int) | remove
@@ -76,10 +76,8 @@ pub fn tick_and_mend(
   command: Command,
   change: ChangeRequest,
 ) -> (Frame, Bool) {
-  spec center = result.0.center
-  spec is_new_ground_nearby = result.1
-    and squared(change.column * 40_000 + 20_000 - center.x, change.row * 40_000 + 20_000 - center.y)
-      <= 200_000 * 200_000
+  spec is_new_ground_nearby =
+    result.1 and is_within_retry_radius(result.0.center, change.column, change.row)
 
   claim every leg: Leg {
     if result.0.halt is some(halt) and halt.has_no_foothold[Int(leg)] {

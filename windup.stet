@@ -20,7 +20,8 @@ import ./src/rhythm { Rhythm }
 import ./src/rules {
   Body, Place, body_at, can_reach, can_span, home_of, is_body_clear, is_close, is_hip, is_in_range,
   is_near_home, is_one_move, is_run_down_with, is_stop, is_travel_cost, is_within_a_pace,
-  reach_is_within_span, squared, steered, steering_is_gentle, steering_moves, tick_strength_with,
+  reach_is_within_span, is_within_retry_radius, steered, steering_is_gentle, steering_moves,
+  tick_strength_with,
 }
 import ./src/search { Search }
 import ./src/spring
@@ -213,8 +214,7 @@ pub fn Walker.set_block_height(edit self, column: Int, row: Int, height: Int) ->
   spec had = (old @floor).block_height(column, row)
   spec is_valid = had is not none and -(1 << 31) <= height < 1 << 31
   spec center = (old @pose).center
-  spec is_near = squared(column * 40_000 + 20_000 - center.x, row * 40_000 + 20_000 - center.y)
-    <= 200_000 * 200_000
+  spec is_near = is_within_retry_radius(center, column, row)
 
   // It alters just that block, and says what was there.
   claim if succeeds { had == result and @floor.block_height(column, row) == height }
@@ -307,7 +307,6 @@ pub fn Walker.tick(edit self, command: Command) -> Frame {
     prints_before[index] is not none and result.footprints[index] is none
   }
 
-  spec is_run_down = is_run_down_with(old @strength, old @spring)
   spec price = result.cost.travel + result.cost.climbing + result.cost.steps + result.cost.reflexes
 
   // The toy never tips over. The center of weight is at least 5 mm inside the planted feet.
@@ -369,8 +368,8 @@ pub fn Walker.tick(edit self, command: Command) -> Frame {
   claim has_advanced or result.halt is not none or @is_further_on_than(old self)
 
   // A walker that's told to stop, too weak or run down goes no farther and lifts no leg.
-  claim if is_stop(command) or @strength < 20 or is_run_down { not has_advanced and not has_lifted }
-  claim if is_run_down { after.z <= before.z }
+  claim if not (old self).is_ready_to_go(command) { not has_advanced and not has_lifted }
+  claim if (old self).is_run_down_by_rule() { after.z <= before.z }
 
   // It halts exactly when it's at rest on six feet and has a reason to, and it gives every reason.
   claim (result.halt is not none)
@@ -439,30 +438,31 @@ spec fn Walker.can_ignore(self, change: Change) -> Bool {
 
 spec fn is_bearing(activity: Activity) -> Bool { activity is :planted | :touching_down }
 
+// It's told to go, strong enough and not run down, so only the floor can stop it.
+spec fn Walker.is_ready_to_go(self, command: Command) -> Bool {
+  not is_stop(command) and @strength >= 20 and not @is_run_down_by_rule()
+}
+
 spec fn Walker.has_reason_to_halt(self, command: Command, ahead: Body) -> Bool {
-  is_stop(command)
-    or @strength < 20
-    or @is_run_down_by_rule()
+  not @is_ready_to_go(command)
     or not is_body_clear(@floor, ahead)
     or any leg: Leg { @has_no_foothold(leg, ahead) }
 }
 
 spec fn Walker.is_free(self, command: Command, ahead: Body) -> Bool {
-  not is_stop(command)
-    and @strength >= 20
-    and not @is_run_down_by_rule()
+  @is_ready_to_go(command)
     and is_body_clear(@floor, ahead)
     and every leg: Leg { can_reach(ahead, leg, @limbs[Int(leg)].foothold) }
 }
 
 spec fn Walker.is_explained_by(self, halt: Halt, command: Command, ahead: Body) -> Bool {
-  is_willing = not is_stop(command) and @strength >= 20 and not @is_run_down_by_rule()
+  is_ready = @is_ready_to_go(command)
   halt.is_told_to_stop == is_stop(command)
     and halt.is_too_weak == (@strength < 20)
     and halt.is_run_down == @is_run_down_by_rule()
-    and halt.is_body_blocked == (is_willing and not is_body_clear(@floor, ahead))
+    and halt.is_body_blocked == (is_ready and not is_body_clear(@floor, ahead))
     and every leg: Leg {
-      halt.has_no_foothold[Int(leg)] == (is_willing and @has_no_foothold(leg, ahead))
+      halt.has_no_foothold[Int(leg)] == (is_ready and @has_no_foothold(leg, ahead))
     }
     and halt.has_stopped_trying == (halt.has_no_foothold.has(true) and @search.waited() >= 5000)
 }

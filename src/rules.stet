@@ -139,6 +139,13 @@ pub spec fn is_within_a_pace(from: Point, to: Point) -> Bool {
   squared(to.x - from.x, to.y - from.y) < 4001 * 4001 and (to.z - from.z).abs() <= 3000
 }
 
+// The middle of a block's top is at most 200 mm from the body's center, seen from above. A new
+// height for such a block gives the legs their tries back.
+pub spec fn is_within_retry_radius(center: Point, column: Int, row: Int) -> Bool {
+  squared(column * 40_000 + 20_000 - center.x, row * 40_000 + 20_000 - center.y)
+    <= 200_000 * 200_000
+}
+
 // A tick's strength, by the set strength and the spring that it begins with.
 pub spec fn tick_strength_with(set_strength: Int, spring: Spring?) -> Int {
   opaque
