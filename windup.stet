@@ -5,6 +5,7 @@
 
 pub module
 
+part src/walker/moving, src/walker/lifting, src/walker/paying, src/walker/frames
 part src/proofs/walker
 
 import ./src/blocks {
@@ -39,12 +40,6 @@ pub const block_size = blocks.block_size
 
 // The body is a thin, level disk.
 pub const body_radius = body.body_radius
-
-// How high the body rides above its footholds, on average.
-const ride_height = 60 * mm
-
-// How far the body can rise or sink in one tick.
-const climb_speed = mm / 4
 
 // The legs get their tries back if the middle of a changed block is this near the body's center.
 const retry_radius = 200 * mm
@@ -470,419 +465,4 @@ spec fn Walker.is_explained_by(self, halt: Halt, command: Command, ahead: Body) 
 // The leg has tried seven steps, and the body still can't go on without overstretching it.
 spec fn Walker.has_no_foothold(self, leg: Leg, ahead: Body) -> Bool {
   @search.tries_by(leg) >= 7 and not can_reach(ahead, leg, @limbs[Int(leg)].foothold)
-}
-
-fn Walker.move_feet(edit self) -> [Activity; leg_count] {
-  claim never panics
-  claim identical(@floor, old @floor)
-  claim every leg: Leg {
-    is_one_tick_on((old @limbs)[Int(leg)], @limbs[Int(leg)], result[Int(leg)])
-  }
-
-  // A foot lands, or else each one that's in the air gets on with its step.
-  claim @legs_down() > (old self).legs_down()
-    or @legs_down() == 6
-    or (@legs_down() == (old self).legs_down()
-      and level_of(@limbs) == level_of(old @limbs)
-      and @work_left() < (old self).work_left())
-  claim @legs_down() >= (old self).legs_down()
-  claim result.count(is_bearing) == @legs_down()
-  claim if (old self).legs_down() == leg_count { identical(self, old self) and is_standing(result) }
-
-  var activities = [Activity.planted; leg_count]
-  for index, leg in Leg.all {
-    // Each leg only changes its own limb and activity.
-    invariant every other in 0..leg_count {
-      (was, now) = ((old @limbs)[other], @limbs[other])
-      if other < index { is_one_tick_on(was, now, activities[other]) } else { now == was }
-    }
-
-    activities[index] = @limbs[index].tick(@floor, @pose, leg)
-  }
-
-  activities
-}
-
-// Raises or lowers the body toward its ride height, and returns whether it moved.
-fn Walker.follow_ground(edit self) -> Bool {
-  claim never panics
-  claim result or identical(self, old self)
-  claim @limbs == old @limbs and identical(@floor, old @floor)
-  claim @pose.body() == Body { ..(old @pose).body(), z: @pose.center.z }
-  claim result == (@pose.center.z != (old @pose).center.z)
-  claim (@pose.center.z - (old @pose).center.z).abs() <= 250
-  claim if result {
-    @legs_down() * @tick_strength_by_rule() >= 100
-      and @height_to_settle() < (old self).height_to_settle()
-  }
-
-  claim if @pose.center.z > (old @pose).center.z {
-    @legs_down() * @tick_strength_by_rule() >= 120 and not @is_run_down_by_rule()
-  }
-
-  rise = (riding_level(@limbs) - @pose.center.z).clamp(-climb_speed, climb_speed)
-  if rise > 0 and (@is_run_down() or not can_raise(@legs_down(), @tick_strength())) { return false }
-  rise != 0 and @move_body(@pose.at_height(@pose.center.z + rise))
-}
-
-// Moves the body on if it can, and lifts the legs that are due, unless there's a reason to halt.
-fn Walker.walk(edit self, command: Command, activities: [Activity; leg_count]) -> Halt? {
-  spec goal = steered((old @pose).body(), command, old @gait)
-
-  claim never panics
-  claim if (old self).legs_down() == 6 and (old self).is_free(command, goal) { @pose != old @pose }
-  claim (result is not none) == (old self).has_reason_to_halt(command, goal)
-  claim if result is some(halt) {
-    halt.has_reason() and @is_explained_by(halt, command, goal) and identical(self, old self)
-  }
-
-  claim every leg: Leg {
-    @search.tries_by(leg)
-      == if @pose != old @pose {
-        0
-      } else {
-        (old @search).tries_by(leg)
-          + Int(is_new_try((old @limbs)[Int(leg)], @limbs[Int(leg)], leg, goal))
-      }
-  }
-
-  // While the body waits, no leg lifts for free, and on six feet no tick is free either.
-  claim @pose != old @pose
-    or @search.budget() < (old @search).budget()
-    or (@search.budget() == (old @search).budget()
-      and @limbs == old @limbs
-      and not (result is none and is_standing(activities) and @legs_down() == 6))
-  claim only_lifts(old @limbs, @limbs, activities) and identical(@floor, old @floor)
-  claim @pose == old @pose or (@pose.body() == goal and goal != (old @pose).body())
-  claim if @pose != old @pose or @limbs != old @limbs {
-    @legs_down() * @tick_strength_by_rule() >= 100
-  }
-
-  refusal = Halt {
-    is_told_to_stop: command == Command {},
-    is_too_weak: not can_walk(@strength),
-    is_run_down: @is_run_down(),
-  }
-
-  if refusal.has_reason() { return refusal }
-
-  motion = Motion(command, @gait)
-  ahead = @pose.advanced(motion.distance, motion.angle)
-  proof steering_moves(@pose.body(), command, @gait)
-  prove every leg: Leg { @is_far_if_holding_back(leg, ahead) } by {
-    foothold = @limbs[Int(leg)].foothold
-    if is_near_home(@pose.body(), leg, foothold) {
-      steering_is_gentle(@pose.body(), command, @gait, leg, foothold)
-    }
-  }
-
-  if @move_body(ahead) {
-    @search = Search()
-  } else {
-    obstacles = @obstacles(ahead)
-    if obstacles.has_reason() { return obstacles }
-    @search.wait()
-  }
-
-  @start_steps(motion, ahead, activities)
-  none
-}
-
-// What keeps the body from a pose, leaving out anything that more steps might cure.
-fn Walker.obstacles(self, ahead: Pose) -> Halt {
-  proved require @is_next_to(ahead)
-  claim never panics
-  claim not result.is_told_to_stop and not result.is_too_weak and not result.is_run_down
-  claim result.is_body_blocked == not is_body_clear(@floor, ahead.body())
-  claim every leg: Leg {
-    result.has_no_foothold[Int(leg)] == @has_no_foothold(leg, ahead.body())
-  }
-
-  claim result.has_stopped_trying == (result.has_no_foothold.has(true) and @search.waited() >= 5000)
-  claim result.has_reason()
-    == (result.is_body_blocked or any leg: Leg { @has_no_foothold(leg, ahead.body()) })
-
-  has_no_foothold = for_each_leg(leg => @search.is_exhausted(leg) and @holds_back(leg, ahead))
-  Halt {
-    is_body_blocked: not is_disk_clear(@floor, ahead.center, body_radius),
-    has_no_foothold,
-    has_stopped_trying: @search.is_time_to_stop_trying() and has_no_foothold.has(true),
-  }
-}
-
-fn Walker.holds_back(self, leg: Leg, ahead: Pose) -> Bool {
-  proved require @is_next_to(ahead)
-  claim never panics
-
-  not ahead.reaches(leg, @limbs[Int(leg)].foothold)
-}
-
-// Moves the body if that's safe, and returns whether it did. Nothing else moves it. The legs that
-// are down could carry it when the others lifted, but they may have weakened since.
-fn Walker.move_body(edit self, pose: Pose) -> Bool {
-  proved require @is_next_to(pose)
-  claim never panics
-  claim if result { @pose == pose } else { identical(self, old self) }
-  claim if result { @legs_down() * @tick_strength_by_rule() >= 100 }
-  claim if @legs_down() == 6
-      and @tick_strength_by_rule() >= 20
-      and is_body_clear(@floor, pose.body())
-      and every leg: Leg { can_reach(pose.body(), leg, @limbs[Int(leg)].foothold) } {
-    result
-  }
-
-  // A planted leg fits wherever its foothold is in reach.
-  prove every leg: Leg {
-    limb = @limbs[Int(leg)]
-    @legs_down() < 6 or limb.fits(pose.body(), leg) == can_reach(pose.body(), leg, limb.foothold)
-  }
-
-  spec is_within_reach = every leg: Leg { @limbs[Int(leg)].fits(pose.body(), leg) }
-  prove if is_within_reach { is_in_order(footprints(@limbs), pose.center) } by {
-    feet_are_in_order(footprints(@limbs), pose.center, pose.heading)
-  }
-
-  is_safe = can_carry(@legs_down(), @tick_strength())
-    and Leg.all.all(leg => @limbs[Int(leg)].allows(pose, leg))
-    and is_balanced(footprints(@limbs), pose.center)
-    and is_disk_clear(@floor, pose.center, body_radius)
-
-  if is_safe { @pose = pose }
-  is_safe
-}
-
-// Once it's time to stop trying, the rhythm pauses, and only the legs that hold it back step.
-// They soon free it or run out of places to try.
-fn Walker.start_steps(edit self, motion: Motion, ahead: Pose, activities: [Activity; leg_count]) {
-  proved require @is_next_to(ahead) and motion.is_small()
-  proved require every leg: Leg {
-    @is_far_if_holding_back(leg, ahead) and not @has_no_foothold(leg, ahead.body())
-  }
-
-  claim never panics
-  claim only_lifts(old @limbs, @limbs, activities)
-  claim every leg: Leg {
-    @search.tries_by(leg)
-      == (old @search).tries_by(leg)
-        + Int(is_new_try((old @limbs)[Int(leg)], @limbs[Int(leg)], leg, ahead.body()))
-  }
-
-  claim @limbs == old @limbs or @legs_down() * @tick_strength_by_rule() >= 100
-  claim @search.budget() <= (old @search).budget()
-
-  // Without the rhythm, every step uses up a try, and a leg that holds the body back takes one.
-  claim if (old @search).is_time_to_stop_trying() {
-    @search.budget() < (old @search).budget() or @limbs == old @limbs
-  }
-
-  claim if (old @search).is_time_to_stop_trying()
-      and is_standing(activities)
-      and (old self).legs_down() == 6
-      and @tick_strength_by_rule() >= 20 {
-    @search.budget() < (old @search).budget()
-      or every leg: Leg { can_reach(ahead.body(), leg, @limbs[Int(leg)].foothold) }
-  }
-
-  is_in_rhythm = not @search.is_time_to_stop_trying()
-  if is_in_rhythm {
-    @rhythm.tick(@gait, leg => not @limbs[Int(leg)].is_planted())
-  }
-
-  spec start = self
-  for index, leg in Leg.all {
-    invariant only_lifts(start.limbs, @limbs, activities)
-    invariant @limbs == start.limbs or @legs_down() * @tick_strength_by_rule() >= 100
-    invariant every other: Leg {
-      (was, now) = (start.limbs[Int(other)], @limbs[Int(other)])
-      now.foothold == was.foothold
-        and (Int(other) < index or now == was)
-        and @search.tries_by(other)
-          == start.search.tries_by(other) + Int(is_new_try(was, now, other, ahead.body()))
-    }
-
-    invariant @search.budget() <= start.search.budget()
-      and @search.is_time_to_stop_trying() != is_in_rhythm
-    invariant is_in_rhythm or @search.budget() < start.search.budget() or @limbs == start.limbs
-    invariant if not is_in_rhythm
-        and is_standing(activities)
-        and start.legs_down() == 6
-        and @tick_strength_by_rule() >= 20
-        and @search.budget() == start.search.budget() {
-      every other: Leg {
-        Int(other) >= index or can_reach(ahead.body(), other, @limbs[Int(other)].foothold)
-      }
-    }
-
-    is_due = if is_in_rhythm { @rhythm.is_due(leg) } else { @holds_back(leg, ahead) }
-
-    // A foot that has just touched down stays for this tick, so that its footprint is shown.
-    if not (is_due and activities[Int(leg)] == :planted and @can_lift(leg)) { continue }
-
-    if is_in_rhythm { @rhythm.restart(leg) }
-    @start_step(leg, motion, ahead)
-  }
-}
-
-// A leg that holds the body back searches, and any other takes an ordinary stride.
-fn Walker.start_step(edit self, leg: Leg, motion: Motion, ahead: Pose) {
-  spec was = (old @limbs)[Int(leg)]
-  spec is_search = not can_reach(ahead.body(), leg, was.foothold)
-
-  proved require @is_next_to(ahead) and motion.is_small() and @is_spare(leg)
-  proved require @is_far_if_holding_back(leg, ahead) and not @has_no_foothold(leg, ahead.body())
-  claim every other: Leg {
-    other == leg or @limbs[Int(other)] == (old @limbs)[Int(other)]
-  }
-
-  claim @limbs[Int(leg)].foot == was.foot and @limbs[Int(leg)].foothold == was.foothold
-  claim if @limbs[Int(leg)].is_planted() {
-    not is_search and @limbs == old @limbs
-  } else {
-    @legs_down() == (old self).legs_down() - 1
-  }
-
-  claim every other: Leg {
-    @search.tries_by(other) == (old @search).tries_by(other) + Int(other == leg and is_search)
-  }
-
-  claim @search.is_time_to_stop_trying() == (old @search).is_time_to_stop_trying()
-  claim @search.budget()
-    == (old @search).budget() - Int(is_search and @search.is_time_to_stop_trying())
-  claim never panics
-
-  target = if @holds_back(leg, ahead) {
-    @search.next_target(leg, @limbs[Int(leg)].foothold.flat(), @pose.home(leg))
-  } else {
-    steering.step_target(@pose, leg, motion, @gait)
-  }
-
-  @limbs[Int(leg)].lift(@pose, target)
-}
-
-fn Walker.can_lift(self, leg: Leg) -> Bool {
-  claim never panics
-  claim if result {
-    @is_spare(leg) and (@legs_down() - 1) * @tick_strength_by_rule() >= 100
-  }
-
-  claim if @legs_down() == 6 and @tick_strength_by_rule() >= 20 { result }
-
-  var remaining = footprints(@limbs)
-  remaining[Int(leg)] = none
-  proof feet_are_in_order(remaining, @pose.center, @pose.heading)
-  @limbs[Int(leg)].is_planted()
-    and can_carry(@legs_down() - 1, @tick_strength())
-    and is_balanced(remaining, @pose.center)
-}
-
-fn Walker.adapt_gait(edit self, activities: [Activity; leg_count]) {
-  claim never panics
-
-  is_laboring =
-    riding_level(@limbs) > @pose.center.z and not can_raise(@legs_down(), @tick_strength())
-  @strain = next_strain(@strain, activities, is_laboring)
-  @gait = next_gait(@gait, @strain, @tick_strength())
-}
-
-// Works out the cost of a tick that began at a pose, and takes it from the spring.
-fn Walker.pay(edit self, start: Pose, activities: [Activity; leg_count]) -> Cost {
-  spec prints = footprints(old @limbs)
-  spec is_idle = (old @pose).body() == Body { ..start.body(), z: (old @pose).center.z }
-    and (old @pose).center.z <= start.center.z
-    and every leg: Leg { not is_lift(activities[Int(leg)], prints[Int(leg)]) }
-
-  proved require is_one_move(start.body(), @pose.body())
-  proved require is_idle or not @is_run_down_by_rule()
-  claim never panics
-  claim @meter.has_charged(old @meter, result, activities, prints)
-  claim is_travel_cost(result.travel, start.body(), @pose.body())
-  claim result.climbing == 10 * max(@pose.center.z - start.center.z, 0)
-  claim @spring?.size == (old @spring)?.size
-  claim if old @spring is some(was) {
-    @spring is some(now)
-      and now.left == was.left - (result.travel + result.climbing + result.steps + result.reflexes)
-      and now.left <= was.left
-  }
-
-  claim if is_idle and is_standing(activities) { result == Cost {} and identical(self, old self) }
-
-  cost = @meter.charge(start, @pose, activities, footprints(@limbs))
-  if edit @spring is some(fitted) { fitted.pay(cost.total()) }
-  cost
-}
-
-// The spring is only drawn on at the end of a tick, so these two hold steady until then.
-fn Walker.tick_strength(self) -> Strength {
-  claim result == @tick_strength_by_rule()
-  claim never panics
-
-  fitted = @spring else return @strength
-  fitted.strength(@strength)
-}
-
-fn Walker.is_run_down(self) -> Bool {
-  claim result == @is_run_down_by_rule()
-  claim never panics
-
-  @spring is some(fitted) and fitted.is_run_down(@strength)
-}
-
-fn Walker.legs_down(self) -> Int { @limbs.count(limb => limb.is_planted()) }
-
-fn Walker.frame(
-  self,
-  activities: [Activity; leg_count],
-  halt: Halt?,
-  strength: Strength,
-  cost: Cost,
-) -> Frame {
-  claim never panics
-  claim result.center == @pose.center
-    and result.heading == @pose.heading
-    and result.gait == @gait
-    and result.activities == activities
-    and result.footprints == footprints(@limbs)
-    and result.halt == halt
-    and result.strength == strength
-    and result.cost == cost
-    and result.energy_left == @spring?.left
-  claim result.footprints.count(place => place is not none) == @legs_down()
-  claim every leg: Leg { @is_shown_by(result.joints[Int(leg)], leg) }
-
-  Frame {
-    center: @pose.center,
-    heading: @pose.heading,
-    gait: @gait,
-    joints: for_each_leg(leg => @joints(leg)),
-    footprints: footprints(@limbs),
-    activities,
-    halt,
-    strength,
-    cost,
-    energy_left: @spring?.left,
-  }
-}
-
-fn Walker.joints(self, leg: Leg) -> Joints {
-  claim never panics
-  claim @is_shown_by(result, leg)
-
-  hip = @pose.hip(leg)
-  foot = @limbs[Int(leg)].foot
-  proof reach_is_within_span(@pose.body(), leg, hip, foot)
-  Joints { hip, knee: knee(hip, foot), foot }
-}
-
-fn footprints(limbs: [Limb; leg_count]) -> Footprints {
-  claim every index, limb in limbs { result[index] == limb.footprint() }
-
-  for_each_leg(leg => limbs[Int(leg)].footprint())
-}
-
-fn riding_level(limbs: [Limb; leg_count]) -> Int {
-  proved require every limb in limbs { limb.level.abs() <= 1 << 31 }
-  claim result == level_of(limbs)
-  claim never panics
-
-  limbs.sum(limb => limb.level).floor_div(leg_count) + ride_height
 }
