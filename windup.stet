@@ -5,8 +5,11 @@
 
 pub module
 
+// The private helpers that `tick` calls.
 part src/walker/moving, src/walker/lifting, src/walker/paying, src/walker/frames
-part src/proofs/walker
+
+// The terms that the claims below use, and those that only the helpers' claims do.
+part src/walker/terms, src/proofs/walker
 
 import ./src/blocks {
   Change, Disk, only_meets_change, floor_is_in_range, is_disk_clear, is_on_block, is_outside_blocks,
@@ -346,7 +349,7 @@ pub fn Walker.tick(edit self, command: Command) -> Frame {
   }
 
   // A tick's strength goes by what's left in the spring when it begins.
-  claim result.strength == tick_strength_with(@strength, old @spring)
+  claim result.strength == (old self).tick_strength_by_rule()
 
   // The motors have the strength for what they do. Legs lift last, so they can help to raise the
   // body.
@@ -421,48 +424,4 @@ pub fn Walker.tick(edit self, command: Command) -> Frame {
   cost = @pay(start, activities)
   halt = if was_standing and not is_settling { reasons } else { none }
   @frame(activities, halt, strength, cost)
-}
-
-// On the changed floor, the body would be clear, each foot would be on or above the ground, and
-// each lifted foot could go back to its foothold.
-spec fn Walker.can_ignore(self, change: Change) -> Bool {
-  change.is_on(@floor) and is_body_clear(change.made_to(@floor), @pose.body()) and every leg: Leg {
-    @limbs[Int(leg)].is_sound(change.made_to(@floor), @pose, leg)
-  }
-}
-
-spec fn is_bearing(activity: Activity) -> Bool { activity is :planted | :touching_down }
-
-// It's told to go, strong enough and not run down, so only the floor can stop it.
-spec fn Walker.is_ready_to_go(self, command: Command) -> Bool {
-  not is_stop(command) and @strength >= 20 and not @is_run_down_by_rule()
-}
-
-spec fn Walker.has_reason_to_halt(self, command: Command, ahead: Body) -> Bool {
-  not @is_ready_to_go(command)
-    or not is_body_clear(@floor, ahead)
-    or any leg: Leg { @has_no_foothold(leg, ahead) }
-}
-
-spec fn Walker.is_free(self, command: Command, ahead: Body) -> Bool {
-  @is_ready_to_go(command)
-    and is_body_clear(@floor, ahead)
-    and every leg: Leg { can_reach(ahead, leg, @limbs[Int(leg)].foothold) }
-}
-
-spec fn Walker.is_explained_by(self, halt: Halt, command: Command, ahead: Body) -> Bool {
-  is_ready = @is_ready_to_go(command)
-  halt.is_told_to_stop == is_stop(command)
-    and halt.is_too_weak == (@strength < 20)
-    and halt.is_run_down == @is_run_down_by_rule()
-    and halt.is_body_blocked == (is_ready and not is_body_clear(@floor, ahead))
-    and every leg: Leg {
-      halt.has_no_foothold[Int(leg)] == (is_ready and @has_no_foothold(leg, ahead))
-    }
-    and halt.has_stopped_trying == (halt.has_no_foothold.has(true) and @search.waited() >= 5000)
-}
-
-// The leg has tried seven steps, and the body still can't go on without overstretching it.
-spec fn Walker.has_no_foothold(self, leg: Leg, ahead: Body) -> Bool {
-  @search.tries_by(leg) >= 7 and not can_reach(ahead, leg, @limbs[Int(leg)].foothold)
 }

@@ -1,50 +1,6 @@
-// The terms that the claims on the walker's helpers use, and the measure of its progress.
+// Terms that only the claims on the walker's private helpers use. Nothing that a caller is promised
+// names them.
 part of windup
-
-internal spec fn Walker.body(self) -> Body { @pose.body() }
-
-internal spec fn Walker.tries_by(self, leg: Leg) -> Int { @search.tries_by(leg) }
-
-// What the rules say that `tick_strength` and `is_run_down` should be, in the next tick.
-spec fn Walker.tick_strength_by_rule(self) -> Int { tick_strength_with(@strength, @spring) }
-internal spec fn Walker.is_run_down_by_rule(self) -> Bool { is_run_down_with(@strength, @spring) }
-
-// What's left to happen before the body must advance, or the walker halt: ticks to wait and
-// lines to try, feet to land, height to settle, and the rest of each step.
-internal spec fn Walker.countdown(self) -> (Int, Int, Int, Int) {
-  (@search.budget(), 6 - @legs_down(), @height_to_settle(), @work_left())
-}
-
-// One of those numbers has fallen, and none before it has risen.
-spec fn Walker.is_further_on_than(self, was: Walker) -> Bool {
-  if @search.budget() != was.search.budget() { return @search.budget() < was.search.budget() }
-  if @legs_down() != was.legs_down() { return @legs_down() > was.legs_down() }
-  if @height_to_settle() != was.height_to_settle() {
-    return @height_to_settle() < was.height_to_settle()
-  }
-
-  @work_left() < was.work_left()
-}
-
-spec fn Walker.height_to_settle(self) -> Int { (level_of(@limbs) - @pose.center.z).abs() }
-
-spec fn level_of(limbs: [Limb; leg_count]) -> Int {
-  opaque
-
-  limbs.sum(limb => limb.level).floor_div(6) + ride_height
-}
-
-spec fn Walker.work_left(self) -> Int {
-  claim result >= 0
-
-  total_work(@limbs, @pose.center.z)
-}
-
-spec fn total_work(limbs: [Limb; leg_count], body_z: Int) -> Int {
-  opaque
-
-  limbs.sum(limb => limb.work_left(body_z))
-}
 
 spec fn is_one_tick_on(was: Limb, now: Limb, activity: Activity) -> Bool {
   (not was.is_planted() or now == was)
