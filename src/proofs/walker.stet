@@ -28,6 +28,33 @@ spec fn is_new_try(was: Limb, now: Limb, leg: Leg, ahead: Body) -> Bool {
   was.is_planted() and not now.is_planted() and not can_reach(ahead, leg, was.foothold)
 }
 
+// Legs have only lifted, each that lifted at full stretch has used a try, and the rest can carry
+// the body.
+spec fn Walker.has_only_started_steps(
+  self,
+  was: Walker,
+  ahead: Pose,
+  activities: [Activity; leg_count],
+) -> Bool {
+  only_lifts(was.limbs, @limbs, activities)
+    and (@limbs == was.limbs or @legs_down() * @tick_strength_by_rule() >= 100)
+    and every leg: Leg {
+      (before, after) = (was.limbs[Int(leg)], @limbs[Int(leg)])
+      after.foothold == before.foothold
+        and @tries_by(leg) == was.tries_by(leg) + Int(is_new_try(before, after, leg, ahead.body()))
+    }
+}
+
+// The legs from this index on are as they were.
+spec fn Walker.is_untouched_from(self, index: Int, was: Walker) -> Bool {
+  every leg: Leg { Int(leg) < index or @limbs[Int(leg)] == was.limbs[Int(leg)] }
+}
+
+// If the leg holds the body back, it has a try left, and that step is long enough to take.
+spec fn Walker.can_step_toward(self, ahead: Pose, leg: Leg) -> Bool {
+  @is_far_if_holding_back(leg, ahead) and not @has_no_foothold(leg, ahead.body())
+}
+
 spec fn Walker.is_far_if_holding_back(self, leg: Leg, ahead: Pose) -> Bool {
   foothold = @limbs[Int(leg)].foothold
   can_reach(ahead.body(), leg, foothold) or not is_near_home(@pose.body(), leg, foothold)

@@ -1,75 +1,74 @@
 // Choosing which legs lift, where they step to, and the gait for the next tick.
 part of windup
 
-// Once it's time to stop trying, the rhythm pauses, and only the legs that hold it back step.
-// They soon free it or run out of places to try.
-fn Walker.start_steps(edit self, motion: Motion, ahead: Pose, activities: [Activity; leg_count]) {
+// Runs the rhythm for a tick, and lifts each leg that's due and can be spared.
+fn Walker.step_in_rhythm(
+  edit self,
+  motion: Motion,
+  ahead: Pose,
+  activities: [Activity; leg_count],
+) {
+  proved require not @search.is_time_to_stop_trying()
   proved require @is_next_to(ahead) and motion.is_small()
-  proved require every leg: Leg {
-    @is_far_if_holding_back(leg, ahead) and not @has_no_foothold(leg, ahead.body())
-  }
-
+  proved require every leg: Leg { @can_step_toward(ahead, leg) }
   claim never panics
-  claim only_lifts(old @limbs, @limbs, activities)
-  claim every leg: Leg {
-    @search.tries_by(leg)
-      == (old @search).tries_by(leg)
-        + Int(is_new_try((old @limbs)[Int(leg)], @limbs[Int(leg)], leg, ahead.body()))
+  claim @has_only_started_steps(old self, ahead, activities)
+  claim @search.budget() == (old @search).budget()
+
+  @rhythm.tick(@gait, leg => not @limbs[Int(leg)].is_planted())
+
+  spec start = self
+  for index, leg in Leg.all {
+    invariant @has_only_started_steps(start, ahead, activities) and @is_untouched_from(index, start)
+    invariant @search.budget() == start.search.budget() and not @search.is_time_to_stop_trying()
+
+    if @rhythm.is_due(leg) and @can_lift(leg, activities[Int(leg)]) {
+      @rhythm.restart(leg)
+      @start_step(leg, motion, ahead)
+    }
   }
+}
 
-  claim @limbs == old @limbs or @legs_down() * @tick_strength_by_rule() >= 100
-  claim @search.budget() <= (old @search).budget()
+// Once it's time to stop trying, the rhythm pauses, and only the legs that hold the body back step.
+// They soon free it or run out of places to try.
+fn Walker.use_last_tries(
+  edit self,
+  motion: Motion,
+  ahead: Pose,
+  activities: [Activity; leg_count],
+) {
+  spec can_any_lift = is_standing(activities)
+    and (old self).legs_down() == 6
+    and (old self).tick_strength_by_rule() >= 20
 
-  // Without the rhythm, every step uses up a try, and a leg that holds the body back takes one.
-  claim if (old @search).is_time_to_stop_trying() {
-    @search.budget() < (old @search).budget() or @limbs == old @limbs
-  }
+  proved require @search.is_time_to_stop_trying()
+  proved require @is_next_to(ahead) and motion.is_small()
+  proved require every leg: Leg { @can_step_toward(ahead, leg) }
+  claim never panics
+  claim @has_only_started_steps(old self, ahead, activities)
 
-  claim if (old @search).is_time_to_stop_trying()
-      and is_standing(activities)
-      and (old self).legs_down() == 6
-      and @tick_strength_by_rule() >= 20 {
-    @search.budget() < (old @search).budget()
-      or every leg: Leg { can_reach(ahead.body(), leg, @limbs[Int(leg)].foothold) }
-  }
-
-  is_in_rhythm = not @search.is_time_to_stop_trying()
-  if is_in_rhythm {
-    @rhythm.tick(@gait, leg => not @limbs[Int(leg)].is_planted())
+  // Every step uses up a try, and a leg that holds the body back takes one.
+  claim @search.budget() < (old @search).budget()
+    or (@search.budget() == (old @search).budget() and @limbs == old @limbs)
+  claim if can_any_lift and @search.budget() == (old @search).budget() {
+    every leg: Leg { can_reach(ahead.body(), leg, @limbs[Int(leg)].foothold) }
   }
 
   spec start = self
   for index, leg in Leg.all {
-    invariant only_lifts(start.limbs, @limbs, activities)
-    invariant @limbs == start.limbs or @legs_down() * @tick_strength_by_rule() >= 100
-    invariant every other: Leg {
-      (was, now) = (start.limbs[Int(other)], @limbs[Int(other)])
-      now.foothold == was.foothold
-        and (Int(other) < index or now == was)
-        and @search.tries_by(other)
-          == start.search.tries_by(other) + Int(is_new_try(was, now, other, ahead.body()))
-    }
-
-    invariant @search.budget() <= start.search.budget()
-      and @search.is_time_to_stop_trying() != is_in_rhythm
-    invariant is_in_rhythm or @search.budget() < start.search.budget() or @limbs == start.limbs
-    invariant if not is_in_rhythm
-        and is_standing(activities)
-        and start.legs_down() == 6
-        and @tick_strength_by_rule() >= 20
-        and @search.budget() == start.search.budget() {
+    invariant @has_only_started_steps(start, ahead, activities) and @is_untouched_from(index, start)
+    invariant @search.is_time_to_stop_trying()
+    invariant @search.budget() < start.search.budget()
+      or (@search.budget() == start.search.budget() and @limbs == start.limbs)
+    invariant if can_any_lift and @search.budget() == start.search.budget() {
       every other: Leg {
         Int(other) >= index or can_reach(ahead.body(), other, @limbs[Int(other)].foothold)
       }
     }
 
-    is_due = if is_in_rhythm { @rhythm.is_due(leg) } else { @holds_back(leg, ahead) }
-
-    // A foot that has just touched down stays for this tick, so that its footprint is shown.
-    if not (is_due and activities[Int(leg)] == :planted and @can_lift(leg)) { continue }
-
-    if is_in_rhythm { @rhythm.restart(leg) }
-    @start_step(leg, motion, ahead)
+    if @holds_back(leg, ahead) and @can_lift(leg, activities[Int(leg)]) {
+      @start_step(leg, motion, ahead)
+    }
   }
 }
 
@@ -79,7 +78,7 @@ fn Walker.start_step(edit self, leg: Leg, motion: Motion, ahead: Pose) {
   spec is_search = not can_reach(ahead.body(), leg, was.foothold)
 
   proved require @is_next_to(ahead) and motion.is_small() and @is_spare(leg)
-  proved require @is_far_if_holding_back(leg, ahead) and not @has_no_foothold(leg, ahead.body())
+  proved require @can_step_toward(ahead, leg)
   claim every other: Leg {
     other == leg or @limbs[Int(other)] == (old @limbs)[Int(other)]
   }
@@ -109,13 +108,17 @@ fn Walker.start_step(edit self, leg: Leg, motion: Motion, ahead: Pose) {
   @limbs[Int(leg)].lift(@pose, target)
 }
 
-fn Walker.can_lift(self, leg: Leg) -> Bool {
+fn Walker.can_lift(self, leg: Leg, activity: Activity) -> Bool {
   claim never panics
   claim if result {
     @is_spare(leg) and (@legs_down() - 1) * @tick_strength_by_rule() >= 100
   }
 
-  claim if @legs_down() == 6 and @tick_strength_by_rule() >= 20 { result }
+  claim if result { activity == :planted }
+  claim if activity == :planted and @legs_down() == 6 and @tick_strength_by_rule() >= 20 { result }
+
+  // A foot that has just touched down stays for this tick, so that its footprint is shown.
+  if activity != :planted { return false }
 
   var remaining = footprints(@limbs)
   remaining[Int(leg)] = none

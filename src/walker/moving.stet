@@ -119,7 +119,12 @@ fn Walker.walk(edit self, command: Command, activities: [Activity; leg_count]) -
     @search.wait()
   }
 
-  @start_steps(motion, ahead, activities)
+  if @search.is_time_to_stop_trying() {
+    @use_last_tries(motion, ahead, activities)
+  } else {
+    @step_in_rhythm(motion, ahead, activities)
+  }
+
   none
 }
 
