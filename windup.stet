@@ -278,10 +278,11 @@ pub fn Walker.set_block_height(edit self, column: Int, row: Int, height: Int) ->
     invariant every other: Leg {
       (before, after) = (@limbs[Int(other)], limbs[Int(other)])
       Int(other) >= index
-        or (after.is_sound(change.made_to(@floor), @pose, other) and after.is_like(before, @pose))
+        or (after.is_sound(change.made_to(@floor), @pose, other)
+          and after.has_same_foot_and_no_more_work(before, @pose))
     }
 
-    limbs[index] = @limbs[index].after(change, @floor, @pose, leg)
+    limbs[index] = @limbs[index].after_change(change, @floor, @pose, leg)
   }
 
   @limbs = limbs

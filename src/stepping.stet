@@ -6,8 +6,8 @@
 // - If the sole switch stays open, the foot feels lower. If it can't, it backs along its line.
 //
 // A leg keeps its old foothold within reach until it has a new one, so every step ends on a block.
-// If the floor changes in midstride, other ground on its way back can take that foothold's place.
-part proofs/stepping
+// retracing.stet keeps that so when the floor changes in midstride.
+part retracing, proofs/stepping, proofs/retracing
 
 import ./blocks { Change, ChangeError, Floor, is_clear, is_on_block, is_open, is_outside_blocks }
 import ./body { Leg, Pose, max_drop, min_drop }
@@ -41,8 +41,17 @@ pub type Limb {
   claim if @swing is some(swing) { squared(swing.pace.x, swing.pace.y) < 4001 * 4001 }
 
 // A foot moves by whole paces, so that it comes back through exactly the places that it has passed.
-// It can get back at its peak, or at crest if a block behind it has been raised higher than that.
-type Swing { pace: Vector, paces_taken: Int, paces_wanted: Int, peak: Int, crest: Int }
+type Swing {
+  pace: Vector,
+  paces_taken: Int,
+  paces_wanted: Int,
+  // The height that the foot is lifting to. It clears every block that the foot has passed, unless
+  // one has been raised since.
+  lift_height: Int,
+  // After a change, the height that clears the blocks on its way back. Until then, it's no higher
+  // than lift_height.
+  obstacle_height: Int,
+}
 
 pub fn Limb.new(foothold: Point) -> Limb {
   Limb { foot: foothold, foothold, level: foothold.z, swing: none }
@@ -62,13 +71,15 @@ pub fn Limb.allows(self, pose: Pose, leg: Leg) -> Bool {
 
   if not pose.reaches(leg, @foot) { return false }
   swing = @swing else return true
-  pose.reaches(leg, @foothold) and max(swing.peak, swing.crest) <= highest_reach(pose)
+  pose.reaches(leg, @foothold)
+    and max(swing.lift_height, swing.obstacle_height) <= highest_reach(pose)
 }
 
 pub spec fn Limb.fits(self, body: Body, leg: Leg) -> Bool {
   can_reach(body, leg, @foot)
     and can_reach(body, leg, @foothold)
-    and not (@swing is some(swing) and max(swing.peak, swing.crest) > body.z - 15_000)
+    and not (@swing is some(swing)
+      and max(swing.lift_height, swing.obstacle_height) > body.z - 15_000)
 }
 
 // The foothold is on top of a block, and the foot is within reach, inside no block, and has a clear
@@ -108,116 +119,9 @@ pub fn Limb.lift(edit self, pose: Pose, target: Vector) {
     pace: line.scaled(1, paces),
     paces_taken: 0,
     paces_wanted: paces,
-    peak: peak_above(@foot, pose),
-    crest: @foot.z,
+    lift_height: lift_height_above(@foot, pose),
+    obstacle_height: @foot.z,
   }
-}
-
-// The leg as it would be after a block has been given a new height. It fails if the leg can't allow
-// that.
-pub fn Limb.after(self, change: Change, floor: Floor, pose: Pose, leg: Leg) -> Limb
-    fails ChangeError {
-  spec changed = change.made_to(floor)
-
-  proved require @is_sound(floor, pose, leg) and floor.is_in_range() and change.is_on(floor)
-  claim if succeeds {
-    result.is_sound(changed, pose, leg) and result.is_like(self, pose)
-  }
-
-  claim if @is_sound(changed, pose, leg) { succeeds }
-  claim not (fails :no_such_block) and not (fails :height_out_of_range)
-  claim never panics
-  claim terminates
-
-  ground = change.height_at(floor, @foot.flat())
-  swing = @swing else {
-    if ground != @foot.z { fail :under_a_foot }
-    return self
-  }
-
-  if ground is some(top) and top > @foot.z { fail :foot_in_the_way }
-
-  // The foothold is the farthest ground along the way back that the foot could get to and stand on.
-  var found: Limb? = none
-  var place = @foot.flat(), crest = @foot.z
-  for paces in 0..=swing.paces_taken {
-    // The foot can go back so many paces, to this place, at this height.
-    invariant @foot.z <= crest <= highest_reach(pose)
-    invariant place.x == @foot.x - paces * swing.pace.x
-      and place.y == @foot.y - paces * swing.pace.y
-    invariant can_reach(pose.body(), leg, place.at_height(@foot.z))
-    invariant is_open(changed, place.x, place.y, crest)
-    invariant every count in 0..paces {
-      is_pace_open(changed, place.at_height(0), swing.pace, count, crest)
-    }
-
-    // What's found is sound, and a way back that's still good is followed to its end.
-    invariant if found is some(limb) {
-      limb.is_sound(changed, pose, leg) and limb.is_like(self, pose)
-    }
-
-    invariant if @is_sound(changed, pose, leg) { crest <= swing.way_back_height() }
-
-    if change.height_at(floor, place) is some(top) and top >= lowest_reach(pose) {
-      paces_wanted = max(swing.paces_wanted - swing.paces_taken + paces, 0)
-      found = Limb {
-        ..self,
-        foothold: place.at_height(top),
-        swing: Swing { ..swing, paces_taken: paces, paces_wanted, crest },
-      }
-    }
-
-    if paces == swing.paces_taken { break }
-    next = place.minus(swing.pace)
-    proof reach_is_convex(
-      pose.body(),
-      leg,
-      @foothold,
-      place.at_height(@foot.z),
-      next.at_height(@foot.z),
-      swing.paces_taken - paces,
-    )
-    prove if @is_sound(changed, pose, leg) {
-      is_pace_open(changed, next.at_height(0), swing.pace, 0, swing.way_back_height())
-    } by {
-      prove is_pace_open(
-        changed,
-        @foothold,
-        swing.pace,
-        swing.paces_taken - paces - 1,
-        swing.way_back_height(),
-      )
-    }
-
-    spec lower = crest
-    crest = height_to_clear(change, floor, next, swing.pace, crest)
-    proof way_grows_by_a_pace(changed, place, next, swing.pace, paces, lower, crest)
-    if crest > highest_reach(pose) { break }
-    place = next
-  }
-
-  found else fail :strands_a_foot
-}
-
-// The least height, from z up, at which a foot could go back over a pace to its start.
-fn height_to_clear(change: Change, floor: Floor, start: Vector, pace: Vector, z: Int) -> Int {
-  proved require change.is_on(floor)
-    and is_in_range(Body { x: start.x, y: start.y, z: 0, heading: 0 }, 500_000)
-  proved require pace.x.abs() <= 4001 and pace.y.abs() <= 4001
-  claim result >= z and is_pace_open(change.made_to(floor), start.at_height(0), pace, 0, result)
-  claim every other: Int {
-    if other >= z and is_pace_open(change.made_to(floor), start.at_height(0), pace, 0, other) {
-      other >= result
-    }
-  }
-
-  claim never panics
-
-  end = start.plus(pace)
-  top_of_start = change.height_at(floor, start) else z
-  top_along_x = change.height_at(floor, Vector { ..start, x: end.x }) else z
-  top_along_y = change.height_at(floor, Vector { ..start, y: end.y }) else z
-  max(max(z, top_of_start), max(top_along_x, top_along_y))
 }
 
 // Moves the foot for one tick, if it's in the air.
@@ -251,7 +155,8 @@ pub fn Limb.tick(edit self, floor: Floor, pose: Pose, leg: Leg) -> Activity {
   if lower < @level { :feeling_lower } else { :swinging }
 }
 
-// Raises the foot toward its peak, and moves it one pace, unless a block or its reach stops it.
+// Raises the foot toward its lift height, and moves it one pace, unless a block or its reach stops
+// it.
 fn Swing.travel(
   edit self,
   edit foot: Point,
@@ -267,7 +172,7 @@ fn Swing.travel(
   claim @work_left(foot.z, pose.center.z) < (old self).work_left((old foot).z, pose.center.z)
   claim @pace == old @pace and result is :swinging | :lifting_higher
 
-  if foot.z < @peak { foot.z = min(foot.z + lift_speed, @peak) }
+  if foot.z < @lift_height { foot.z = min(foot.z + lift_speed, @lift_height) }
 
   proof disk_is_in_square(@pace.x, @pace.y, 4001)
   direction = (@paces_wanted - @paces_taken).sign()
@@ -287,7 +192,7 @@ fn Swing.travel(
 
   if is_toe_stubbed(floor, foot, next) {
     if foot.z == highest_reach(pose) { @paces_wanted = @paces_taken }
-    @peak = max(@peak, peak_above(foot, pose))
+    @lift_height = max(@lift_height, lift_height_above(foot, pose))
     return :lifting_higher
   }
 
@@ -308,6 +213,9 @@ fn is_toe_stubbed(floor: Floor, foot: Point, next: Point) -> Bool {
     or not is_clear(floor, Point { ..next, y: foot.y })
 }
 
-fn peak_above(foot: Point, pose: Pose) -> Int { min(foot.z + step_height, highest_reach(pose)) }
+fn lift_height_above(foot: Point, pose: Pose) -> Int {
+  min(foot.z + step_height, highest_reach(pose))
+}
+
 fn highest_reach(pose: Pose) -> Int { pose.center.z - min_drop }
 fn lowest_reach(pose: Pose) -> Int { pose.center.z - max_drop }

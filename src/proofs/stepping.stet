@@ -12,13 +12,13 @@ spec fn Swing.can_go_back(self, foot: Point, foothold: Point, floor: Floor) -> B
     and @paces_wanted >= max(0, @paces_taken - 1)
     and foot.x == foothold.x + @paces_taken * @pace.x
     and foot.y == foothold.y + @paces_taken * @pace.y
-    and foot.z <= @peak
+    and foot.z <= @lift_height
     and every count in 0..@paces_taken {
       is_pace_open(floor, foothold, @pace, count, @way_back_height())
     }
 }
 
-spec fn Swing.way_back_height(self) -> Int { max(@peak, @crest) }
+spec fn Swing.way_back_height(self) -> Int { max(@lift_height, @obstacle_height) }
 
 spec fn Swing.is_sound(
   self,
@@ -58,37 +58,11 @@ proof fn pace_is_open_above(
   }
 }
 
-// A way back that starts one pace earlier is open if that pace is, and the rest were.
-proof fn way_grows_by_a_pace(
-  floor: Floor,
-  place: Vector,
-  next: Vector,
-  pace: Vector,
-  paces: Int,
-  z: Int,
-  higher: Int,
-) {
-  require place.x == next.x + pace.x, place.y == next.y + pace.y, z <= higher
-  require is_pace_open(floor, next.at_height(0), pace, 0, higher)
-  require every count in 0..paces { is_pace_open(floor, place.at_height(0), pace, count, z) }
-  claim every count in 0..paces + 1 { is_pace_open(floor, next.at_height(0), pace, count, higher) }
-
-  prove every count in 1..paces + 1 { is_pace_open(floor, next.at_height(0), pace, count, higher) }
-}
-
 // This falls in every tick of a step, while the body stays at one height. Each weight is larger
 // than all that the terms after it can rise by.
 pub spec fn Limb.work_left(self, body_z: Int) -> Int {
   swing = @swing else return 0
   swing.work_left(@foot.z, body_z)
-}
-
-// The foot is where it was, and its step has no more left to do.
-pub spec fn Limb.is_like(self, was: Limb, pose: Pose) -> Bool {
-  @foot == was.foot
-    and @level == was.level
-    and @is_planted() == was.is_planted()
-    and @work_left(pose.center.z) <= was.work_left(pose.center.z)
 }
 
 spec fn Swing.work_left(self, foot_z: Int, body_z: Int) -> Int {
@@ -97,7 +71,7 @@ spec fn Swing.work_left(self, foot_z: Int, body_z: Int) -> Int {
     + if @paces_taken == @paces_wanted {
       105_001 - drop
     } else {
-      (@paces_wanted - @paces_taken).abs() * 400_000 + 2 * drop + Int(foot_z == @peak)
+      (@paces_wanted - @paces_taken).abs() * 400_000 + 2 * drop + Int(foot_z == @lift_height)
     }
 }
 
