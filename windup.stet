@@ -15,6 +15,7 @@ import ./src/blocks {
   Change, Disk, only_meets_change, floor_is_in_range, is_disk_clear, is_on_block, is_outside_blocks,
 }
 import ./src/body { Pose, for_each_leg, knee, leg_count, max_drop, min_drop }
+import ./src/bounds { is_by_the_floor, is_center_within_one_move, is_one_move }
 import ./src/costs { Meter, is_lift }
 import ./src/gait { Strain, next_gait, next_strain }
 import ./src/geometry
@@ -22,10 +23,9 @@ import ./src/halting
 import ./src/motors { can_carry, can_raise, can_walk }
 import ./src/rhythm { Rhythm }
 import ./src/rules {
-  Body, Place, body_at, can_reach, can_span, home_of, is_body_clear, is_close, is_hip, is_in_range,
-  is_near_home, is_one_move, is_run_down_with, is_stop, is_travel_cost, is_within_a_pace,
-  reach_is_within_span, is_within_retry_radius, steered, steering_is_gentle, steering_moves,
-  tick_strength_with,
+  Body, Place, body_at, can_reach, can_span, home_of, is_body_clear, is_hip, is_near_home,
+  is_run_down_with, is_stop, is_travel_cost, is_within_a_pace, is_within_retry_radius,
+  reach_is_within_span, steered, steering_is_gentle, steering_moves, tick_strength_with,
 }
 import ./src/search { Search }
 import ./src/spring
@@ -114,7 +114,7 @@ pub type Walker {
   claim is_body_clear(@floor, @pose.body())
   claim every leg: Leg { @limbs[Int(leg)].is_sound(@floor, @pose, leg) }
   // The body is never much more than a leg's reach from the floor, so nothing overflows.
-  claim @floor.is_in_range() and is_in_range(@pose.body(), 216_000)
+  claim @floor.is_in_range() and is_by_the_floor(@pose.body())
   // The spring can always pay for the rest of the steps that have begun.
   claim if @spring is some(fitted) { fitted.left >= @meter.most_owed() }
 

@@ -2,8 +2,9 @@
 // to stand on.
 part changes
 
+import ./bounds { is_in_range }
 import ./geometry { Point, Vector, mm }
-import ./rules { body_at, is_in_range }
+import ./rules { body_at }
 
 pub const block_size = 40 * mm
 
@@ -165,7 +166,7 @@ spec fn misses_block(floor: Floor, disk: Disk, column: Int, row: Int) -> Bool {
 pub fn is_disk_clear(floor: Floor, center: Point, radius: Size) -> Bool {
   spec disk = Disk { x: center.x, y: center.y, z: center.z, radius }
 
-  proved require is_in_range(body_at(center, 0), 300_000) and radius <= 300_000
+  proved require is_in_range(body_at(center, 0)) and radius <= 300_000
   claim result == misses_blocks(floor, disk)
   claim never panics
 

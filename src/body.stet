@@ -2,10 +2,11 @@
 //
 // The body is a level disk. Each foot works inside an upright cylinder that moves with the body,
 // and whose axis is the foot's home. No two cylinders overlap, so the feet can't hit each other.
+import ./bounds { can_measure, is_in_range }
 import ./geometry { Point, Rotation, Vector, full_turn, mm, short_length }
 import ./rules {
-  Body, Place, body_at, can_reach, can_span, is_in_range, is_nearby, knee_is_on_thigh,
-  part_is_bounded, turn_is_bounded, span_is_short, squared, home_of, is_hip, on_floor,
+  Body, Place, body_at, can_reach, can_span, home_of, is_hip, knee_is_on_thigh, on_floor,
+  part_is_bounded, span_is_short, squared, turn_is_bounded,
 }
 
 pub const leg_count = 6
@@ -56,9 +57,7 @@ pub fn Pose.at_height(self, z: Int) -> Pose { Pose { ..self, center: Point { ..@
 
 // The pose after going forward by a distance, and then turning left by an angle.
 pub fn Pose.advanced(self, distance: Int, angle: Int) -> Pose {
-  proved require is_in_range(@body(), 400_000)
-    and distance.abs() <= 200_000
-    and angle.abs() <= full_turn
+  proved require is_in_range(@body()) and distance.abs() <= 200_000 and angle.abs() <= full_turn
   claim never panics
   claim result.body() == rules.advanced(@body(), distance, angle)
 
@@ -67,9 +66,7 @@ pub fn Pose.advanced(self, distance: Int, angle: Int) -> Pose {
 
 // Where a place that's measured from the body is on the floor.
 pub fn Pose.to_floor(self, offset: Vector) -> Vector {
-  proved require is_in_range(@body(), 600_000)
-    and offset.x.abs() <= 200_000
-    and offset.y.abs() <= 200_000
+  proved require is_in_range(@body()) and offset.x.abs() <= 200_000 and offset.y.abs() <= 200_000
   claim never panics
   claim Place { x: result.x, y: result.y } == on_floor(@body(), Place { x: offset.x, y: offset.y })
 
@@ -79,7 +76,7 @@ pub fn Pose.to_floor(self, offset: Vector) -> Vector {
 pub fn home_offset(leg: Leg) -> Vector { Vector { x: leg.home_x * mm, y: leg.home_y * mm } }
 
 pub fn Pose.home(self, leg: Leg) -> Vector {
-  proved require is_in_range(@body(), 600_000)
+  proved require is_in_range(@body())
   claim never panics
   claim Place { x: result.x, y: result.y } == home_of(@body(), leg)
 
@@ -87,7 +84,7 @@ pub fn Pose.home(self, leg: Leg) -> Vector {
 }
 
 pub fn Pose.hip(self, leg: Leg) -> Point {
-  proved require is_in_range(@body(), 600_000)
+  proved require is_in_range(@body())
   claim never panics
   claim is_hip(@body(), leg, result)
 
@@ -95,7 +92,7 @@ pub fn Pose.hip(self, leg: Leg) -> Point {
 }
 
 pub fn Pose.reaches(self, leg: Leg, foot: Point) -> Bool {
-  proved require is_nearby(@body(), foot)
+  proved require can_measure(@body(), foot)
   claim never panics
   claim result == can_reach(@body(), leg, foot)
 
@@ -107,7 +104,7 @@ pub fn Pose.reaches(self, leg: Leg, foot: Point) -> Bool {
 // the hip and the foot.
 pub fn knee(hip: Point, foot: Point) -> Point {
   proved require can_span(hip, foot) and squared(foot.x - hip.x, foot.y - hip.y) > 0
-  proved require is_in_range(body_at(hip, 0), 1_000_000)
+  proved require is_in_range(body_at(hip, 0))
   claim never panics
 
   proof span_is_short(hip, foot)

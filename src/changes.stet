@@ -89,7 +89,7 @@ pub fn Change.height_at(self, floor: Floor, place: Vector) -> Int? {
 pub fn Change.meets_disk(self, center: Point, radius: Size) -> Bool {
   spec disk = Disk { x: center.x, y: center.y, z: center.z, radius }
 
-  proved require is_in_range(body_at(center, 0), 300_000) and @is_in_range()
+  proved require is_in_range(body_at(center, 0)) and @is_in_range()
   claim every floor: Floor {
     if @is_on(floor) {
       result == not misses_block(@made_to(floor), disk, @column, @row)

@@ -1,7 +1,8 @@
 // The energy that a tick uses, in whole units.
 import ./body { Leg, Pose, for_each_leg, leg_count }
+import ./bounds { is_one_move }
 import ./geometry { Point, full_turn, short_length }
-import ./rules { is_one_move, is_travel_cost }
+import ./rules { is_travel_cost }
 import ./stepping { Activity }
 import ./support { Footprints }
 

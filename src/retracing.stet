@@ -113,7 +113,7 @@ fn Limb.find_way_back(
 // The least height, from z up, at which a foot could go back over a pace to its start.
 fn height_to_clear(change: Change, floor: Floor, start: Vector, pace: Vector, z: Int) -> Int {
   proved require change.is_on(floor)
-    and is_in_range(Body { x: start.x, y: start.y, z: 0, heading: 0 }, 500_000)
+    and is_in_range(Body { x: start.x, y: start.y, z: 0, heading: 0 })
   proved require pace.x.abs() <= 4001 and pace.y.abs() <= 4001
   claim result >= z and is_pace_open(change.made_to(floor), start.at_height(0), pace, 0, result)
   claim every other: Int {

@@ -1,4 +1,5 @@
-// The toy's measurements and limits, for claims to use. They're in terms of what a `Frame` shows.
+// What the toy promises: its measurements and limits, for claims to use. They're in terms of what a
+// `Frame` shows. The bounds against overflow are in bounds.stet.
 //
 // This repeats numbers and formulas that are in the code, on purpose: a slip in one place then
 // fails a proof. All that the two share is the table of sines.
@@ -6,10 +7,11 @@ part proofs/margin, proofs/order, proofs/reach, proofs/steering
 
 import ./blocks { Disk, Floor, misses_blocks }
 import ./body { Leg }
+import ./bounds { is_within_square, max_foot_offset }
 import ./gait { Gait }
+import ./geometry { Point, cosine_of, is_unit, product_is_bounded, sine_is_continuous, sine_of }
 import ./spring { Spring }
 import ./steering { Command }
-import ./geometry { Point, cosine_of, is_unit, product_is_bounded, sine_is_continuous, sine_of }
 
 // A frame's center and heading.
 pub spec data Body { x: Int, y: Int, z: Int, heading: Int }
@@ -74,7 +76,7 @@ pub spec fn can_reach(body: Body, leg: Leg, foot: Point) -> Bool {
   opaque
 
   claim if result { 15_000 <= body.z - foot.z <= 105_000 }
-  claim if result { is_close(body, foot.x, foot.y, 216_000) }
+  claim if result { is_within_square(body, foot.x, foot.y, max_foot_offset) }
 
   home = home_of(body, leg)
   proof disk_is_in_square(foot.x - home.x, foot.y - home.y, 40_000)
@@ -179,29 +181,4 @@ pub spec fn is_travel_cost(cost: Int, from: Body, to: Body) -> Bool {
     and length * length <= squared(to.x - from.x, to.y - from.y) < (length + 1) * (length + 1)
 }
 
-// No tick takes the body farther than this.
-pub spec fn is_one_move(from: Body, to: Body) -> Bool {
-  turn = (to.heading - from.heading).abs()
-  is_close(from, to.x, to.y, 1250)
-    and (to.z - from.z).abs() <= 250
-    and (turn <= 563 or turn >= 360_000 - 563)
-}
-
 pub spec fn squared(x: Int, y: Int) -> Int { x * x + y * y }
-
-// The rest keep the code's arithmetic from overflowing. A floor is at most 2^47 blocks long, and
-// each step of a calculation strays a little farther beyond it.
-pub spec fn is_in_range(body: Body, margin: Int) -> Bool {
-  limit = (40_000 << 47) + margin
-  -margin <= body.x <= limit and -margin <= body.y <= limit and body.z.abs() <= (1 << 31) + margin
-}
-
-pub spec fn is_close(body: Body, x: Int, y: Int, limit: Int) -> Bool {
-  (x - body.x).abs() <= limit and (y - body.y).abs() <= limit
-}
-
-pub spec fn is_nearby(body: Body, point: Point) -> Bool {
-  is_in_range(body, 300_000)
-    and is_close(body, point.x, point.y, 300_000)
-    and (point.z - body.z).abs() <= 300_000
-}

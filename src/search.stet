@@ -2,8 +2,9 @@
 part proofs/search
 
 import ./body { Leg, leg_count }
+import ./bounds { is_in_range, is_within_square }
 import ./geometry { Rotation, Vector, cosine_of, degree, sine_of }
-import ./rules { Body, is_close, is_in_range }
+import ./rules { Body }
 
 // The leg first steps straight across its reach, and then fans out to each side. These are the
 // targets' bearings from its home, in degrees. A step feels along its whole line if it has to.
@@ -63,8 +64,10 @@ pub fn Search.next_target(edit self, leg: Leg, foothold: Vector, home: Vector) -
   spec origin = Body { x: home.x, y: home.y, z: 0, heading: 0 }
 
   require not @is_exhausted(leg)
-  proved require is_in_range(origin, 500_000) and is_close(origin, foothold.x, foothold.y, 400_000)
-  claim is_close(origin, result.x, result.y, 720_000)
+
+  // A rotation takes up to 400 mm along each axis and at most doubles it, and 9/10 of that is 720.
+  proved require is_in_range(origin) and is_within_square(origin, foothold.x, foothold.y, 400_000)
+  claim is_within_square(origin, result.x, result.y, 720_000)
   claim never panics
   claim every other: Leg {
     @tries_by(other) == (old self).tries_by(other) + Int(other == leg)

@@ -1,8 +1,9 @@
 // Turns a steering command into a motion for the body, and a target for each foot.
 import ./body { Leg, Pose }
+import ./bounds { is_by_the_floor, is_within_square }
 import ./gait { Gait, swing_ticks }
 import ./geometry { Vector, degree, mm }
-import ./rules { is_close, is_in_range, share }
+import ./rules { share }
 
 // The most that the body moves or turns in one cycle of any gait. Either takes each foot about
 // three quarters of the way across its reach.
@@ -34,8 +35,10 @@ pub spec fn Motion.is_small(self) -> Bool { @distance.abs() <= 1250 and @angle.a
 // Aims a step so that, at the end of its swing, the foot is two fifths of a stride ahead of its
 // home. The foothold that it left is then three fifths behind, and both are within reach.
 pub fn step_target(pose: Pose, leg: Leg, motion: Motion, gait: Gait) -> Vector {
-  proved require is_in_range(pose.body(), 300_000) and motion.is_small()
-  claim is_close(pose.body(), result.x, result.y, 500_000)
+  proved require is_by_the_floor(pose.body()) and motion.is_small()
+
+  // The target is the home of a pose that's at most 81 ticks ahead.
+  claim is_within_square(pose.body(), result.x, result.y, 500_000)
   claim never panics
 
   ticks = swing_ticks + gait.cycle_ticks() * 2 / 5

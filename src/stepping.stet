@@ -11,11 +11,9 @@ part retracing, proofs/stepping, proofs/retracing
 
 import ./blocks { Change, ChangeError, Floor, is_clear, is_on_block, is_open, is_outside_blocks }
 import ./body { Leg, Pose, max_drop, min_drop }
+import ./bounds { can_measure, is_in_range, is_within_square }
 import ./geometry { Point, Vector, mm, short_length }
-import ./rules {
-  Body, can_reach, disk_is_in_square, is_close, is_in_range, is_nearby, reach_is_convex,
-  is_within_a_pace, squared,
-}
+import ./rules { Body, can_reach, disk_is_in_square, is_within_a_pace, reach_is_convex, squared }
 
 // How far the motors can move a foot in one tick, along the floor and up or down.
 const pace_length = 4 * mm
@@ -65,7 +63,7 @@ pub fn Limb.footprint(self) -> Point? {
 
 // Whether the leg could stay where it is, and still finish or undo its step, with the body at pose.
 pub fn Limb.allows(self, pose: Pose, leg: Leg) -> Bool {
-  proved require is_nearby(pose.body(), @foot) and is_nearby(pose.body(), @foothold)
+  proved require can_measure(pose.body(), @foot) and can_measure(pose.body(), @foothold)
   claim never panics
   claim result == @fits(pose.body(), leg)
 
@@ -94,9 +92,10 @@ pub spec fn Limb.is_sound(self, floor: Floor, pose: Pose, leg: Leg) -> Bool {
 
 // Begins a step toward a target, unless that's less than a pace away.
 pub fn Limb.lift(edit self, pose: Pose, target: Vector) {
+  // A meter covers the target of any stride or search, and keeps the line short enough to measure.
   proved require @is_planted()
-    and is_nearby(pose.body(), @foot)
-    and is_close(pose.body(), target.x, target.y, 1_000_000)
+    and can_measure(pose.body(), @foot)
+    and is_within_square(pose.body(), target.x, target.y, 1_000_000)
   claim never panics
   claim @foot == old @foot and @foothold == old @foothold and @level == old @level
   claim if (target.x - @foothold.x).abs() > 4000 or (target.y - @foothold.y).abs() > 4000 {
@@ -166,7 +165,7 @@ fn Swing.travel(
   leg: Leg,
 ) -> Activity {
   proved require @paces_taken != @paces_wanted and can_reach(pose.body(), leg, foothold)
-  proved require @is_sound(foot, foothold, floor, pose, leg) and is_in_range(pose.body(), 300_000)
+  proved require @is_sound(foot, foothold, floor, pose, leg) and is_in_range(pose.body())
   claim never panics
   claim @is_sound(foot, foothold, floor, pose, leg) and is_within_a_pace(old foot, foot)
   claim @work_left(foot.z, pose.center.z) < (old self).work_left((old foot).z, pose.center.z)

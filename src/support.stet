@@ -2,10 +2,11 @@
 part proofs/support
 
 import ./body { Leg, leg_count }
+import ./bounds { can_measure }
 import ./geometry { Point, Vector, mm }
 import ./rules {
-  Place, along, body_at, can_reach, crossing_is_far, is_nearby, is_wide_turn, reach_keeps_order,
-  squared, width_is_the_same_along,
+  Place, along, body_at, can_reach, crossing_is_far, is_wide_turn, reach_keeps_order, squared,
+  width_is_the_same_along,
 }
 
 // How far the center of weight stays inside every side of the planted feet's outline. Any five feet
@@ -58,7 +59,7 @@ spec fn ahead(foot: Point, center: Point, way: Place) -> Int {
 // It needs no convex hull, since reach keeps the feet in counterclockwise order around the center.
 pub fn is_balanced(footprints: Footprints, center: Point) -> Bool {
   proved require every place in footprints {
-    if place is some(foot) { is_nearby(body_at(center, 0), foot) }
+    if place is some(foot) { can_measure(body_at(center, 0), foot) }
   }
 
   claim never panics

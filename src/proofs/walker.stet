@@ -70,9 +70,8 @@ spec fn is_standing(activities: [Activity; leg_count]) -> Bool {
   every leg: Leg { activities[Int(leg)] == :planted }
 }
 
-spec fn Walker.is_next_to(self, pose: Pose) -> Bool {
-  is_close(@pose.body(), pose.center.x, pose.center.y, 1250)
-    and (pose.center.z - @pose.center.z).abs() <= 250
+spec fn Walker.is_within_one_move_of(self, pose: Pose) -> Bool {
+  is_center_within_one_move(@pose.body(), pose.body())
 }
 
 spec fn Walker.is_spare(self, leg: Leg) -> Bool {

@@ -9,7 +9,7 @@ fn Walker.step_in_rhythm(
   activities: [Activity; leg_count],
 ) {
   proved require not @search.is_time_to_stop_trying()
-  proved require @is_next_to(ahead) and motion.is_small()
+  proved require @is_within_one_move_of(ahead) and motion.is_small()
   proved require every leg: Leg { @can_step_toward(ahead, leg) }
   claim never panics
   claim @has_only_started_steps(old self, ahead, activities)
@@ -42,7 +42,7 @@ fn Walker.use_last_tries(
     and (old self).tick_strength_by_rule() >= 20
 
   proved require @search.is_time_to_stop_trying()
-  proved require @is_next_to(ahead) and motion.is_small()
+  proved require @is_within_one_move_of(ahead) and motion.is_small()
   proved require every leg: Leg { @can_step_toward(ahead, leg) }
   claim never panics
   claim @has_only_started_steps(old self, ahead, activities)
@@ -77,7 +77,7 @@ fn Walker.start_step(edit self, leg: Leg, motion: Motion, ahead: Pose) {
   spec was = (old @limbs)[Int(leg)]
   spec is_search = not can_reach(ahead.body(), leg, was.foothold)
 
-  proved require @is_next_to(ahead) and motion.is_small() and @is_spare(leg)
+  proved require @is_within_one_move_of(ahead) and motion.is_small() and @is_spare(leg)
   proved require @can_step_toward(ahead, leg)
   claim every other: Leg {
     other == leg or @limbs[Int(other)] == (old @limbs)[Int(other)]

@@ -130,7 +130,7 @@ fn Walker.walk(edit self, command: Command, activities: [Activity; leg_count]) -
 
 // What keeps the body from a pose, leaving out anything that more steps might cure.
 fn Walker.obstacles(self, ahead: Pose) -> Halt {
-  proved require @is_next_to(ahead)
+  proved require @is_within_one_move_of(ahead)
   claim never panics
   claim not result.is_told_to_stop and not result.is_too_weak and not result.is_run_down
   claim result.is_body_blocked == not is_body_clear(@floor, ahead.body())
@@ -151,7 +151,7 @@ fn Walker.obstacles(self, ahead: Pose) -> Halt {
 }
 
 fn Walker.holds_back(self, leg: Leg, ahead: Pose) -> Bool {
-  proved require @is_next_to(ahead)
+  proved require @is_within_one_move_of(ahead)
   claim never panics
 
   not ahead.reaches(leg, @limbs[Int(leg)].foothold)
@@ -160,7 +160,7 @@ fn Walker.holds_back(self, leg: Leg, ahead: Pose) -> Bool {
 // Moves the body if that's safe, and returns whether it did. Nothing else moves it. The legs that
 // are down could carry it when the others lifted, but they may have weakened since.
 fn Walker.move_body(edit self, pose: Pose) -> Bool {
-  proved require @is_next_to(pose)
+  proved require @is_within_one_move_of(pose)
   claim never panics
   claim if result { @pose == pose } else { identical(self, old self) }
   claim if result { @legs_down() * @tick_strength_by_rule() >= 100 }
