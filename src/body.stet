@@ -2,12 +2,11 @@
 //
 // The body is a level disk. Each foot works inside an upright cylinder that moves with the body,
 // and whose axis is the foot's home. No two cylinders overlap, so the feet can't hit each other.
+part proofs/knee
+
 import ./bounds { can_measure, is_in_range }
 import ./geometry { Point, Rotation, Vector, full_turn, mm, short_length }
-import ./rules {
-  Body, Place, body_at, can_reach, can_span, home_of, is_hip, knee_is_on_thigh, on_floor,
-  part_is_bounded, span_is_short, squared, turn_is_bounded,
-}
+import ./rules { Body, Place, body_at, can_reach, can_span, home_of, is_hip, on_floor, squared }
 
 pub const leg_count = 6
 pub const body_radius = 60 * mm
@@ -120,10 +119,10 @@ pub fn knee(hip: Point, foot: Point) -> Point {
   proof knee_is_on_thigh(span, span_squared)
   off = (thigh_length * thigh_length - along * along).isqrt()
 
-  proof turn_is_bounded(along, spread, off, drop, span)
+  proof knee_offsets_fit(along, spread, off, drop, span)
   knee_spread = (along * spread + off * drop) / span
   knee_rise = (off * spread - along * drop) / span
-  proof part_is_bounded(outward.x, knee_spread, spread)
-  proof part_is_bounded(outward.y, knee_spread, spread)
+  proof knee_coordinate_fits(outward.x, knee_spread, spread)
+  proof knee_coordinate_fits(outward.y, knee_spread, spread)
   hip.flat().plus(outward.scaled(knee_spread, spread)).at_height(hip.z + knee_rise)
 }

@@ -3,13 +3,15 @@
 //
 // This repeats numbers and formulas that are in the code, on purpose: a slip in one place then
 // fails a proof. All that the two share is the table of sines.
-part proofs/margin, proofs/order, proofs/reach, proofs/steering
+part proofs/inequalities, proofs/margin, proofs/order, proofs/reach, proofs/steering
 
 import ./blocks { Disk, Floor, misses_blocks }
 import ./body { Leg }
 import ./bounds { is_within_square, max_foot_offset }
 import ./gait { Gait }
-import ./geometry { Point, cosine_of, is_unit, product_is_bounded, sine_is_continuous, sine_of }
+import ./geometry {
+  Point, cosine_of, is_unit, product_is_bounded, sine_is_continuous, sine_of, sines_never_lengthen,
+}
 import ./spring { Spring }
 import ./steering { Command }
 
@@ -35,8 +37,8 @@ spec fn turned(offset: Place, heading: Int) -> Place {
   claim max(result.x.abs(), result.y.abs()) <= offset.x.abs() + offset.y.abs()
 
   (cosine, sine) = (cosine_of(heading), sine_of(heading))
-  proof products_are_bounded(offset.x, heading)
-  proof products_are_bounded(offset.y, heading)
+  proof sines_never_lengthen(offset.x, heading)
+  proof sines_never_lengthen(offset.y, heading)
   Place {
     x: (offset.x * cosine - offset.y * sine + (1 << 19)).floor_div(1 << 20),
     y: (offset.x * sine + offset.y * cosine + (1 << 19)).floor_div(1 << 20),

@@ -64,6 +64,12 @@ pub proof fn sine_is_continuous(from: Int, to: Int, turn: Int) {
   prove a == b or b == (a + 1) % 360 or a == (b + 1) % 360
 }
 
+// Multiplying by a sine or a cosine makes nothing longer, apart from the table's scale.
+pub proof fn sines_never_lengthen(length: Int, angle: Int) {
+  claim (length * cosine_of(angle)).abs() <= length.abs() * (1 << 20)
+  claim (length * sine_of(angle)).abs() <= length.abs() * (1 << 20)
+}
+
 pub proof fn product_is_bounded(a: Int, b: Int, a_limit: Int, b_limit: Int) {
   require a.abs() <= a_limit and b.abs() <= b_limit
   claim -a_limit * b_limit <= a * b <= a_limit * b_limit
