@@ -11,9 +11,7 @@ part src/walker/moving, src/walker/lifting, src/walker/paying, src/walker/frames
 // The terms that the claims below use, and those that only the helpers' claims do.
 part src/walker/terms, src/proofs/walker
 
-import ./src/blocks {
-  Change, Disk, only_meets_change, floor_is_in_range, is_disk_clear, is_on_block, is_outside_blocks,
-}
+import ./src/blocks { Change, floor_is_in_range, is_disk_clear, is_on_block, is_outside_blocks }
 import ./src/body { Pose, for_each_leg, knee, leg_count, max_drop, min_drop }
 import ./src/bounds { is_by_the_floor, is_center_within_one_move, is_one_move }
 import ./src/costs { Meter, is_lift }
@@ -211,8 +209,7 @@ pub fn Walker.set_block_height(edit self, column: Int, row: Int, height: Int) ->
     fails ChangeError {
   spec had = (old @floor).block_height(column, row)
   spec is_valid = had is not none and -(1 << 31) <= height < 1 << 31
-  spec center = (old @pose).center
-  spec is_near = is_within_retry_radius(center, column, row)
+  spec is_near = is_within_retry_radius((old @pose).center, column, row)
 
   // It alters just that block, and says what was there.
   claim if succeeds { had == result and @floor.block_height(column, row) == height }
@@ -263,14 +260,6 @@ pub fn Walker.set_block_height(edit self, column: Int, row: Int, height: Int) ->
   was = @floor.block_height(column, row) else fail :no_such_block
   change = Change { column, row, height: i32.of(height) else fail :height_out_of_range }
   if height == was { return was }
-
-  proof only_meets_change(@floor, change, Disk {
-    x: center.x,
-    y: center.y,
-    z: center.z,
-    radius: 60_000,
-  })
-
   if change.meets_disk(@pose.center, body_radius) { fail :body_in_the_way }
 
   var limbs = @limbs

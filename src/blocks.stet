@@ -180,8 +180,6 @@ pub fn is_disk_clear(floor: Floor, center: Point, radius: Size) -> Bool {
     }
 
     for column in first_column..last_column + 1 {
-      invariant every c in first_column..column { misses_block(floor, disk, c, row) }
-
       if floor.block_height(column, row) is some(top) and top > center.z {
         gap = Vector { x: gap_to_block(center.x, column), y: gap_to_block(center.y, row) }
         if gap.is_within(radius) { return false }

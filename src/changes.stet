@@ -102,14 +102,6 @@ pub fn Change.meets_disk(self, center: Point, radius: Size) -> Bool {
   @height > center.z and gap.is_within(radius)
 }
 
-// A disk that was clear can only meet the block that has changed.
-pub proof fn only_meets_change(floor: Floor, change: Change, disk: Disk) {
-  require change.is_on(floor), misses_blocks(floor, disk)
-
-  spec changed = change.made_to(floor)
-  claim misses_blocks(changed, disk) == misses_block(changed, disk, change.column, change.row)
-}
-
 // The middle of the block's top, as it's seen from above.
 pub fn Change.middle(self) -> Vector {
   proved require @is_in_range()

@@ -18,7 +18,6 @@ pub fn Vector.minus(self, other: Vector) -> Vector { Vector { x: @x - other.x, y
 // Products are worked out in 128 bits, so a method only overflows if its answer doesn't fit.
 pub fn Vector.dot(self, other: Vector) -> Int {
   proof product_is_small(@x, other.x)
-  proof product_is_small(@y, other.y)
   Int(i128(@x) * other.x + i128(@y) * other.y)
 }
 
@@ -112,11 +111,9 @@ pub fn Rotation.turn(self, vector: Vector) -> Vector {
   claim result.x.abs() <= 800_000 and result.y.abs() <= 800_000
   claim never panics
 
-  // None of the four products overflows.
+  // The products don't overflow.
   proof product_is_bounded(vector.x, @cosine, 400_000, sine_scale)
-  proof product_is_bounded(vector.y, @sine, 400_000, sine_scale)
   proof product_is_bounded(vector.x, @sine, 400_000, sine_scale)
-  proof product_is_bounded(vector.y, @cosine, 400_000, sine_scale)
   Vector {
     x: unscaled(vector.x * @cosine - vector.y * @sine),
     y: unscaled(vector.x * @sine + vector.y * @cosine),

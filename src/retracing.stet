@@ -73,14 +73,17 @@ fn Limb.find_way_back(
     invariant @foot.z <= height <= highest_reach(pose)
     invariant place.x == @foot.x - paces * swing.pace.x
       and place.y == @foot.y - paces * swing.pace.y
-    invariant can_reach(pose.body(), leg, place.at_height(@foot.z))
     invariant is_open(changed, place.x, place.y, height)
+
+    // That place is within its reach, and no block is in the way of any pace to it.
+    invariant can_reach(pose.body(), leg, place.at_height(@foot.z))
     invariant every count in 0..paces {
       is_pace_open(changed, place.at_height(0), swing.pace, count, height)
     }
 
-    // What's found is open, and a way back that's still good is followed to its end.
     invariant if found is some(way) { way.is_open_to(@foot, swing, changed, pose, leg) }
+
+    // A way back that's still good is followed to its end.
     invariant if @is_sound(changed, pose, leg) { height <= swing.way_back_height() }
 
     if change.height_at(floor, place) is some(top) and top >= lowest_reach(pose) {

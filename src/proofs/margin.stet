@@ -57,7 +57,7 @@ proof fn straddling_is_wide(a: Place, b: Place, distance: Int, distance_squared:
   (run, rise) = ((b.x - a.x).abs(), b.y - a.y)
 
   // The side is no longer than its run and its rise together.
-  prove cross(a, b) >= distance * (run + rise) by { cases a.x < b.x }
+  prove cross(a, b) >= distance * (run + rise)
   square_is_bounded(distance * (run + rise), cross(a, b))
   product_is_bounded(
     distance_squared,

@@ -20,7 +20,6 @@ fn Walker.step_in_rhythm(
   spec start = self
   for index, leg in Leg.all {
     invariant @has_only_started_steps(start, ahead, activities) and @is_untouched_from(index, start)
-    invariant @search.budget() == start.search.budget() and not @search.is_time_to_stop_trying()
 
     if @rhythm.is_due(leg) and @can_lift(leg, activities[Int(leg)]) {
       @rhythm.restart(leg)
@@ -48,8 +47,8 @@ fn Walker.use_last_tries(
   claim @has_only_started_steps(old self, ahead, activities)
 
   // Every step uses up a try, and a leg that holds the body back takes one.
-  claim @search.budget() < (old @search).budget()
-    or (@search.budget() == (old @search).budget() and @limbs == old @limbs)
+  claim @search.budget() <= (old @search).budget()
+  claim @search.budget() < (old @search).budget() or @limbs == old @limbs
   claim if can_any_lift and @search.budget() == (old @search).budget() {
     every leg: Leg { can_reach(ahead.body(), leg, @limbs[Int(leg)].foothold) }
   }
@@ -57,9 +56,8 @@ fn Walker.use_last_tries(
   spec start = self
   for index, leg in Leg.all {
     invariant @has_only_started_steps(start, ahead, activities) and @is_untouched_from(index, start)
-    invariant @search.is_time_to_stop_trying()
-    invariant @search.budget() < start.search.budget()
-      or (@search.budget() == start.search.budget() and @limbs == start.limbs)
+    invariant @search.is_time_to_stop_trying() and @search.budget() <= start.search.budget()
+    invariant @search.budget() < start.search.budget() or @limbs == start.limbs
     invariant if can_any_lift and @search.budget() == start.search.budget() {
       every other: Leg {
         Int(other) >= index or can_reach(ahead.body(), other, @limbs[Int(other)].foothold)
