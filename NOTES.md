@@ -26,10 +26,8 @@ None.
 
 ## Other rules that a user would notice
 - Joint positions are points. The legs weigh nothing, so the center of weight is the body's center.
-- There's nothing to stand on beyond the floor's edges, and a height has to fit in 32 bits.
 - The toy may be up to 2.5 mm more careful than the 5 mm margin, but the margin never stops it on
   six feet, or keeps it from being placed.
-- If speed and turn add up to more than 100, ignoring their signs, both are scaled down.
 - The body moves by whole micrometers, so at the very slowest speeds it strays from its heading by
   up to about 8 degrees. It turns by whole thousandths of a degree, rounded toward 0, so the very
   slowest turn can lose nearly half of its rate.
@@ -37,20 +35,18 @@ None.
   down can't carry it, it doesn't fall or sink, and the lifted feet finish their steps. Neither is a
   halt.
 - A leg that's as high as it can go may skim the top of a block. It has no footprint there.
-- Below a tick's strength of 34 there's no tripod, below 25 no ripple, and below 20 the toy halts.
-  "The motors are too weak" only means that the set strength is below 20.
+- Below a tick's strength of 34 there's no tripod, and below 25 no ripple.
 - The gait only changes at the end of a tick in which there's no reason to halt. So a halted toy
   shows the gait that it had, and the first tick after a change of strength is at the old pace.
 - A gait's count of legs is what the rhythm aims for. When reflexes make steps late, fewer can be
   down, even three in a wave, as long as they keep the 5 mm margin and can carry the body.
-- A leg's seven tries are along different lines. They can miss a foothold between the lines, or one
-  that came within reach as the body rose or sank after its line was tried.
-- A new command doesn't start a new search, so a leg that has used up its tries is named at once
-  under any command that it holds back.
+- A search can miss a foothold between the lines of its seven tries, or one that came within reach
+  as the body rose or sank after its line was tried.
+- A leg that has used up its tries is named at once under any new command that it holds back.
 - If the body has waited for 5,000 ticks, the rhythm pauses until it moves, and only the legs that
   are at full stretch step.
-- The body stops going forward at once, but a halt is only reported after the feet are down and the
-  body's height has settled. A run-down toy can't rise, so it can halt below its ride height.
+- The body stops going forward at once, but a halt is only reported after its height has settled. A
+  run-down toy can't rise, so it can halt below its ride height.
 - No halt is latched, and another command can lead the toy away, though very rough ground can trap
   it. If a run-down toy has at least 250,000 left, a higher set strength can get it going again, and
   one below 20 makes it only too weak.

@@ -1,13 +1,18 @@
 # windup
 
-A Stet package that simulates a six-legged toy as it walks across a floor of blocks. You supply the
-blocks' heights and a steering command for each tick, and get back joint positions, footprints, the
-energy used and the reasons for any halt. Its state is all integers, so a walk repeats exactly. A
-tick allocates nothing, and takes less than a microsecond.
+This is a Stet package that simulates a six-legged toy as it walks across a floor of blocks. It's
+for a toy designer who wants to know whether the toy can cope with a cluttered floor, and how far it
+gets on one winding of its spring.
 
-## Using it
-Add this folder to your project with `stet add DIR toys/windup`. This program, examples/basic.stet,
-walks up a step and on to the edge of a table:
+You supply the blocks' heights, and a steering command for each tick of time. You get back joint
+positions, footprints, the energy used and the reasons for any halt. The toy's state is all
+integers, so a walk repeats exactly. A tick allocates nothing, and takes less than a microsecond.
+
+## Running a walk
+Add the package to your project with `stet add DIR toys/windup`, where DIR is this folder. Then make
+a floor, stand a walker on it, and call `tick` until the toy halts. This program walks up a step and
+on to the edge of a table. You can put it in your project's src/main.stet and start it with
+`stet run`, or try it here with `stet run examples/basic.stet`.
 
 ```stet
 import toys/windup { Command, Floor, Gait, Vector, Walker, mm }
@@ -38,18 +43,64 @@ fn main() {
 904 mm: no foothold for left_front
 ```
 
+Lengths are in micrometers and angles in thousandths of a degree, so write `25 * mm` and
+`90 * degree`. Heading 0 faces along x, y is then to the left, and z is up.
+
 The demo draws a walk over rubble, a trench and stairs, with a chart of what each leg did:
 
     stet build demo/main.stet -o tmp/demo && tmp/demo > tmp/walk.svg
 
-Lengths are in micrometers and angles in thousandths of a degree, so write `25 * mm` and
-`90 * degree`. Heading 0 faces along x, y is then to the left, and z is up.
+## How the toy walks
+The body is a level disk with a radius of 60 mm, and has no momentum. It rides about 60 mm above its
+feet, which are points. Each foot has a home, which is where it starts and moves with the body. It
+can reach 40 mm from that home, and from 15 to 105 mm below the body. Only the feet and the body
+meet blocks, so a thigh or a shin can pass through one.
 
+- **Rhythm.** Each leg has a counter that says when to step, and that nudges its neighbors'
+  counters. A counter waits for a late leg, and the others slow down with it.
+- **Reflexes.** The toy is blind. A stubbed toe lifts higher, and a foot that finds nothing feels
+  lower, by up to 45 mm from level ground. If that fails, it takes a shorter step.
+- **Balance.** The center of weight stays at least 5 mm inside the outline of the planted feet,
+  which is the smallest convex shape that holds them, seen from above. A leg waits to lift, and the
+  body to move, if it would lose that margin. Such a wait is a pause, and not a halt.
+- **Motors.** In a tick, a foot moves at most 4 mm along and 3 mm up or down, and the body 0.25 mm
+  up or down. The toy's *strength* is how much of its weight one leg can carry, in percent. At the
+  standard strength of 35, three legs can carry the body, but it takes four to raise it.
+- **Gait.** Reflexes and laboring motors shift it from a tripod (three legs down) to a ripple (four)
+  and a wave (five). Easy steps shift it back. A full stride is 60 mm, and takes 48, 72 or 144
+  ticks.
+
+### When it can't go on
+The body *advances* when it moves along the floor or turns, by any amount. A leg is *at full
+stretch* if the body's next move would leave its foot out of reach, so the body has to wait for it.
+
+Such a leg searches for a foothold, first straight across its reach and then to each side. Each step
+of that search is a *try*, and a leg has seven. If they're used up and it's still at full stretch,
+it has no foothold, and the toy halts. A search at a trench takes about 1,600 ticks. The legs get
+their tries back when the body advances, or when you [change a block](#changing-a-block) nearby.
+
+The toy also counts the *ticks waited* since the body last advanced, leaving out any that it spent
+halted. Once it has waited for 5,000, changing a block no longer gives tries back, so that every
+wait ends. On a bad floor, one search can take the whole 5,000.
+
+The toy puts all six feet down before it halts, and the halt gives every reason that applies. If
+it's told to stop, too weak or run down, it doesn't report what's in its way.
+
+| In a `Halt` | It prints as | What it means |
+|-|-|-|
+| `is_told_to_stop` | told to stop | The command has no speed and no turn. |
+| `is_too_weak` | the motors are too weak | The strength that you set is below 20. |
+| `is_run_down` | the spring has run down | The [spring](#how-far-one-winding-goes) has too little left to go on. |
+| `is_body_blocked` | a block is in the body's way | Going on would push the body into a block. |
+| `has_no_foothold`, for each leg | no foothold for left_front | That leg is at full stretch, and has used up its tries. |
+| `has_stopped_trying` | it has stopped trying | A leg has no foothold, and the body has waited for 5,000 ticks. |
+
+## The calls
 | Call | What it does |
 |-|-|
-| `Floor(columns, heights)` | Makes a floor of 40 mm blocks, row by row, from (0, 0). A pit is just a very low block. |
+| `Floor(columns, heights)` | Makes a floor of 40 mm blocks, row by row, from (0, 0). A pit is just a very low block, and there's nothing to stand on beyond the edges. |
 | `Walker(floor, place, heading)` | Stands the toy on six feet, which span 190 by 210 mm, or fails with the reason why it can't. Copies of a walker share its floor, so they're cheap. |
-| `walker.tick(Command { speed, turn })` | Runs one tick, and returns a `Frame`. Both numbers are from -100 to 100, and positive is forward or left. |
+| `walker.tick(Command { speed, turn })` | Runs one tick, and returns a `Frame`. Both numbers are from -100 to 100, and positive is forward or left. If they add up to more than 100, ignoring their signs, both are scaled down. |
 | `walker.strength = 25` | Sets how much of the toy's weight one leg can carry, in percent. It starts at 35. If you lower it in midstride, the body waits until enough legs are down to carry it. |
 | `walker.fit_spring(size)` | Fits a fully wound spring in place of any other, or fails unless its size is from 500,000 to 1,000,000,000,000. A new walker has none, and never runs down. Each copy of a walker has its own. |
 | `walker.wind(amount)` | Winds the spring, and returns how much went in. What doesn't fit is lost. It fails if there's no spring, or the amount is negative. |
@@ -63,10 +114,57 @@ Lengths are in micrometers and angles in thousandths of a degree, so write `25 *
 | `joints` | Each leg's hip, knee and foot |
 | `footprints` | Where each foot is planted, or none if it's in the air |
 | `activities` | What each leg did: `planted`, `swinging`, `lifting_higher`, `feeling_lower`, or `touching_down`, which marks a new footprint |
-| `halt` | None, or the reasons: `is_told_to_stop`, `is_too_weak`, `is_run_down`, `is_body_blocked`, `has_no_foothold` for each leg, and `has_stopped_trying` |
+| `halt` | None, or a `Halt` with [the reasons](#when-it-cant-go-on) |
 | `strength` | The tick's strength, which is the one that you set until the spring fades |
 | `cost` | The energy that the tick used, with or without a spring: `travel`, `climbing`, `steps` and `reflexes`, or `total()` |
 | `energy_left` | What's left in the spring after the tick, or none if there's no spring |
+
+### Why a floor or a place is refused
+`Floor` fails with a `FloorError`, and `Walker` with a `PlacementError`. Each gives the first of its
+reasons that applies, and prints as a sentence.
+
+| `FloorError` | When |
+|-|-|
+| `no_blocks` | There's less than one column, or there are no heights. |
+| `incomplete_row` | The heights don't fill a whole number of rows. |
+| `height_out_of_range(index)` | The height at that index, counted from 0, doesn't fit in 32 bits. That's about 2 km either way. |
+
+| `PlacementError` | When |
+|-|-|
+| `off_the_floor` | The center or a foot would be off the floor. |
+| `too_uneven` | The blocks under the feet differ in height by more than 90 mm. |
+| `block_in_the_way` | The body would be inside a block. |
+
+### Checking a speed or a strength
+A speed or a turn is a `Percent`, from -100 to 100, and a strength is a `Strength`, from 0 to 100.
+Your own code panics if it uses any other number as one. So if the number comes from a slider or a
+file, check it with `of`, which returns none when it's out of range. This is
+examples/checked_numbers.stet:
+
+```stet
+import toys/windup { Command, Floor, Percent, Strength, Vector, Walker, mm }
+
+fn drive(edit walker: Walker, wanted_speed: Int, wanted_strength: Int) -> Text {
+  speed = Percent.of(wanted_speed) else return "a speed is from -100 to 100"
+  strength = Strength.of(wanted_strength) else return "a strength is from 0 to 100"
+
+  walker.strength = strength
+  frame = walker.tick(Command { speed })
+  "it's at {frame.center.x / mm} mm"
+}
+
+fn main() {
+  var walker = Walker(Floor(7, List.filled(7 * 7, 0)), Vector { x: 140 * mm, y: 140 * mm })
+  Console.print(drive(edit walker, 102, 35))
+  Console.print(drive(edit walker, 100, 101))
+  Console.print(drive(edit walker, 100, 35))
+}
+```
+```text
+a speed is from -100 to 100
+a strength is from 0 to 100
+it's at 141 mm
+```
 
 ## Limits to plan by
 These are tested, and not proved.
@@ -85,7 +183,8 @@ Steeper stairs can stop it, even if it could take any one of their steps.
 a weak toy among pits can take more than 5,000 ticks.
 
 ## How far one winding goes
-Fit a spring, and tick until the toy halts. This is examples/one_winding.stet:
+Every tick uses energy. A new toy has no spring, and never runs out. To see how far one winding
+goes, fit a spring, and tick until the toy halts. This is examples/one_winding.stet:
 
 ```stet
 import toys/windup { Command, Floor, Vector, Walker, mm }
@@ -133,9 +232,9 @@ The slowest walks win a little back, because a leg skips a step that would be sh
 | `steps` | 10,000 for each leg that lifts |
 | `reflexes` | 1,000 for each leg that's lifting higher or feeling lower, for the first 30 such ticks of each step |
 
-- **Fading.** A tick that begins with less than a quarter of the spring has a strength of
-  set strength × (size + 4 × left) ÷ (2 × size), rounded down. So the toy slows to a ripple and a
-  wave.
+- **Fading.** The *set strength* is the one that you gave the walker. A tick that begins with less
+  than a quarter of the spring has a strength of set strength × (size + 4 × left) ÷ (2 × size),
+  rounded down. So the toy slows to a ripple and a wave.
 - **Running down.** The toy is run down in a tick that begins with less than 250,000 left, or whose
   strength has faded below 20 from a set strength of 20 or more. It goes no farther, lifts no leg
   and doesn't rise. It finishes its steps, sinks if it needs to and can, and then halts. Wind it,
@@ -179,40 +278,19 @@ until the foot lands, `strands_a_foot` can refuse a change that would otherwise 
 
 - **Trying again.** A new height gives every leg its seven tries back, if the middle of the block's
   top is at most 200 mm from the toy's center, seen from above. That stops once the body has waited
-  for 5,000 ticks. A search at a trench takes about 1,600, but on a bad floor one search can take
-  the whole 5,000. Ticks spent halted don't add to the count.
-- **"It has stopped trying".** A halt gives this reason, last of all, exactly when it names a leg as
-  having no foothold and the count has reached 5,000. Changing blocks then won't help: the toy names
-  the leg even if you've cleared its way. To get it going, make it advance, which starts the count
-  again. One tick of backing or turning will do, if it's free to go that way. Then send it on. If no
-  command moves it, place a new walker.
+  for 5,000 ticks.
+- **"It has stopped trying".** A halt gives this reason last of all. Changing blocks then won't
+  help: the toy names the leg even if you've cleared its way. To get it going, make it advance, so
+  that its ticks waited start again from 0. One tick of backing or turning will do, if it's free to
+  go that way. Then send it on. If no command moves it, place a new walker.
 - **Time and memory.** A change usually takes under a microsecond, and never slows later ticks or
   copies. But while a walker shares its floor with a copy, or with the `Floor` that you kept, its
   next new height copies all of the heights, at 4 bytes a block. A refusal copies nothing.
 
-## How it walks
-- **Rhythm.** Each leg has a counter that nudges its neighbors' counters. A counter waits for a late
-  leg, and the others slow down with it.
-- **Reflexes.** The toy is blind. A stubbed toe lifts higher, and a foot that finds nothing feels
-  lower, by up to 45 mm from level ground. If that fails, it takes a shorter step, and later tries
-  to each side.
-- **Balance.** The center of weight stays at least 5 mm inside the outline of the planted feet,
-  which is the smallest convex shape that holds them, seen from above. A leg waits to lift, and the
-  body to move, if it would lose that margin. Such a wait is a pause, and not a halt.
-- **Motors.** In a tick, a foot moves at most 4 mm along and 3 mm up or down, and the body 0.25 mm
-  up or down. At the standard strength, three legs can carry the body, but it takes four to raise
-  it.
-- **Gait.** Reflexes and laboring motors shift it from a tripod (three legs down) to a ripple (four)
-  and a wave (five). Easy steps shift it back. A full stride is 60 mm, and takes 48, 72 or 144 ticks.
-
-A foot can reach 40 mm from its home, which is where it starts and moves with the body, and from 15
-to 105 mm below the body. The body stays level and has no momentum. Feet are points. Only the feet
-and the body meet blocks, so a thigh or a shin can pass through one.
-
 ## What's proved
 These hold for every tick, on any floor, after any commands and changes of strength, spring or
-blocks. They're claims on `Walker.tick` and in proved.stet. Their measurements are spec functions in
-src/rules.stet, src/support.stet and src/costs.stet, and repeat the code's on purpose.
+blocks. They're claims in windup.stet and proved.stet. Their measurements are spec functions, mainly
+in src/rules.stet and src/walker/terms.stet, which repeat the code's on purpose.
 - **Balance.** The center of weight is at least 5 mm inside the planted feet's outline: whichever
   way the toy might tip, a planted foot is 5 mm or more farther that way. So no leg lifts unless the
   others keep that margin. A newly placed walker has it too.
@@ -231,15 +309,13 @@ src/rules.stet, src/support.stet and src/costs.stet, and repeat the code's on pu
   nothing in the walker. If it's told to stop, too weak or run down, it goes no farther, lifts no
   leg, and says just that. Otherwise it says whether a block is in the body's way, and names exactly
   the legs that are at full stretch and have used up their seven tries.
-- **Having stopped trying.** A halt says so exactly when it names a leg, and the count of ticks
-  waited has reached 5,000. If it says so, a block that you then change doesn't give that leg its
-  tries back. If it names a leg and doesn't say so, a new height nearby does. Keeping the count is
-  only tested, and so is its starting again when the toy advances.
-- **Tries.** A leg is at full stretch if the body's next move would leave its foot out of reach, and
-  each step that it then begins is a try. The legs get their tries back when the body advances,
-  which means that it moves along the floor or turns, by any amount. They also get them back by the
-  200 mm rule for a changed block, until the body has waited for 5,000 ticks. Nothing else gives
-  them back.
+- **Having stopped trying.** A halt says so exactly when it names a leg, and the ticks waited have
+  reached 5,000. If it says so, a block that you then change doesn't give that leg its tries back.
+  If it names a leg and doesn't say so, a new height nearby does. Counting the ticks waited is only
+  tested, and so is their starting again when the toy advances.
+- **Tries.** Each step that a leg begins at full stretch uses one try. The legs get their tries back
+  when the body advances. They also get them back by the 200 mm rule for a changed block, until the
+  body has waited for 5,000 ticks. Nothing else gives them back.
 - **Progress.** It never marks time for ever: sooner or later it advances or halts, even if a block
   is changed before every tick.
 - **Costs.** Each part of a frame's cost is exactly as in the table above, and a halt costs nothing.
@@ -254,9 +330,9 @@ src/rules.stet, src/support.stet and src/costs.stet, and repeat the code's on pu
 A new walker has no spring. Fitting, winding and taking one out do what the table of calls says,
 and change nothing else in the walker. A refusal changes nothing at all.
 
-For changing a block:
+These are proved of changing a block:
 - It alters just that block, and returns the height that it had. It moves no part of the toy, uses
-  no energy, and leaves the count of ticks waited alone.
+  no energy, and leaves the ticks waited alone.
 - Afterward each footprint is still on a block, and neither a foot nor the body is inside one.
 - A refusal changes nothing at all, and nor does setting the height that the block already has.
 - It gives `no_such_block` and `height_out_of_range` exactly when the table says.
@@ -265,8 +341,8 @@ For changing a block:
   to the same foothold, at the same height, without a higher step.
 
 Making a floor, placing a walker, fitting or winding a spring, changing a block and ticking never
-panic. A tick also never allocates, and always ends. But your own code panics if it sets a strength
-outside 0 to 100, or makes a `Command` with a number outside -100 to 100, so check those first.
+panic. A tick also never allocates, and always ends. But your own code can panic, unless it
+[checks a speed or a strength](#checking-a-speed-or-a-strength) first.
 
 The compiler still keeps its run-time guards in those calls, so `stet add` counts them, and
 `must not panic` in your module rejects the calls. Write `claim never panics` on your own function
@@ -275,40 +351,51 @@ instead, which can be proved.
 A `Vector`'s `is_within` is exact, and its `length` is the true one rounded down. `is_within` never
 panics, and `length` only does for a vector that's longer than the largest Int.
 
-Where the proofs stop:
+The proofs stop short in three ways:
 - They share the table of sines with the code. It's proved to keep lengths to about 0.05%. That
   its values are the true sines is only tested, at all 360,000 headings.
 - They're about where things are at the end of each tick, and not the path between two ticks.
 - They don't say how soon it advances or halts, or that a search finds a foothold that's there.
 
 ## What's only tested
-- That the toy gets anywhere in good time: speed, turning, trenches, and rubble up to 45 mm.
-- The distances, and the amounts left, that are shown for a spring of 10,000,000.
-- The limits for stairs, at every speed, with headings, strengths and places drawn at random.
-- That on three or four feet, the test of balance asks for no more than the 5 mm margin.
-- The limit of 10,000 ticks for waiting, at every strength, on the slowest floors that are known and
-  on others like them. Ordinary rough floors, drawn at random, are held to 4,000 at the standard
-  strength.
-- That a search tries different lines, on both sides, and that a foot doesn't slip between blocks
-  that meet at an edge.
-- The reflexes, including which ticks a frame shows as `lifting_higher` or `feeling_lower`, and so
-  which ticks are charged for one.
-- The changes of gait, the body's ride height, and that the counters settle into each gait.
-- That until it's run down, a toy moves exactly like one with no spring whose strength is set to
-  each tick's, and that a run-down toy's body sinks.
-- The knees, which bend upward and keep each thigh and shin within 0.02 mm of its length.
-- That a `Vector`'s `dot`, `cross` and `scaled` only overflow if the answer doesn't fit in an Int.
-- Which of the last four reasons a refused change gives, and that a change to a lifted foot's way
+- The toy gets anywhere in good time. The tests cover speed, turning, trenches, and rubble up to
+  45 mm.
+- A spring of 10,000,000 gives the distances, and leaves the amounts, that are shown above.
+- The limits for stairs hold at every speed, with headings, strengths and places drawn at random.
+- On three or four feet, the test of balance asks for no more than the 5 mm margin.
+- The limit of 10,000 ticks for waiting holds at every strength, on the slowest floors that are
+  known and on others like them. Ordinary rough floors, drawn at random, are held to 4,000 at the
+  standard strength.
+- A search tries different lines, on both sides, and a foot doesn't slip between blocks that meet at
+  an edge.
+- The reflexes work as described. That includes which ticks a frame shows as `lifting_higher` or
+  `feeling_lower`, and so which ticks are charged for one.
+- The gait changes as described, the counters settle into each gait, and the body keeps its ride
+  height.
+- Until it's run down, a toy moves exactly like one with no spring whose strength is set to each
+  tick's. A run-down toy's body sinks.
+- The knees bend upward, and keep each thigh and shin within 0.02 mm of its length.
+- A `Vector`'s `dot`, `cross` and `scaled` only overflow if the answer doesn't fit in an Int.
+- A refused change gives the right one of the last four reasons. A change to a lifted foot's way
   back is accepted if the foot still has ground to come down on.
-- That a change leaves a walker's copies, and the floor that it was placed on, as they were.
-- The count of the body's 5,000 ticks of waiting: which ticks add to it, and that it starts from 0
-  when the toy is placed and whenever it advances.
-- Which places a walker can be put in, and the reasons why a floor, a place, a spring or a winding
-  is refused.
+- A change leaves a walker's copies, and the floor that it was placed on, as they were.
+- The right ticks are counted as ticks waited, which start from 0 when the toy is placed and
+  whenever it advances.
+- A place is refused just when the table above says. A floor, a place, a spring or a winding that's
+  refused gives the right reason.
 
 The tests in tests/ also check each frame of their walks, including those on random floors, with
 geometry of their own: the 5 mm margin of balance, footing, hips, reach, knees, steering, the
 motors, a halt's reasons, the cost and the spring's books. The many long walks that test the limits
-for stairs and waiting leave those checks out. bench/main.stet times ticks.
-slow/importer.sh proves `never panics` from an importer's side. It takes about a minute and isn't in
-the gate, so run it after you change the code.
+for stairs and waiting leave those checks out.
+
+## Working on the package
+windup.stet has the public calls and their claims, and src/walker has the private helpers that
+`tick` calls. The rest of src has a module for each part of the toy. The proofs' lemmas are in
+src/proofs, and their bounds against overflow are in src/bounds.stet. Each file in tests is about
+one subject, and tests/support has the runner, the floors and the checks that they share. NOTES.md
+has the rules that must always hold, and the finer points that this page leaves out.
+
+Run `stet prove --thorough` and `stet test --thorough` after you change the code. Then run
+slow/importer.sh, which proves `never panics` from an importer's side and takes about a minute.
+bench/main.stet times ticks.
