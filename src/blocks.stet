@@ -122,11 +122,6 @@ spec fn covers(column: Int, row: Int, x: Int, y: Int) -> Bool {
   column * 40_000 <= x < (column + 1) * 40_000 and row * 40_000 <= y < (row + 1) * 40_000
 }
 
-pub proof fn is_open_above(floor: Floor, x: Int, y: Int, z: Int, higher: Int) {
-  about is_open(floor, x, y, z), is_open(floor, x, y, higher)
-  claim if is_open(floor, x, y, z) and z <= higher { is_open(floor, x, y, higher) }
-}
-
 // Whether a point is outside every block. It may be touching the top of one.
 pub fn is_clear(floor: Floor, point: Point) -> Bool {
   claim result == is_outside_blocks(floor, point)

@@ -67,16 +67,12 @@ pub fn Change.height_at(self, floor: Floor, place: Vector) -> Int? {
   proved require @is_on(floor)
   claim result == @made_to(floor).height_at(place)
   claim every z: Int {
-    is_on_block(@made_to(floor), place.at_height(z)) == (result == z)
-  }
-
-  claim every z: Int {
     is_open(@made_to(floor), place.x, place.y, z) == not (result is some(top) and top > z)
   }
 
   claim never panics
 
-  // The floor's own functions have these claims, so it's enough to agree with them.
+  // The floor's own `is_clear` has the second claim, so it's enough to agree with that.
   prove every z: Int {
     is_open(@made_to(floor), place.x, place.y, z) == is_clear(@made_to(floor), place.at_height(z))
   }

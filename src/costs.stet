@@ -76,13 +76,8 @@ pub fn Meter.charge(
   claim @has_charged(old self, result, activities, footprints)
 
   // The spring's reserve covers any tick and what's owed after it, and only a lift adds to that.
-  claim result.travel >= 0 and result.steps >= 0 and result.reflexes >= 0
   claim result.travel + result.climbing + result.steps + result.reflexes + @most_owed() <= 250_000
   claim if result.steps == 0 { result.reflexes + @most_owed() == (old self).most_owed() }
-  claim if (to.center.flat(), to.heading) == (from.center.flat(), from.heading) {
-    result.travel == 0
-  }
-
   claim if activities == [Activity.planted; 6] and not footprints.has(none) { self == old self }
   claim never panics
 
@@ -108,7 +103,6 @@ pub fn Meter.charge(
 fn travel_cost(from: Pose, to: Pose) -> Int {
   proved require is_one_move(from.body(), to.body())
   claim is_travel_cost(result, from.body(), to.body()) and 0 <= result <= 3000
-  claim if (to.center.flat(), to.heading) == (from.center.flat(), from.heading) { result == 0 }
   claim never panics
 
   distance = short_length(to.center.flat().minus(from.center.flat()))

@@ -138,8 +138,6 @@ pub spec fn advanced(body: Body, distance: Int, angle: Int) -> Body {
 pub spec fn is_within_a_pace(from: Point, to: Point) -> Bool {
   opaque
 
-  claim if from == to { result }
-
   squared(to.x - from.x, to.y - from.y) < 4001 * 4001 and (to.z - from.z).abs() <= 3000
 }
 

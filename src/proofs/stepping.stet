@@ -43,21 +43,6 @@ spec fn is_pace_open(floor: Floor, foothold: Point, pace: Vector, count: Int, z:
   is_open(floor, x, y, z) and is_open(floor, x + pace.x, y, z) and is_open(floor, x, y + pace.y, z)
 }
 
-proof fn pace_is_open_above(
-  floor: Floor,
-  foothold: Point,
-  pace: Vector,
-  count: Int,
-  z: Int,
-  higher: Int,
-) {
-  about is_pace_open(floor, foothold, pace, count, z),
-    is_pace_open(floor, foothold, pace, count, higher)
-  claim if is_pace_open(floor, foothold, pace, count, z) and z <= higher {
-    is_pace_open(floor, foothold, pace, count, higher)
-  }
-}
-
 // This falls in every tick of a step, while the body stays at one height. Each weight is larger
 // than all that the terms after it can rise by.
 pub spec fn Limb.work_left(self, body_z: Int) -> Int {

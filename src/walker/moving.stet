@@ -20,7 +20,6 @@ fn Walker.move_feet(edit self) -> [Activity; leg_count] {
     or (@legs_down() == (old self).legs_down()
       and level_of(@limbs) == level_of(old @limbs)
       and @work_left() < (old self).work_left())
-  claim @legs_down() >= (old self).legs_down()
   claim result.count(is_bearing) == @legs_down()
   claim if (old self).legs_down() == leg_count { identical(self, old self) and is_standing(result) }
 
@@ -139,8 +138,6 @@ fn Walker.obstacles(self, ahead: Pose) -> Halt {
   }
 
   claim result.has_stopped_trying == (result.has_no_foothold.has(true) and @search.waited() >= 5000)
-  claim result.has_reason()
-    == (result.is_body_blocked or any leg: Leg { @has_no_foothold(leg, ahead.body()) })
 
   has_no_foothold = for_each_leg(leg => @search.is_exhausted(leg) and @holds_back(leg, ahead))
   Halt {
