@@ -66,6 +66,9 @@ fn Walker.use_last_tries(
 
     if @holds_back(leg, ahead) and @can_lift(leg, activities[Int(leg)]) {
       @start_step(leg, motion, ahead)
+
+      // A search's step is never too short to take, and it has used up a try.
+      prove not @limbs[Int(leg)].is_planted() and @search.budget() < start.search.budget()
     }
   }
 }
